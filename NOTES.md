@@ -1,0 +1,14 @@
+# Notes
+
+## Open questions
+- **Should two writes of one key conflict, if neither transaction read it?** SPEC.md only rejects stale reads, so both commit, and the later one is marked to be applied after the earlier. A replica that wants the first writer to win lists the key as read too.
+- **How long is "asking again returns the same verdict" good for?** If verdicts were trimmed with the history, a late retry of a committed transaction would be told that it's too old, and might be run twice. So a verdict is kept until its own replica says to forget it, and that id is refused from then on.
+- **What if a replica never catches up?** Its history is kept until it leaves, even if that fills the server's memory and new transactions have to wait.
+
+## Rules that must always hold
+1. My transaction never commits if a commit after my snapshot wrote anything that I read, even a new key inside a range. It's rejected for a conflict only if there is one, and I'm told which.
+2. Asking again gets the same verdict, even after a crash or a trim, and never commits my transaction twice.
+3. If my snapshot is older than the retained history, I'm refused and told so.
+4. Every replica fetches the same commits in the same order, with no gaps, and a commit that anyone was told about is never lost or changed.
+5. If I apply commits in parallel as the hints allow, I get the same data as by applying them in order.
+6. History that I still need is never trimmed while I'm a member.
