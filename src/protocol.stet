@@ -1,0 +1,63 @@
+// Parses requests and writes replies. README.md describes the protocol.
+import ./history { Verdict }
+import ./rejection { Rejection }
+import ./transaction { Key, Position, Transaction }
+
+pub type Request = | certify(transaction: Transaction)
+
+// ## Requests
+
+pub fn parse(line: [u8]) -> Request {
+  text = line.utf8() else fail Rejection.unknown
+
+  // Words are split at single spaces, so that an empty key is refused and not skipped.
+  words = text.split(' ').list()
+  match words[..] {
+    ["CERTIFY", snapshot, ..] => :certify(parse_transaction(parse_position(snapshot), words[2..]))
+    ["CERTIFY", ..] => fail Rejection.bad
+    else => fail Rejection.unknown
+  }
+}
+
+fn parse_transaction(snapshot: Position, clauses: [Str]) -> Transaction {
+  var writes = List<Key>(), payload: Text? = none
+  var rest = clauses
+  while not rest.is_empty() {
+    match rest {
+      ["WRITE", key, ..] => {
+        writes.push(parse_key(key))
+        rest = rest[2..]
+      }
+      ["DATA", word] if is_word(word) => {
+        payload = word
+        rest = rest[2..]
+      }
+      else => fail Rejection.bad
+    }
+  }
+
+  Transaction(snapshot, writes: writes, payload: payload)
+}
+
+fn parse_position(word: Str) -> Position {
+  Position.of(word.parse_digits(10) else fail Rejection.bad) else fail Rejection.bad
+}
+
+fn parse_key(word: Str) -> Key {
+  if not is_word(word) { fail Rejection.bad }
+  Key.of(word) else fail Rejection.bad
+}
+
+// Whether the text can be sent as one word of a line, with no space or control character in it.
+fn is_word(text: Str) -> Bool {
+  not text.is_empty() and text.bytes.all(byte => byte > ' ' and byte != 0x7f)
+}
+
+// ## Replies
+
+pub fn verdict_reply(verdict: Verdict) -> Text {
+  match verdict {
+    :committed(number) => "COMMITTED {number}"
+    :too_new(head) => "REFUSED too_new {head}"
+  }
+}

@@ -1,0 +1,23 @@
+test "a malformed transaction is refused whole" {
+  line = each(
+    "CERTIFY",
+    "CERTIFY -1",
+    "CERTIFY 9223372036854775808",
+    "CERTIFY 0 WRITE",
+    "CERTIFY 0 WRITE a ",
+    "CERTIFY 0 WRITE  a",
+    "CERTIFY 0 WRITE a\rb",
+    "CERTIFY 0 ERASE a",
+    "CERTIFY 0 DATA ",
+    "CERTIFY 0 DATA x WRITE a",
+  )
+  expect parse(line) fails :bad
+}
+
+test "a key may have 1,024 bytes" {
+  expect parse_key("k".repeat(1_024)).size == 1_024
+  expect parse_key("k".repeat(1_025)) fails :bad
+}
+
+expect parse("") fails :unknown
+expect parse([0xff]) fails :unknown

@@ -1,0 +1,4 @@
+// Why a request was turned down. It changed nothing, and the client gets "ERR" and the case's name.
+pub type Rejection =
+  | unknown  // There's no such command.
+  | bad      // An argument is missing, malformed or out of range.
