@@ -26,6 +26,16 @@ test "commits are numbered in order, and the numbers outlast a power failure" {
   })
 }
 
+test "when replicas update one key at once, only one of them commits" {
+  with_server(() => {
+    replies = simulate(only: [], () => {
+      tasks.map(["east", "west", "north"], name => send(name, "CERTIFY 0 READ a WRITE a"))
+    })
+
+    expect replies.sorted() == ["COMMITTED 1", "CONFLICT 1 a", "CONFLICT 1 a"]
+  })
+}
+
 test "a line that isn't a command closes the connection, and the lines after it aren't run" {
   with_server(() => {
     reply = write_bytes("east", "EHLO\nCERTIFY 0 WRITE a\n", 1s)

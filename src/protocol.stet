@@ -20,10 +20,14 @@ pub fn parse(line: [u8]) -> Request {
 }
 
 fn parse_transaction(snapshot: Position, clauses: [Str]) -> Transaction {
-  var writes = List<Key>(), payload: Text? = none
+  var reads = List<Key>(), writes = List<Key>(), payload: Text? = none
   var rest = clauses
   while not rest.is_empty() {
     match rest {
+      ["READ", key, ..] => {
+        reads.push(parse_key(key))
+        rest = rest[2..]
+      }
       ["WRITE", key, ..] => {
         writes.push(parse_key(key))
         rest = rest[2..]
@@ -36,7 +40,7 @@ fn parse_transaction(snapshot: Position, clauses: [Str]) -> Transaction {
     }
   }
 
-  Transaction(snapshot, writes: writes, payload: payload)
+  Transaction(snapshot, reads: reads, writes: writes, payload: payload)
 }
 
 fn parse_position(word: Str) -> Position {
@@ -58,6 +62,7 @@ fn is_word(text: Str) -> Bool {
 pub fn verdict_reply(verdict: Verdict) -> Text {
   match verdict {
     :committed(number) => "COMMITTED {number}"
+    :conflict(conflict) => "CONFLICT {conflict.number} {conflict.key}"
     :too_new(head) => "REFUSED too_new {head}"
   }
 }

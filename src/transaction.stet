@@ -10,6 +10,7 @@ pub type Key = Text where 1 <= it.size <= max_key_size
 
 pub type Transaction {
   pub readonly snapshot: Position,
+  pub readonly reads: List<Key>,
   pub readonly writes: List<Key>,
   pub readonly payload: Text?,  // This is passed on to the replicas, and never looked into.
 }
@@ -17,10 +18,11 @@ pub type Transaction {
 // The keys may come in any order, and more than once.
 pub fn Transaction.new(
   snapshot: Position,
+  take reads: List<Key> = [],
   take writes: List<Key> = [],
   take payload: Text? = none,
 ) -> Transaction {
-  Transaction { snapshot, writes: sorted_once(writes), payload }
+  Transaction { snapshot, reads: sorted_once(reads), writes: sorted_once(writes), payload }
 }
 
 fn sorted_once(take keys: List<Key>) -> List<Key> {

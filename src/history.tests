@@ -1,0 +1,37 @@
+// Returns a history with one commit for each key, which wrote just that key.
+fn history_of(keys: [Key]) -> History {
+  var history = History()
+  for key in keys { _ = history.submit(Transaction(0, writes: [key])) }
+
+  history
+}
+
+// Returns the verdict in brief, such as "committed 3" or "conflict 2 a".
+fn History.submit(edit self, transaction: Transaction) -> Text {
+  match @certify(transaction) {
+    :committed(number) => "committed {number}"
+    :conflict(conflict) => "conflict {conflict.number} {conflict.key}"
+    :too_new(head) => "too_new {head}"
+  }
+}
+
+test "a read is stale only if its key was written after the snapshot" {
+  var history = history_of(["a", "b", "c"])
+  expect history.submit(Transaction(1, reads: ["a", "b"])) == "conflict 2 b"
+  expect history.submit(Transaction(2, reads: ["a", "b", "d"])) == "committed 4"
+}
+
+test "of two transactions that each read what the other writes, only the first commits" {
+  var history = History()
+  expect history.submit(Transaction(0, reads: ["a"], writes: ["b"])) == "committed 1"
+  expect history.submit(Transaction(0, reads: ["b"], writes: ["a"])) == "conflict 1 b"
+
+  // The rejected write leaves no trace.
+  expect history.submit(Transaction(0, reads: ["a"])) == "committed 2"
+}
+
+test "a key can be written again without being read" {
+  var history = history_of(["a"])
+  expect history.submit(Transaction(0, writes: ["a"])) == "committed 2"
+  expect history.submit(Transaction(1, reads: ["a"])) == "conflict 2 a"
+}
