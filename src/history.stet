@@ -1,6 +1,7 @@
 // The commits in their one order, and the decision whether a transaction may join them.
 import server/store
-import ./transaction { Key, Position, Transaction }
+import ./key { Key, KeyRange }
+import ./transaction { Position, Transaction }
 
 pub data Commit { writes: List<Key>, payload: Text? }
 
@@ -12,12 +13,18 @@ pub type Verdict =
   | conflict(Conflict)
   | too_new(head: Position)  // The snapshot includes commits that were never made here.
 
+data WriteIndexes { number: store.Index<Position> }
+
+WriteIndexes is store.Indexes<Key, Position> {
+  fn add_keys(edit self, _key: Key, number: Position) { @number.add(number) }
+}
+
 pub type History {
   pub readonly head: Position = 0,  // the latest commit
   pub readonly commits: store.Table<Position, Commit> = store.Table(),
 
   // The latest commit that wrote each key.
-  last_writes: store.Table<Key, Position> = store.Table(),
+  last_writes: store.Table<Key, Position, store.InMemory, WriteIndexes> = store.Table(),
 }
 
 pub History is store.Tables
@@ -35,6 +42,29 @@ pub fn History.certify(edit self, transaction: Transaction) -> Verdict {
 fn History.find_stale_read(self, transaction: Transaction) -> Key? {
   for key in transaction.reads {
     if @last_writes.get(key) is some(number) and number > transaction.snapshot { return key }
+  }
+
+  for range in transaction.ranges {
+    if @find_write_in(range, transaction.snapshot) is some(key) { return key }
+  }
+
+  none
+}
+
+// Returns a key in the range that has been written since the snapshot. It looks through the keys in
+// the range or those written since, whichever are fewer, so that a wide range is cheap with a
+// recent snapshot, and an old snapshot with a narrow range.
+fn History.find_write_in(self, range: KeyRange, snapshot: Position) -> Key? {
+  in_range = @last_writes.all().from(range.start).before(range.end).count()
+  written_since = @last_writes.all_by(it => it.number).after(snapshot).count()
+  if in_range <= written_since {
+    for row in @last_writes.all().from(range.start).before(range.end) {
+      if row.value() > snapshot { return row.key() }
+    }
+  } else {
+    for row in @last_writes.all_by(it => it.number).after(snapshot) {
+      if range.has(row.key()) { return row.key() }
+    }
   }
 
   none

@@ -35,3 +35,23 @@ test "a key can be written again without being read" {
   expect history.submit(Transaction(0, writes: ["a"])) == "committed 2"
   expect history.submit(Transaction(1, reads: ["a"])) == "conflict 2 a"
 }
+
+test "a new key makes a range stale, from its start up to its end" {
+  // Many older keys in the range make the search go by age, and many newer ones outside it by key.
+  (older, newer) = each((9, 0), (0, 9))
+  (key, is_inside) = each(("a", false), ("b", true), ("bz", true), ("c", false), ("ca", false))
+  var history = History()
+  _ = history.submit(Transaction(0, writes: List.filled_by(older, i => Key("b{i}"))))
+  _ = history.submit(Transaction(1, writes: List.filled_by(newer, i => Key("z{i}")) + [Key(key)]))
+
+  verdict = history.submit(Transaction(1, ranges: [KeyRange { start: "b", end: "c" }]))
+  expect verdict == if is_inside { "conflict 2 {key}" } else { "committed 3" }
+}
+
+test "a range may be open at either end" {
+  var history = history_of(["m"])
+  expect history.submit(Transaction(0, ranges: [KeyRange {}])) == "conflict 1 m"
+  expect history.submit(Transaction(0, ranges: [KeyRange { start: "m" }])) == "conflict 1 m"
+  expect history.submit(Transaction(0, ranges: [KeyRange { end: "n" }])) == "conflict 1 m"
+  expect history.submit(Transaction(0, ranges: [KeyRange { end: "m" }])) == "committed 2"
+}

@@ -36,6 +36,16 @@ test "when replicas update one key at once, only one of them commits" {
   })
 }
 
+test "a new key inside a range that was read is a conflict, even after a power failure" {
+  with_server(() => {
+    expect send("east", "CERTIFY 0 RANGE room/9 room/: WRITE room/930") == "COMMITTED 1"
+    power_loss()
+    start([])
+    expect send("west", "CERTIFY 0 RANGE room/9 room/: WRITE room/945") == "CONFLICT 1 room/930"
+    expect send("west", "CERTIFY 1 RANGE room/9 room/: WRITE room/945") == "COMMITTED 2"
+  })
+}
+
 test "a line that isn't a command closes the connection, and the lines after it aren't run" {
   with_server(() => {
     reply = write_bytes("east", "EHLO\nCERTIFY 0 WRITE a\n", 1s)

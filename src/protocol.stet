@@ -1,7 +1,10 @@
 // Parses requests and writes replies. README.md describes the protocol.
 import ./history { Verdict }
+import ./key { Key, KeyRange }
 import ./rejection { Rejection }
-import ./transaction { Key, Position, Transaction }
+import ./transaction { Position, Transaction }
+
+const no_bound = "*"
 
 pub type Request = | certify(transaction: Transaction)
 
@@ -20,13 +23,17 @@ pub fn parse(line: [u8]) -> Request {
 }
 
 fn parse_transaction(snapshot: Position, clauses: [Str]) -> Transaction {
-  var reads = List<Key>(), writes = List<Key>(), payload: Text? = none
-  var rest = clauses
+  var reads = List<Key>(), ranges = List<KeyRange>(), writes = List<Key>()
+  var payload: Text? = none, rest = clauses
   while not rest.is_empty() {
     match rest {
       ["READ", key, ..] => {
         reads.push(parse_key(key))
         rest = rest[2..]
+      }
+      ["RANGE", start, end, ..] => {
+        ranges.push(parse_range(start, end))
+        rest = rest[3..]
       }
       ["WRITE", key, ..] => {
         writes.push(parse_key(key))
@@ -40,15 +47,27 @@ fn parse_transaction(snapshot: Position, clauses: [Str]) -> Transaction {
     }
   }
 
-  Transaction(snapshot, reads: reads, writes: writes, payload: payload)
+  Transaction(snapshot, reads, ranges, writes, payload)
 }
 
 fn parse_position(word: Str) -> Position {
   Position.of(word.parse_digits(10) else fail Rejection.bad) else fail Rejection.bad
 }
 
+fn parse_range(start: Str, end: Str) -> KeyRange {
+  range = KeyRange {
+    start: if start == no_bound { "" } else { parse_key(start) },
+    end: if end == no_bound { none } else { parse_key(end) },
+  }
+
+  // An empty range would protect nothing. Its sender has swapped the ends, or takes it to include
+  // its end.
+  if not range.has(range.start) { fail Rejection.bad }
+  range
+}
+
 fn parse_key(word: Str) -> Key {
-  if not is_word(word) { fail Rejection.bad }
+  if word == no_bound or not is_word(word) { fail Rejection.bad }
   Key.of(word) else fail Rejection.bad
 }
 

@@ -8,6 +8,10 @@ test "a malformed transaction is refused whole" {
     "CERTIFY 0 WRITE  a",
     "CERTIFY 0 WRITE a\rb",
     "CERTIFY 0 ERASE a",
+    "CERTIFY 0 READ *",
+    "CERTIFY 0 RANGE a",
+    "CERTIFY 0 RANGE a a",
+    "CERTIFY 0 RANGE b a",
     "CERTIFY 0 DATA ",
     "CERTIFY 0 DATA x WRITE a",
   )
@@ -19,5 +23,7 @@ test "a key may have 1,024 bytes" {
   expect parse_key("k".repeat(1_025)) fails :bad
 }
 
+expect parse_range("*", "b") == KeyRange { end: "b" }
+expect parse_range("b", "*") == KeyRange { start: "b" }
 expect parse("") fails :unknown
 expect parse([0xff]) fails :unknown
