@@ -1,12 +1,12 @@
 // The commits in their one order, and the decision whether a transaction may join them.
 import server/store
 import ./key { Key, KeyRange }
-import ./transaction { Position, Transaction }
+import ./transaction { Origin, Position, Transaction }
 
-pub data Commit { writes: List<Key>, payload: Text? }
+pub data Commit { origin: Origin, writes: List<Key>, payload: Text? }
 
 // A commit after a transaction's snapshot, and a key that it wrote and the transaction read.
-pub data Conflict { number: Position, key: Key }
+pub data Conflict { number: Position, origin: Origin, key: Key }
 
 pub type Verdict =
   | committed(number: Position)
@@ -31,10 +31,10 @@ pub History is store.Tables
 
 pub fn History.new() -> History { History {} }
 
-pub fn History.certify(edit self, transaction: Transaction) -> Verdict {
+pub fn History.certify(edit self, origin: Origin, transaction: Transaction) -> Verdict {
   if transaction.snapshot > @head { return :too_new(@head) }
   if @find_stale_read(transaction) is some(key) { return :conflict(@conflict_at(key)) }
-  @append(transaction)
+  @append(origin, transaction)
   :committed(@head)
 }
 
@@ -72,11 +72,17 @@ fn History.find_write_in(self, range: KeyRange, snapshot: Position) -> Key? {
 
 fn History.conflict_at(self, key: Key) -> Conflict {
   number = @last_writes.get(key) else panic("a stale key has been written")
-  Conflict { number, key }
+  origin = @commits.read(number, commit => commit.origin) else panic("its commit is retained")
+  Conflict { number, origin, key }
 }
 
-fn History.append(edit self, transaction: Transaction) {
+fn History.append(edit self, origin: Origin, transaction: Transaction) {
   @head += 1
-  @commits.insert(@head, Commit { writes: transaction.writes, payload: transaction.payload })
+  @commits.insert(@head, Commit {
+    origin,
+    writes: transaction.writes,
+    payload: transaction.payload,
+  })
+
   for key in transaction.writes { @last_writes.put(key, @head) }
 }

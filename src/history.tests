@@ -8,7 +8,7 @@ fn history_of(keys: [Key]) -> History {
 
 // Returns the verdict in brief, such as "committed 3" or "conflict 2 a".
 fn History.submit(edit self, transaction: Transaction) -> Text {
-  match @certify(transaction) {
+  match @certify(Origin { replica: "east", id: 1 }, transaction) {
     :committed(number) => "committed {number}"
     :conflict(conflict) => "conflict {conflict.number} {conflict.key}"
     :too_new(head) => "too_new {head}"

@@ -1,4 +1,4 @@
-// certifier --listen HOST:PORT [--data DIR]
+// TOKENS=NAME:TOKEN,… certifier --listen HOST:PORT [--data DIR]
 //
 // Gives the transactions of several database replicas one order, and rejects those that read stale
 // data. README.md describes the protocol.
@@ -6,8 +6,10 @@ import cli
 import net
 import system
 import tasks
+import server/config
 import server/listener
 import server/saved_state
+import ./protocol
 import ./state { database }
 import ./talk
 
@@ -16,13 +18,22 @@ data Options is cli.Cli {
   data: cli.File?,      // the folder that holds the history (data by default)
 }
 
-fn serve(address: net.Address) {
+fn read_tokens() -> config.Tokens {
+  tokens = config.tokens_from_env("TOKENS")
+  if not tokens.names().all(name => protocol.is_word(name)) {
+    fail config.exit_error(2, "a replica's name in TOKENS has to be one word")
+  }
+
+  tokens
+}
+
+fn serve(address: net.Address, tokens: config.Tokens) {
   has_listened = listener.serve(
     address.host,
     address.port,
     talk.options,
     port => Console.line("listening on {address.line_with_port(port)}"),
-    connection => talk.handle_connection(edit connection),
+    connection => talk.handle_connection(edit connection, tokens),
     talk.send_goodbye,
   )
   if not has_listened { tasks.quit(1) }
@@ -33,8 +44,9 @@ fn serve(address: net.Address) {
 fn main() {
   system.private_file_modes()  // so that this machine's other users can't read what it saves
   options = cli.read<Options>("certifier")
+  tokens = read_tokens()
   data: Path = options.data?.path() else "data"
   with saved_state.Store = database.open_in(data) {
-    database.upkeep().run(() => serve(options.listen))
+    database.upkeep().run(() => serve(options.listen, tokens))
   }
 }

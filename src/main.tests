@@ -1,11 +1,42 @@
 // These tests run the real main on a simulated network, disk and clock.
 import tasks
-import server/scenarios { checkpoint, power_loss, send_sigterm, set_disk_fault, start, write_bytes }
+import server/scenarios {
+  checkpoint, close, power_loss, send_sigterm, set_disk_fault, start, write_bytes,
+}
 
 with scenarios
 
+const replicas: List<Text> = ["east", "west", "north"]
+
+fn token_of(replica: Str) -> Text { "{replica}-0123456789abcdef" }
+
+// Starts the server, and gives each replica a connection under its own name.
 fn with_server(scenario: fn()) {
-  scenarios.run(main, settings: ["--listen", "127.0.0.1:8090"], scenario)
+  tokens = replicas.map(replica => "{replica}:{token_of(replica)}").join(",")
+  scenarios.run(main, settings: ["--listen", "127.0.0.1:8090", "TOKENS={tokens}"], () => {
+    connect_all()
+    scenario()
+  })
+}
+
+fn connect(connection: Str, replica: Str) {
+  expect send(connection, "HELLO {token_of(replica)}") == "OK {replica}"
+}
+
+fn connect_all() {
+  for replica in replicas { connect(replica, replica) }
+}
+
+fn reconnect_all() {
+  for replica in replicas { close(replica) }
+
+  connect_all()
+}
+
+fn lose_power_and_restart() {
+  power_loss()
+  start([])
+  reconnect_all()
 }
 
 // Sends a request on the named connection, which stays open. Returns the reply, which is empty if
@@ -14,60 +45,91 @@ fn send(connection: Str, request: Str) -> Text {
   write_bytes(connection, "{request}\n", 10s).bytes().utf8_lossy().trim_end()
 }
 
+// ## Certifying
+
 test "commits are numbered in order, and the numbers outlast a power failure" {
   with_server(() => {
-    expect send("east", "CERTIFY 0 WRITE a") == "COMMITTED 1"
-    expect send("west", "CERTIFY 0 WRITE b DATA b=1") == "COMMITTED 2"
+    expect send("east", "CERTIFY 1 0 WRITE a") == "COMMITTED 1"
+    expect send("west", "CERTIFY 1 0 WRITE b DATA b=1") == "COMMITTED 2"
 
-    power_loss()
-    start([])
-    expect send("east again", "CERTIFY 3 WRITE a") == "REFUSED too_new 2"
-    expect send("east again", "CERTIFY 2 WRITE a") == "COMMITTED 3"
+    lose_power_and_restart()
+    expect send("east", "CERTIFY 2 3 WRITE a") == "REFUSED too_new 2"
+    expect send("east", "CERTIFY 3 2 WRITE a") == "COMMITTED 3"
   })
 }
 
 test "when replicas update one key at once, only one of them commits" {
   with_server(() => {
     replies = simulate(only: [], () => {
-      tasks.map(["east", "west", "north"], name => send(name, "CERTIFY 0 READ a WRITE a"))
+      tasks.map(replicas, replica => send(replica, "CERTIFY 7 0 READ a WRITE a"))
     })
 
-    expect replies.sorted() == ["COMMITTED 1", "CONFLICT 1 a", "CONFLICT 1 a"]
+    winner = replies.find("COMMITTED 1") else panic("nobody committed")
+    expect replies.count(reply => reply == "CONFLICT 1 {replicas[winner]} 7 a") == 2
   })
 }
 
 test "a new key inside a range that was read is a conflict, even after a power failure" {
   with_server(() => {
-    expect send("east", "CERTIFY 0 RANGE room/9 room/: WRITE room/930") == "COMMITTED 1"
-    power_loss()
-    start([])
-    expect send("west", "CERTIFY 0 RANGE room/9 room/: WRITE room/945") == "CONFLICT 1 room/930"
-    expect send("west", "CERTIFY 1 RANGE room/9 room/: WRITE room/945") == "COMMITTED 2"
-  })
-}
-
-test "a line that isn't a command closes the connection, and the lines after it aren't run" {
-  with_server(() => {
-    reply = write_bytes("east", "EHLO\nCERTIFY 0 WRITE a\n", 1s)
-    expect reply.bytes() == "ERR unknown\n"
-    expect reply.is_closed()
-    expect send("west", "CERTIFY 0 WRITE") == "ERR bad"
-    expect send("west", "CERTIFY 0 WRITE a") == "COMMITTED 1"
+    expect send("east", "CERTIFY 5 0 RANGE room/9 room/: WRITE room/930") == "COMMITTED 1"
+    lose_power_and_restart()
+    expect send("west", "CERTIFY 1 0 RANGE room/9 room/: WRITE room/945")
+      == "CONFLICT 1 east 5 room/930"
+    expect send("west", "CERTIFY 2 1 RANGE room/9 room/: WRITE room/945") == "COMMITTED 2"
   })
 }
 
 test "a transaction that can't be saved takes no number" {
   with_server(() => {
     set_disk_fault(:full)
-    expect send("east", "CERTIFY 0 WRITE a") == "ERR full"
+    expect send("east", "CERTIFY 1 0 WRITE a") == "ERR full"
     set_disk_fault(:ok)
-    expect send("east", "CERTIFY 0 WRITE a") == "COMMITTED 1"
+    expect send("east", "CERTIFY 1 0 WRITE a") == "COMMITTED 1"
+  })
+}
+
+// ## Connections
+
+test "a client without a token is turned away, and its later lines aren't run" {
+  with_server(() => {
+    first_line = each("HELLO guess", "HELLO ", "HELLO east", "CERTIFY 1 0 WRITE a")
+    reply = write_bytes("stranger", "{first_line}\nCERTIFY 1 0 WRITE a\n", 1s)
+    expect reply.bytes() == "ERR denied\n"
+    expect reply.is_closed()
+    expect send("east", "CERTIFY 1 0 WRITE a") == "COMMITTED 1"
+  })
+}
+
+test "the server won't start with a replica whose name would break a reply" {
+  with_server(() => {
+    send_sigterm()
+    since = checkpoint()
+    start([`TOKENS={"0123456789abcdef":"far east"}`])
+    expect since.exit_codes() == [2]
+  })
+}
+
+test "a line that isn't a command closes the connection, and the lines after it aren't run" {
+  with_server(() => {
+    reply = write_bytes("east", "EHLO\nCERTIFY 1 0 WRITE a\n", 1s)
+    expect reply.bytes() == "ERR unknown\n"
+    expect reply.is_closed()
+    expect send("west", "CERTIFY 1 0 WRITE") == "ERR bad"
+    expect send("west", "CERTIFY 1 0 WRITE a") == "COMMITTED 1"
+  })
+}
+
+test "a transaction that's cut off isn't certified, since some of its reads may be missing" {
+  with_server(() => {
+    _ = write_bytes("east", "CERTIFY 1 0 WRITE a", 1s)
+    close("east")
+    expect send("west", "CERTIFY 1 0 READ a") == "COMMITTED 1"
   })
 }
 
 test "a shutdown doesn't wait for an idle replica" {
   with_server(() => {
-    expect send("east", "CERTIFY 0 WRITE a") == "COMMITTED 1"
+    expect send("east", "CERTIFY 1 0 WRITE a") == "COMMITTED 1"
     since = checkpoint()
     send_sigterm()
     expect since.exit_codes() == [0]

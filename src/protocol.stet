@@ -1,14 +1,17 @@
 // Parses requests and writes replies. README.md describes the protocol.
-import ./history { Verdict }
+import ./history { Conflict, Verdict }
 import ./key { Key, KeyRange }
 import ./rejection { Rejection }
-import ./transaction { Position, Transaction }
+import ./transaction { Position, Transaction, TransactionId }
 
 const no_bound = "*"
 
-pub type Request = | certify(transaction: Transaction)
+pub type Request = | certify(id: TransactionId, transaction: Transaction)
 
 // ## Requests
+
+// Returns the token from the line that a connection has to begin with.
+pub fn parse_hello(line: [u8]) -> Str? { (try line.utf8()).strip_prefix("HELLO ") }
 
 pub fn parse(line: [u8]) -> Request {
   text = line.utf8() else fail Rejection.unknown
@@ -16,7 +19,8 @@ pub fn parse(line: [u8]) -> Request {
   // Words are split at single spaces, so that an empty key is refused and not skipped.
   words = text.split(' ').list()
   match words[..] {
-    ["CERTIFY", snapshot, ..] => :certify(parse_transaction(parse_position(snapshot), words[2..]))
+    ["CERTIFY", id, snapshot, ..] =>
+      :certify(parse_id(id), parse_transaction(parse_position(snapshot), words[3..]))
     ["CERTIFY", ..] => fail Rejection.bad
     else => fail Rejection.unknown
   }
@@ -50,8 +54,12 @@ fn parse_transaction(snapshot: Position, clauses: [Str]) -> Transaction {
   Transaction(snapshot, reads, ranges, writes, payload)
 }
 
-fn parse_position(word: Str) -> Position {
-  Position.of(word.parse_digits(10) else fail Rejection.bad) else fail Rejection.bad
+fn parse_number(word: Str) -> Int { word.parse_digits(10) else fail Rejection.bad }
+
+fn parse_position(word: Str) -> Position { Position.of(parse_number(word)) else fail Rejection.bad }
+
+fn parse_id(word: Str) -> TransactionId {
+  TransactionId.of(parse_number(word)) else fail Rejection.bad
 }
 
 fn parse_range(start: Str, end: Str) -> KeyRange {
@@ -72,7 +80,7 @@ fn parse_key(word: Str) -> Key {
 }
 
 // Whether the text can be sent as one word of a line, with no space or control character in it.
-fn is_word(text: Str) -> Bool {
+pub fn is_word(text: Str) -> Bool {
   not text.is_empty() and text.bytes.all(byte => byte > ' ' and byte != 0x7f)
 }
 
@@ -81,7 +89,8 @@ fn is_word(text: Str) -> Bool {
 pub fn verdict_reply(verdict: Verdict) -> Text {
   match verdict {
     :committed(number) => "COMMITTED {number}"
-    :conflict(conflict) => "CONFLICT {conflict.number} {conflict.key}"
+    :conflict(Conflict { number, origin, key }) =>
+      "CONFLICT {number} {origin.replica} {origin.id} {key}"
     :too_new(head) => "REFUSED too_new {head}"
   }
 }

@@ -1,19 +1,21 @@
 test "a malformed transaction is refused whole" {
   line = each(
     "CERTIFY",
-    "CERTIFY -1",
-    "CERTIFY 9223372036854775808",
-    "CERTIFY 0 WRITE",
-    "CERTIFY 0 WRITE a ",
-    "CERTIFY 0 WRITE  a",
-    "CERTIFY 0 WRITE a\rb",
-    "CERTIFY 0 ERASE a",
-    "CERTIFY 0 READ *",
-    "CERTIFY 0 RANGE a",
-    "CERTIFY 0 RANGE a a",
-    "CERTIFY 0 RANGE b a",
-    "CERTIFY 0 DATA ",
-    "CERTIFY 0 DATA x WRITE a",
+    "CERTIFY 1",
+    "CERTIFY 0 0",
+    "CERTIFY 1 -1",
+    "CERTIFY 1 9223372036854775808",
+    "CERTIFY 1 0 WRITE",
+    "CERTIFY 1 0 WRITE a ",
+    "CERTIFY 1 0 WRITE  a",
+    "CERTIFY 1 0 WRITE a\rb",
+    "CERTIFY 1 0 ERASE a",
+    "CERTIFY 1 0 READ *",
+    "CERTIFY 1 0 RANGE a",
+    "CERTIFY 1 0 RANGE a a",
+    "CERTIFY 1 0 RANGE b a",
+    "CERTIFY 1 0 DATA ",
+    "CERTIFY 1 0 DATA x WRITE a",
   )
   expect parse(line) fails :bad
 }

@@ -2,7 +2,7 @@
 import server/saved_state
 import server/store
 import ./history { History, Verdict }
-import ./transaction { Transaction }
+import ./transaction { Origin, Transaction }
 
 pub type State { pub readonly history: History = History() }
 
@@ -18,6 +18,6 @@ pub State is saved_state.Stored {
   }
 }
 
-pub fn State.certify(edit self, transaction: Transaction) -> Verdict {
-  @history.certify(transaction)
+pub fn State.certify(edit self, origin: Origin, transaction: Transaction) -> Verdict {
+  @history.certify(origin, transaction)
 }

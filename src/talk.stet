@@ -2,12 +2,16 @@
 import error
 import net
 import tasks
+import server/auth_throttle
+import server/config
 import server/listener
 import server/rules
 import ./protocol { Request }
 import ./rejection { Rejection }
 import ./state { database }
+import ./transaction { Origin }
 
+const max_hello_size = 1_024
 const max_line_size = 1 << 20
 
 pub const options: listener.Options = listener.Options {
@@ -17,11 +21,13 @@ pub const options: listener.Options = listener.Options {
   files_per_connection: 0,
 }
 
-pub fn handle_connection(edit connection: listener.Connection) {
+pub fn handle_connection(edit connection: listener.Connection, tokens: config.Tokens) {
+  replica = sign_in(edit connection, tokens) else return connection.send("ERR denied\n")
+  connection.send("OK {replica}\n")
   loop {
     connection.mark_idle()  // A shutdown doesn't wait for a connection that is between requests.
     line = connection.read_line(max_line_size)
-    reply = respond(protocol.parse(line)) catch e {
+    reply = respond(replica, protocol.parse(line)) catch e {
       match e {
         // The client may be speaking another protocol, so its later lines mustn't run as commands.
         Rejection(:unknown) => return connection.send("ERR unknown\n")
@@ -34,10 +40,24 @@ pub fn handle_connection(edit connection: listener.Connection) {
   }
 }
 
-fn respond(request: Request) -> Text {
+// Returns the name of the replica whose token the client sends.
+fn sign_in(edit connection: listener.Connection, tokens: config.Tokens) -> Text? {
+  connection.mark_idle()
+  line = connection.read_line(max_hello_size)
+  token = try protocol.parse_hello(line)
+  match auth_throttle.verify_token_text(connection.socket, token, tokens) {
+    :valid(replica) => replica
+    :invalid | :try_later => none
+  }
+}
+
+fn respond(replica: Str, request: Request) -> Text {
   match request {
-    :certify(transaction) => protocol.verdict_reply(
-      database.change(rules.no_caller(), (state, _) => state.certify(transaction))
+    :certify(id, transaction) => protocol.verdict_reply(
+      database.change(
+        rules.no_caller(),
+        (state, _) => state.certify(Origin { replica, id }, transaction),
+      )
     )
   }
 }

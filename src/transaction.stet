@@ -4,6 +4,10 @@ import ./key { Key, KeyRange }
 // A place in the order of commits. The first commit is 1, and 0 is the time before it.
 pub type Position = Int where 0 <= it
 
+// A transaction is known by its replica's name, and an id that the replica chooses.
+pub type TransactionId = Int where 1 <= it
+pub data Origin { replica: Text, id: TransactionId }
+
 pub type Transaction {
   pub readonly snapshot: Position,
   pub readonly reads: List<Key>,
