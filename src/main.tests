@@ -88,6 +88,90 @@ test "a transaction that can't be saved takes no number" {
   })
 }
 
+// ## Asking again
+
+test "asking again gets the same verdict, whatever has happened since" {
+  with_server(() => {
+    questions = [
+      ("CERTIFY 1 0 READ a WRITE a", "COMMITTED 1"),
+      ("CERTIFY 2 0 READ a", "CONFLICT 1 east 1 a"),
+      ("CERTIFY 3 2 READ a", "REFUSED too_new 1"),
+    ]
+    for (request, verdict) in questions { expect send("east", request) == verdict }
+
+    expect send("west", "CERTIFY 1 1 WRITE a") == "COMMITTED 2"
+    lose_power_and_restart()
+    for (request, verdict) in questions { expect send("east", request) == verdict }
+  })
+}
+
+test "an id can't be used for a different transaction" {
+  with_server(() => {
+    expect send("east", "CERTIFY 1 0 READ a RANGE c e WRITE b DATA x") == "COMMITTED 1"
+    for different in [
+      "1 READ a RANGE c e WRITE b DATA x",
+      "0 READ b RANGE c e WRITE a DATA x",
+      "0 READ a RANGE c * WRITE b DATA x",
+      "0 READ a RANGE * e WRITE b DATA x",
+      "0 READ a RANGE c e WRITE b DATA y",
+      "0 READ a RANGE c e WRITE b",
+    ] {
+      expect send("east", "CERTIFY 1 {different}") == "ERR id_reused"
+    }
+
+    reworded = "CERTIFY 1 0 WRITE b RANGE d e READ a RANGE c d READ a DATA x"
+    expect send("east", reworded) == "COMMITTED 1"
+  })
+}
+
+test "a forgotten id is never certified again" {
+  with_server(() => {
+    expect send("east", "CERTIFY 1 0 WRITE a") == "COMMITTED 1"
+    expect send("east", "CERTIFY 3 0 WRITE a") == "COMMITTED 2"
+    for request in ["FORGET 2", "FORGET 1"] { expect send("east", request) == "OK" }
+
+    lose_power_and_restart()
+    expect send("east", "CERTIFY 1 0 WRITE a") == "ERR forgotten"
+    expect send("east", "CERTIFY 2 0 WRITE a") == "ERR forgotten"
+    expect send("east", "CERTIFY 3 0 WRITE a") == "COMMITTED 2"
+    expect send("west", "CERTIFY 1 0 WRITE a") == "COMMITTED 3"
+  })
+}
+
+test "a retry that races the first try commits once" {
+  with_server(() => {
+    connect("retry", "east")
+    replies = simulate(only: [], () => {
+      tasks.map(["east", "retry"], connection => send(connection, "CERTIFY 1 0 WRITE a"))
+    })
+
+    expect replies == ["COMMITTED 1", "COMMITTED 1"]
+    expect send("east", "CERTIFY 2 0 WRITE a") == "COMMITTED 2"
+  })
+}
+
+// This runs many times, each with a different fault inside `simulate`: a crash, a power loss, a
+// full disk or a failed sync, at each write and sync in turn.
+test "whatever fails, a verdict that was given stands, and one of two rivals commits" {
+  with_server(() => {
+    request = "CERTIFY 1 0 READ a WRITE a"
+    rivals = ["east", "west"]
+    first_replies = simulate(() => tasks.map(rivals, replica => send(replica, request)))
+
+    reconnect_all()
+    verdicts = tasks.map(rivals, replica => send(replica, request))
+    expect verdicts == ["COMMITTED 1", "CONFLICT 1 east 1 a"]
+      or verdicts == ["CONFLICT 1 west 1 a", "COMMITTED 1"]
+    for i, reply in first_replies {
+      expect reply == verdicts[i] or reply is "" | "ERR full" | "ERR unsure"
+    }
+
+    lose_power_and_restart()
+    expect tasks.map(rivals, replica => send(replica, request)) == verdicts
+    expect send("north", "CERTIFY 1 0 WRITE b") == "COMMITTED 2"
+  })
+}
+
 // ## Connections
 
 test "a client without a token is turned away, and its later lines aren't run" {

@@ -6,7 +6,9 @@ import ./transaction { Position, Transaction, TransactionId }
 
 const no_bound = "*"
 
-pub type Request = | certify(id: TransactionId, transaction: Transaction)
+pub type Request =
+  | certify(id: TransactionId, transaction: Transaction)
+  | forget(through: TransactionId)
 
 // ## Requests
 
@@ -21,7 +23,8 @@ pub fn parse(line: [u8]) -> Request {
   match words[..] {
     ["CERTIFY", id, snapshot, ..] =>
       :certify(parse_id(id), parse_transaction(parse_position(snapshot), words[3..]))
-    ["CERTIFY", ..] => fail Rejection.bad
+    ["FORGET", through] => :forget(parse_id(through))
+    ["CERTIFY" | "FORGET", ..] => fail Rejection.bad
     else => fail Rejection.unknown
   }
 }

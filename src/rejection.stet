@@ -1,4 +1,6 @@
 // Why a request was turned down. It changed nothing, and the client gets "ERR" and the case's name.
 pub type Rejection =
-  | unknown  // There's no such command.
-  | bad      // An argument is missing, malformed or out of range.
+  | unknown    // There's no such command.
+  | bad        // An argument is missing, malformed or out of range.
+  | id_reused  // The id belongs to a different transaction.
+  | forgotten  // The replica has said that it's finished with this id.

@@ -2,9 +2,13 @@
 import server/saved_state
 import server/store
 import ./history { History, Verdict }
-import ./transaction { Origin, Transaction }
+import ./transaction { Origin, Transaction, TransactionId }
+import ./verdicts { Verdicts }
 
-pub type State { pub readonly history: History = History() }
+pub type State {
+  pub readonly history: History = History(),
+  pub readonly verdicts: Verdicts = Verdicts(),
+}
 
 pub State is store.Tables
 
@@ -15,9 +19,21 @@ pub State is saved_state.Stored {
   fn rules(before: State, after: State, edit tx: saved_state.Tx) {
     commits_are_fixed = after.history.commits.all_old_rows(before.history.commits, _ => false)
     tx.guard_rule("a commit is never changed", commits_are_fixed)
+
+    verdicts_are_fixed = after.verdicts.given.all_old_rows(before.verdicts.given, _ => false)
+    tx.guard_rule("a verdict is never changed", verdicts_are_fixed)
   }
 }
 
 pub fn State.certify(edit self, origin: Origin, transaction: Transaction) -> Verdict {
-  @history.certify(origin, transaction)
+  fingerprint = transaction.fingerprint()
+  if @verdicts.recall(origin, fingerprint) is some(verdict) { return verdict }
+
+  verdict = @history.certify(origin, transaction)
+  @verdicts.remember(origin, fingerprint, verdict)
+  verdict
+}
+
+pub fn State.forget(edit self, replica: Str, through: TransactionId) {
+  @verdicts.forget(replica, through)
 }

@@ -53,12 +53,15 @@ fn sign_in(edit connection: listener.Connection, tokens: config.Tokens) -> Text?
 
 fn respond(replica: Str, request: Request) -> Text {
   match request {
-    :certify(id, transaction) => protocol.verdict_reply(
-      database.change(
-        rules.no_caller(),
-        (state, _) => state.certify(Origin { replica, id }, transaction),
-      )
-    )
+    :certify(id, transaction) => {
+      origin = Origin { replica, id }
+      verdict = database.change(rules.no_caller(), (state, _) => state.certify(origin, transaction))
+      protocol.verdict_reply(verdict)
+    }
+    :forget(through) => {
+      database.change(rules.no_caller(), (state, _) => state.forget(replica, through))
+      "OK"
+    }
   }
 }
 

@@ -1,4 +1,5 @@
 // What a replica submits to be certified.
+import sha256
 import ./key { Key, KeyRange }
 
 // A place in the order of commits. The first commit is 1, and 0 is the time before it.
@@ -7,6 +8,9 @@ pub type Position = Int where 0 <= it
 // A transaction is known by its replica's name, and an id that the replica chooses.
 pub type TransactionId = Int where 1 <= it
 pub data Origin { replica: Text, id: TransactionId }
+pub Origin is Ordered
+
+pub type Fingerprint = [u8; 32]
 
 pub type Transaction {
   pub readonly snapshot: Position,
@@ -32,6 +36,17 @@ pub fn Transaction.new(
     writes: sorted_once(writes),
     payload,
   }
+}
+
+// Tells a repeat of a transaction from another one under the same id. Fingerprints are saved, so a
+// change to how they're made would turn away the repeats that span an upgrade.
+pub fn Transaction.fingerprint(self) -> Fingerprint {
+  var text = "{@snapshot}"
+  for read in @reads { text.add(" READ {read}") }
+  for range in @ranges { text.add(" RANGE {range.start} {range.end else ""}") }
+  for write in @writes { text.add(" WRITE {write}") }
+  if @payload is some(payload) { text.add(" DATA {payload}") }
+  sha256.sha256(text)
 }
 
 fn sorted_once(take keys: List<Key>) -> List<Key> {

@@ -1,0 +1,40 @@
+// The verdicts that have been given, so that asking again gets the same one. They outlast the
+// history, since a replica that lost a reply mustn't be told that a commit of its own is too old.
+import server/store
+import ./history { Verdict }
+import ./rejection { Rejection }
+import ./transaction { Fingerprint, Origin, TransactionId }
+
+pub data Given { fingerprint: Fingerprint, verdict: Verdict }
+
+pub type Verdicts {
+  pub readonly given: store.Table<Origin, Given> = store.Table(),
+
+  // Each replica has finished with its transactions up to this id.
+  pub readonly forgotten: store.Table<Text, TransactionId> = store.Table(),
+}
+
+pub Verdicts is store.Tables
+
+pub fn Verdicts.new() -> Verdicts { Verdicts {} }
+
+pub fn Verdicts.is_forgotten(self, origin: Origin) -> Bool {
+  @forgotten.get(origin.replica) is some(through) and origin.id <= through
+}
+
+// Returns the verdict that this transaction was given, or none if its id is unused.
+pub fn Verdicts.recall(self, origin: Origin, fingerprint: Fingerprint) -> Verdict? {
+  if @is_forgotten(origin) { fail Rejection.forgotten }
+  given = try @given.get(origin)
+  if given.fingerprint != fingerprint { fail Rejection.id_reused }
+  given.verdict
+}
+
+pub fn Verdicts.remember(edit self, origin: Origin, fingerprint: Fingerprint, verdict: Verdict) {
+  @given.insert(origin, Given { fingerprint, verdict })
+}
+
+// Retires the replica's ids up to `through`, whether or not they were used.
+pub fn Verdicts.forget(edit self, replica: Str, through: TransactionId) {
+  if not @is_forgotten(Origin { replica, id: through }) { @forgotten.put(replica, through) }
+}
