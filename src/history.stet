@@ -1,9 +1,21 @@
 // The commits in their one order, and the decision whether a transaction may join them.
 import server/store
 import ./key { Key, KeyRange }
+import ./rejection { Rejection }
 import ./transaction { Origin, Position, Transaction }
 
-pub data Commit { origin: Origin, writes: List<Key>, payload: Text? }
+pub data Commit {
+  origin: Origin,
+  after: Position,  // It can be applied once this commit and all those before it have been.
+  writes: List<Key>,
+  payload: Text?,
+}
+
+// Consecutive commits with their numbers, and the latest commit at the time.
+pub data Page { commits: List<(Position, Commit)>, head: Position }
+
+// A page ends once it has this many commits, or this many bytes of keys and payloads.
+pub data PageLimits { commits: Size = 1_000, bytes: Size = 1 << 20 }
 
 // A commit after a transaction's snapshot, and a key that it wrote and the transaction read.
 pub data Conflict { number: Position, origin: Origin, key: Key }
@@ -30,6 +42,8 @@ pub type History {
 pub History is store.Tables
 
 pub fn History.new() -> History { History {} }
+
+// ## Certifying
 
 pub fn History.certify(edit self, origin: Origin, transaction: Transaction) -> Verdict {
   if transaction.snapshot > @head { return :too_new(@head) }
@@ -77,12 +91,40 @@ fn History.conflict_at(self, key: Key) -> Conflict {
 }
 
 fn History.append(edit self, origin: Origin, transaction: Transaction) {
+  after = @last_write_of(transaction.writes)
   @head += 1
   @commits.insert(@head, Commit {
     origin,
+    after,
     writes: transaction.writes,
     payload: transaction.payload,
   })
 
   for key in transaction.writes { @last_writes.put(key, @head) }
+}
+
+// Returns the latest commit that wrote any of the keys.
+fn History.last_write_of(self, keys: [Key]) -> Position {
+  var latest: Position = 0
+  for key in keys {
+    if @last_writes.get(key) is some(number) { latest = max(latest, number) }
+  }
+
+  latest
+}
+
+// ## Fetching
+
+pub fn History.page_after(self, position: Position, limits: PageLimits = PageLimits {}) -> Page {
+  if position > @head { fail Rejection.too_new }
+
+  var commits = List<(Position, Commit)>(), bytes = 0
+  while position + commits.size < @head and commits.size < limits.commits and bytes < limits.bytes {
+    number = position + commits.size + 1
+    commit = @commits.get(number) else panic("the retained history has no gaps")
+    bytes += commit.writes.sum(key => key.size) + (commit.payload?.size else 0)
+    commits.push((number, commit))
+  }
+
+  Page { commits, head: @head }
 }

@@ -55,3 +55,21 @@ test "a range may be open at either end" {
   expect history.submit(Transaction(0, ranges: [KeyRange { end: "n" }])) == "conflict 1 m"
   expect history.submit(Transaction(0, ranges: [KeyRange { end: "m" }])) == "committed 2"
 }
+
+test "a commit waits only for the latest one that wrote any of its keys" {
+  var history = history_of(["a", "b", "a", "c"])
+  _ = history.submit(Transaction(4, reads: ["c"], writes: ["a", "b", "d"]))
+  expect history.page_after(0).commits.map(((_, commit)) => commit.after) == [0, 0, 1, 0, 3]
+}
+
+fn numbers_in(page: Page) -> List<Int> { page.commits.map(((number, _)) => Int(number)) }
+
+test "a page ends at either limit, but has room for one commit of any size" {
+  history = history_of(["aa", "bb", "cc", "dd"])
+  expect numbers_in(history.page_after(1)) == [2, 3, 4]
+  expect numbers_in(history.page_after(1, PageLimits { commits: 2 })) == [2, 3]
+  expect numbers_in(history.page_after(0, PageLimits { bytes: 4 })) == [1, 2]
+  expect numbers_in(history.page_after(0, PageLimits { bytes: 1 })) == [1]
+  expect history.page_after(4).commits.is_empty()
+  expect history.page_after(5) fails :too_new
+}

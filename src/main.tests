@@ -1,7 +1,7 @@
 // These tests run the real main on a simulated network, disk and clock.
 import tasks
 import server/scenarios {
-  checkpoint, close, power_loss, send_sigterm, set_disk_fault, start, write_bytes,
+  checkpoint, close, power_loss, send_sigterm, set_disk_fault, start, wait, write_bytes,
 }
 
 with scenarios
@@ -169,6 +169,44 @@ test "whatever fails, a verdict that was given stands, and one of two rivals com
     lose_power_and_restart()
     expect tasks.map(rivals, replica => send(replica, request)) == verdicts
     expect send("north", "CERTIFY 1 0 WRITE b") == "COMMITTED 2"
+  })
+}
+
+// ## Fetching
+
+test "every replica fetches the same commits, with their hints, and no rejected transaction" {
+  with_server(() => {
+    expect send("east", "CERTIFY 1 0 WRITE b WRITE a DATA a=1,b=1") == "COMMITTED 1"
+    expect send("west", "CERTIFY 1 0 READ a WRITE c") == "CONFLICT 1 east 1 a"
+    expect send("west", "CERTIFY 2 0 WRITE c") == "COMMITTED 2"
+    expect send("north", "CERTIFY 1 2 READ c WRITE a") == "COMMITTED 3"
+
+    lose_power_and_restart()
+    for replica in replicas {
+      expect send(replica, "FETCH 0") == """
+        COMMITS 3 3
+        1 east 1 AFTER 0 WRITE a WRITE b DATA a=1,b=1
+        2 west 2 AFTER 0 WRITE c
+        3 north 1 AFTER 1 WRITE a
+        """
+    }
+
+    expect send("east", "FETCH 3") == "COMMITS 0 3"
+    expect send("east", "FETCH 4") == "ERR too_new"
+  })
+}
+
+test "a commit can't be fetched until it's on disk" {
+  with_server(() => {
+    set_disk_fault(:slow(2s))
+    replies = tasks.all(
+      () => send("east", "CERTIFY 1 0 WRITE a"),
+      () => {
+        wait(1s)
+        send("west", "FETCH 0")
+      },
+    )
+    expect replies == ("COMMITTED 1", "COMMITS 0 0")
   })
 }
 

@@ -1,5 +1,5 @@
 // Parses requests and writes replies. README.md describes the protocol.
-import ./history { Conflict, Verdict }
+import ./history { Conflict, Page, Verdict }
 import ./key { Key, KeyRange }
 import ./rejection { Rejection }
 import ./transaction { Position, Transaction, TransactionId }
@@ -9,6 +9,7 @@ const no_bound = "*"
 pub type Request =
   | certify(id: TransactionId, transaction: Transaction)
   | forget(through: TransactionId)
+  | fetch(after: Position)
 
 // ## Requests
 
@@ -24,7 +25,8 @@ pub fn parse(line: [u8]) -> Request {
     ["CERTIFY", id, snapshot, ..] =>
       :certify(parse_id(id), parse_transaction(parse_position(snapshot), words[3..]))
     ["FORGET", through] => :forget(parse_id(through))
-    ["CERTIFY" | "FORGET", ..] => fail Rejection.bad
+    ["FETCH", after] => :fetch(parse_position(after))
+    ["CERTIFY" | "FORGET" | "FETCH", ..] => fail Rejection.bad
     else => fail Rejection.unknown
   }
 }
@@ -96,4 +98,15 @@ pub fn verdict_reply(verdict: Verdict) -> Text {
       "CONFLICT {number} {origin.replica} {origin.id} {key}"
     :too_new(head) => "REFUSED too_new {head}"
   }
+}
+
+pub fn page_reply(page: Page) -> Text {
+  var reply = "COMMITS {page.commits.size} {page.head}"
+  for (number, commit) in page.commits {
+    reply.add("\n{number} {commit.origin.replica} {commit.origin.id} AFTER {commit.after}")
+    for key in commit.writes { reply.add(" WRITE {key}") }
+    if commit.payload is some(payload) { reply.add(" DATA {payload}") }
+  }
+
+  reply
 }

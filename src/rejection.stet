@@ -4,3 +4,4 @@ pub type Rejection =
   | bad        // An argument is missing, malformed or out of range.
   | id_reused  // The id belongs to a different transaction.
   | forgotten  // The replica has said that it's finished with this id.
+  | too_new    // The position is past the latest commit.

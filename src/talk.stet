@@ -1,4 +1,5 @@
-// Handles one connection. A change gets its reply only once it's safely on disk.
+// Handles one connection. A change gets its reply only once it's safely on disk, and a fetch sees
+// only what's on disk.
 import error
 import net
 import tasks
@@ -62,6 +63,7 @@ fn respond(replica: Str, request: Request) -> Text {
       database.change(rules.no_caller(), (state, _) => state.forget(replica, through))
       "OK"
     }
+    :fetch(after) => protocol.page_reply(database.state().history.page_after(after))
   }
 }
 
