@@ -23,7 +23,8 @@ pub data Conflict { number: Position, origin: Origin, key: Key }
 pub type Verdict =
   | committed(number: Position)
   | conflict(Conflict)
-  | too_new(head: Position)  // The snapshot includes commits that were never made here.
+  | too_old(floor: Position)  // The commits just after the snapshot have been trimmed.
+  | too_new(head: Position)   // The snapshot includes commits that were never made here.
 
 data WriteIndexes { number: store.Index<Position> }
 
@@ -32,7 +33,8 @@ WriteIndexes is store.Indexes<Key, Position> {
 }
 
 pub type History {
-  pub readonly head: Position = 0,  // the latest commit
+  pub readonly floor: Position = 0,  // The commits up to here have been trimmed.
+  pub readonly head: Position = 0,   // the latest commit
   pub readonly commits: store.Table<Position, Commit> = store.Table(),
 
   // The latest commit that wrote each key.
@@ -43,9 +45,16 @@ pub History is store.Tables
 
 pub fn History.new() -> History { History {} }
 
+// Fails unless a replica could carry on from this position.
+pub fn History.check_retained(self, position: Position) {
+  if position < @floor { fail Rejection.too_old }
+  if position > @head { fail Rejection.too_new }
+}
+
 // ## Certifying
 
 pub fn History.certify(edit self, origin: Origin, transaction: Transaction) -> Verdict {
+  if transaction.snapshot < @floor { return :too_old(@floor) }
   if transaction.snapshot > @head { return :too_new(@head) }
   if @find_stale_read(transaction) is some(key) { return :conflict(@conflict_at(key)) }
   @append(origin, transaction)
@@ -103,9 +112,10 @@ fn History.append(edit self, origin: Origin, transaction: Transaction) {
   for key in transaction.writes { @last_writes.put(key, @head) }
 }
 
-// Returns the latest commit that wrote any of the keys.
+// Returns the latest commit that wrote any of the keys, or the floor if no retained one did. Every
+// member has applied the floor already, so waiting for it delays nobody.
 fn History.last_write_of(self, keys: [Key]) -> Position {
-  var latest: Position = 0
+  var latest = @floor
   for key in keys {
     if @last_writes.get(key) is some(number) { latest = max(latest, number) }
   }
@@ -116,7 +126,7 @@ fn History.last_write_of(self, keys: [Key]) -> Position {
 // ## Fetching
 
 pub fn History.page_after(self, position: Position, limits: PageLimits = PageLimits {}) -> Page {
-  if position > @head { fail Rejection.too_new }
+  @check_retained(position)
 
   var commits = List<(Position, Commit)>(), bytes = 0
   while position + commits.size < @head and commits.size < limits.commits and bytes < limits.bytes {
@@ -127,4 +137,13 @@ pub fn History.page_after(self, position: Position, limits: PageLimits = PageLim
   }
 
   Page { commits, head: @head }
+}
+
+// ## Trimming
+
+// Gives up the commits through this position.
+pub fn History.trim(edit self, through: Position) {
+  require @floor <= through <= @head
+
+  @floor = through
 }

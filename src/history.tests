@@ -11,6 +11,7 @@ fn History.submit(edit self, transaction: Transaction) -> Text {
   match @certify(Origin { replica: "east", id: 1 }, transaction) {
     :committed(number) => "committed {number}"
     :conflict(conflict) => "conflict {conflict.number} {conflict.key}"
+    :too_old(floor) => "too_old {floor}"
     :too_new(head) => "too_new {head}"
   }
 }
@@ -72,4 +73,14 @@ test "a page ends at either limit, but has room for one commit of any size" {
   expect numbers_in(history.page_after(0, PageLimits { bytes: 1 })) == [1]
   expect history.page_after(4).commits.is_empty()
   expect history.page_after(5) fails :too_new
+}
+
+test "a snapshot at the floor is still checked, and an older one is refused" {
+  var history = history_of(["a", "b", "c"])
+  history.trim(2)
+  expect history.submit(Transaction(1, writes: ["z"])) == "too_old 2"
+  expect history.submit(Transaction(2, reads: ["c"])) == "conflict 3 c"
+  expect history.submit(Transaction(2, reads: ["b"], writes: ["a"])) == "committed 4"
+  expect history.page_after(2).commits.map(((_, commit)) => commit.after) == [0, 2]
+  expect history.page_after(1) fails :too_old
 }

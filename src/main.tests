@@ -10,11 +10,12 @@ const replicas: List<Text> = ["east", "west", "north"]
 
 fn token_of(replica: Str) -> Text { "{replica}-0123456789abcdef" }
 
-// Starts the server, and gives each replica a connection under its own name.
+// Starts the server, and has each replica join, on a connection under its own name.
 fn with_server(scenario: fn()) {
   tokens = replicas.map(replica => "{replica}:{token_of(replica)}").join(",")
   scenarios.run(main, settings: ["--listen", "127.0.0.1:8090", "TOKENS={tokens}"], () => {
     connect_all()
+    for replica in replicas { expect send(replica, "JOIN 0") == "OK" }
     scenario()
   })
 }
@@ -207,6 +208,73 @@ test "a commit can't be fetched until it's on disk" {
       },
     )
     expect replies == ("COMMITTED 1", "COMMITS 0 0")
+  })
+}
+
+// ## Trimming
+
+// East commits this many transactions, each of which writes the key a.
+fn commit_some(count: Int) {
+  for id in 1..=count {
+    expect send("east", "CERTIFY {id} 0 WRITE a") == "COMMITTED {id}"
+  }
+}
+
+test "history is trimmed up to the slowest member, and an older snapshot is refused" {
+  with_server(() => {
+    commit_some(3)
+    for replica in ["east", "west"] { expect send(replica, "ACK 3") == "OK" }
+    expect send("north", "FETCH 0").starts_with("COMMITS 3 3\n")
+
+    for request in ["ACK 2", "ACK 1"] { expect send("north", request) == "OK" }
+    expect send("north", "ACK 4") == "ERR too_new"
+    lose_power_and_restart()
+    expect send("west", "STATUS") == "STATUS 3 2 3\neast 3\nnorth 2\nwest 3"
+    expect send("north", "FETCH 1") == "ERR too_old"
+    expect send("north", "FETCH 2") == "COMMITS 1 3\n3 east 3 AFTER 2 WRITE a"
+    expect send("north", "CERTIFY 1 1 READ b") == "REFUSED too_old 2"
+    expect send("north", "CERTIFY 2 2 READ a") == "CONFLICT 3 east 3 a"
+  })
+}
+
+test "a replica that leaves holds nothing back, and can join again within the retained history" {
+  with_server(() => {
+    commit_some(3)
+    for replica in ["east", "west"] { expect send(replica, "ACK 2") == "OK" }
+    expect send("north", "LEAVE") == "OK"
+    expect send("north", "STATUS") == "STATUS 2 2 3\neast 2\nwest 2"
+    expect send("north", "ACK 3") == "ERR not_joined"
+    expect send("north", "CERTIFY 1 3 WRITE b") == "ERR not_joined"
+
+    expect send("north", "JOIN 1") == "ERR too_old"
+    expect send("north", "JOIN 4") == "ERR too_new"
+    expect send("north", "JOIN 3") == "OK"
+    expect send("north", "CERTIFY 1 3 WRITE b") == "COMMITTED 4"
+  })
+}
+
+test "a verdict outlasts the history, and its replica's leaving" {
+  with_server(() => {
+    commit_some(1)
+    for replica in replicas { expect send(replica, "ACK 1") == "OK" }
+    for request in ["ACK 1", "LEAVE", "JOIN 1"] {
+      expect send("east", request) == "OK"
+      expect send("east", "CERTIFY 1 0 WRITE a") == "COMMITTED 1"
+    }
+  })
+}
+
+test "a join that races a trim is either refused or keeps its history" {
+  with_server(() => {
+    commit_some(1)
+    for replica in ["west", "north"] { expect send(replica, "LEAVE") == "OK" }
+    (joined, _) = simulate(only: [], () => {
+      tasks.all(() => send("west", "JOIN 0"), () => send("east", "ACK 1"))
+    })
+
+    fetched = send("west", "FETCH 0")
+    expect (joined, fetched) == ("OK", "COMMITS 1 1\n1 east 1 AFTER 0 WRITE a")
+      or (joined, fetched) == ("ERR too_old", "ERR too_old")
   })
 }
 

@@ -2,6 +2,7 @@
 import ./history { Conflict, Page, Verdict }
 import ./key { Key, KeyRange }
 import ./rejection { Rejection }
+import ./state { State }
 import ./transaction { Position, Transaction, TransactionId }
 
 const no_bound = "*"
@@ -10,6 +11,10 @@ pub type Request =
   | certify(id: TransactionId, transaction: Transaction)
   | forget(through: TransactionId)
   | fetch(after: Position)
+  | join(Position)
+  | acknowledge(Position)
+  | leave
+  | status
 
 // ## Requests
 
@@ -26,7 +31,11 @@ pub fn parse(line: [u8]) -> Request {
       :certify(parse_id(id), parse_transaction(parse_position(snapshot), words[3..]))
     ["FORGET", through] => :forget(parse_id(through))
     ["FETCH", after] => :fetch(parse_position(after))
-    ["CERTIFY" | "FORGET" | "FETCH", ..] => fail Rejection.bad
+    ["JOIN", position] => :join(parse_position(position))
+    ["ACK", position] => :acknowledge(parse_position(position))
+    ["LEAVE"] => :leave
+    ["STATUS"] => :status
+    ["CERTIFY" | "FORGET" | "FETCH" | "JOIN" | "ACK" | "LEAVE" | "STATUS", ..] => fail Rejection.bad
     else => fail Rejection.unknown
   }
 }
@@ -96,6 +105,7 @@ pub fn verdict_reply(verdict: Verdict) -> Text {
     :committed(number) => "COMMITTED {number}"
     :conflict(Conflict { number, origin, key }) =>
       "CONFLICT {number} {origin.replica} {origin.id} {key}"
+    :too_old(floor) => "REFUSED too_old {floor}"
     :too_new(head) => "REFUSED too_new {head}"
   }
 }
@@ -107,6 +117,13 @@ pub fn page_reply(page: Page) -> Text {
     for key in commit.writes { reply.add(" WRITE {key}") }
     if commit.payload is some(payload) { reply.add(" DATA {payload}") }
   }
+
+  reply
+}
+
+pub fn status_reply(state: State) -> Text {
+  var reply = "STATUS {state.members.size()} {state.history.floor} {state.history.head}"
+  for member in state.members.all() { reply.add("\n{member.key()} {member.value()}") }
 
   reply
 }

@@ -2,12 +2,16 @@
 import server/saved_state
 import server/store
 import ./history { History, Verdict }
-import ./transaction { Origin, Transaction, TransactionId }
+import ./rejection { Rejection }
+import ./transaction { Origin, Position, Transaction, TransactionId }
 import ./verdicts { Verdicts }
 
 pub type State {
   pub readonly history: History = History(),
   pub readonly verdicts: Verdicts = Verdicts(),
+
+  // The replicas that history is kept for. Each needs only the commits after its position.
+  pub readonly members: store.Table<Text, Position> = store.Table(),
 }
 
 pub State is store.Tables
@@ -22,12 +26,20 @@ pub State is saved_state.Stored {
 
     verdicts_are_fixed = after.verdicts.given.all_old_rows(before.verdicts.given, _ => false)
     tx.guard_rule("a verdict is never changed", verdicts_are_fixed)
+
+    members_can_catch_up = after.members.all()
+      .values()
+      .all(position => { after.history.floor <= position <= after.history.head })
+    tx.guard_rule("history that a member needs is never trimmed", members_can_catch_up)
   }
 }
+
+// ## Transactions
 
 pub fn State.certify(edit self, origin: Origin, transaction: Transaction) -> Verdict {
   fingerprint = transaction.fingerprint()
   if @verdicts.recall(origin, fingerprint) is some(verdict) { return verdict }
+  if not @members.has(origin.replica) { fail Rejection.not_joined }
 
   verdict = @history.certify(origin, transaction)
   @verdicts.remember(origin, fingerprint, verdict)
@@ -36,4 +48,30 @@ pub fn State.certify(edit self, origin: Origin, transaction: Transaction) -> Ver
 
 pub fn State.forget(edit self, replica: Str, through: TransactionId) {
   @verdicts.forget(replica, through)
+}
+
+// ## Members
+
+// A member may join again, as after a restart or a restore, and that can move its position back.
+pub fn State.join(edit self, replica: Str, position: Position) {
+  @history.check_retained(position)
+  @members.put(replica, position)
+  @trim()
+}
+
+// An acknowledgment that arrives after a later one changes nothing.
+pub fn State.acknowledge(edit self, replica: Str, position: Position) {
+  current = @members.get(replica) else fail Rejection.not_joined
+  if position > current { @join(replica, position) }
+}
+
+// Its verdicts stay, or it could join again and commit a transaction for a second time.
+pub fn State.leave(edit self, replica: Str) {
+  @members.remove(replica)
+  @trim()
+}
+
+// With no members nothing is trimmed, so the last to leave can come back.
+fn State.trim(edit self) {
+  if @members.all().values().min() is some(slowest) { @history.trim(slowest) }
 }

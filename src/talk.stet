@@ -9,7 +9,7 @@ import server/listener
 import server/rules
 import ./protocol { Request }
 import ./rejection { Rejection }
-import ./state { database }
+import ./state { database, State }
 import ./transaction { Origin }
 
 const max_hello_size = 1_024
@@ -59,12 +59,23 @@ fn respond(replica: Str, request: Request) -> Text {
       verdict = database.change(rules.no_caller(), (state, _) => state.certify(origin, transaction))
       protocol.verdict_reply(verdict)
     }
-    :forget(through) => {
-      database.change(rules.no_caller(), (state, _) => state.forget(replica, through))
-      "OK"
-    }
+    :forget(through) => save_progress(state => state.forget(replica, through))
+    :join(position) => save_progress(state => state.join(replica, position))
+    :acknowledge(position) => save_progress(state => state.acknowledge(replica, position))
+    :leave => save_progress(state => state.leave(replica))
+    :status => protocol.status_reply(database.state())
     :fetch(after) => protocol.page_reply(database.state().history.page_after(after))
   }
+}
+
+// These changes are what lets a full server make room, so they have to work when it's full.
+fn save_progress(apply: pure fn(edit State) fails Rejection uses nothing) -> Text {
+  database.change(rules.no_caller(), (state, tx) => {
+    tx.allow_when_full()
+    apply(edit state)
+  })
+
+  "OK"
 }
 
 fn unsaved_reply(failure: error.Error) -> Text {
