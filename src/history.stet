@@ -141,9 +141,27 @@ pub fn History.page_after(self, position: Position, limits: PageLimits = PageLim
 
 // ## Trimming
 
-// Gives up the commits through this position.
+// Gives up the commits through this position. Their rows stay until they are swept.
 pub fn History.trim(edit self, through: Position) {
   require @floor <= through <= @head
 
   @floor = through
+}
+
+pub fn History.has_rows_to_sweep(self) -> Bool {
+  not @trimmed_commits(1).is_empty() or not @trimmed_writes(1).is_empty()
+}
+
+// Removes up to `limit` trimmed rows from each table.
+pub fn History.sweep(edit self, limit: Size) {
+  for number in @trimmed_commits(limit) { @commits.remove(number) }
+  for key in @trimmed_writes(limit) { @last_writes.remove(key) }
+}
+
+fn History.trimmed_commits(self, limit: Size) -> List<Position> {
+  @commits.all().through(@floor).limit(limit).keys()
+}
+
+fn History.trimmed_writes(self, limit: Size) -> List<Key> {
+  @last_writes.all_by(it => it.number).through(@floor).limit(limit).keys()
 }

@@ -84,3 +84,16 @@ test "a snapshot at the floor is still checked, and an older one is refused" {
   expect history.page_after(2).commits.map(((_, commit)) => commit.after) == [0, 2]
   expect history.page_after(1) fails :too_old
 }
+
+test "sweeping goes in batches, and spares a key that was written again after the floor" {
+  var history = history_of(["a", "b", "c", "a"])
+  expect not history.has_rows_to_sweep()
+  history.trim(3)
+
+  history.sweep(2)
+  expect history.commits.all().keys() == [3, 4] and history.has_rows_to_sweep()
+  history.sweep(2)
+  expect history.commits.all().keys() == [4] and history.last_writes.all().keys() == ["a"]
+  expect not history.has_rows_to_sweep()
+  expect history.submit(Transaction(3, reads: ["a"])) == "conflict 4 a"
+}

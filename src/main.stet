@@ -11,6 +11,7 @@ import server/listener
 import server/saved_state
 import ./protocol
 import ./state { database }
+import ./sweeper
 import ./talk
 
 data Options is cli.Cli {
@@ -35,6 +36,7 @@ fn serve(address: net.Address, tokens: config.Tokens) {
     port => Console.line("listening on {address.line_with_port(port)}"),
     connection => talk.handle_connection(edit connection, tokens),
     talk.send_goodbye,
+    background: sweeper.run,
   )
   if not has_listened { tasks.quit(1) }
 }

@@ -1,7 +1,8 @@
 // These tests run the real main on a simulated network, disk and clock.
 import tasks
 import server/scenarios {
-  checkpoint, close, power_loss, send_sigterm, set_disk_fault, start, wait, write_bytes,
+  becomes_true, checkpoint, close, power_loss, send_sigterm, set_disk_fault, start, stored_rows,
+  wait, write_bytes,
 }
 
 with scenarios
@@ -259,8 +260,35 @@ test "a verdict outlasts the history, and its replica's leaving" {
     for replica in replicas { expect send(replica, "ACK 1") == "OK" }
     for request in ["ACK 1", "LEAVE", "JOIN 1"] {
       expect send("east", request) == "OK"
+      wait(2s)  // The sweeper runs in this time.
       expect send("east", "CERTIFY 1 0 WRITE a") == "COMMITTED 1"
     }
+  })
+}
+
+fn stored_row_counts() -> List<Int> {
+  ["history.commits", "history.last_writes", "verdicts.given"].map(name => stored_rows(name).size)
+}
+
+test "whatever fails, trimmed history and forgotten verdicts are removed, and nothing else is" {
+  with_server(() => {
+    commit_some(2)
+    expect send("west", "CERTIFY 1 0 WRITE b") == "COMMITTED 3"
+    for replica in ["west", "north"] { expect send(replica, "ACK 2") == "OK" }
+    expect stored_row_counts() == [3, 2, 3]
+
+    requests = ["ACK 3", "FORGET 1"]
+    simulate(() => {
+      for request in requests { _ = send("east", request) }
+      wait(2s)
+    })
+
+    reconnect_all()
+    for request in requests { expect send("east", request) == "OK" }
+    expect becomes_true(5s, () => stored_row_counts() == [1, 1, 2])
+    expect send("east", "CERTIFY 1 0 WRITE a") == "ERR forgotten"
+    expect send("east", "CERTIFY 2 0 WRITE a") == "COMMITTED 2"
+    expect send("north", "CERTIFY 1 2 RANGE * *") == "CONFLICT 3 west 1 b"
   })
 }
 

@@ -21,11 +21,21 @@ pub const database = saved_state.Database<State>.new()
 pub State is saved_state.Stored {
   // This runs after every change, and nothing is saved if a rule is broken.
   fn rules(before: State, after: State, edit tx: saved_state.Tx) {
-    commits_are_fixed = after.history.commits.all_old_rows(before.history.commits, _ => false)
-    tx.guard_rule("a commit is never changed", commits_are_fixed)
+    commits_are_fixed = after.history.commits.all_changes(
+      before.history.commits,
+      (number, _, commit) => {
+        if commit is none { number <= after.history.floor } else { number > before.history.head }
+      },
+    )
+    tx.guard_rule("a commit stays as it is until it's trimmed", commits_are_fixed)
 
-    verdicts_are_fixed = after.verdicts.given.all_old_rows(before.verdicts.given, _ => false)
-    tx.guard_rule("a verdict is never changed", verdicts_are_fixed)
+    verdicts_are_fixed = after.verdicts.given.all_changes(
+      before.verdicts.given,
+      (origin, old_row, new_row) => {
+        old_row is none or (new_row is none and after.verdicts.is_forgotten(origin))
+      },
+    )
+    tx.guard_rule("a verdict stays as it is until it's forgotten", verdicts_are_fixed)
 
     members_can_catch_up = after.members.all()
       .values()
@@ -74,4 +84,15 @@ pub fn State.leave(edit self, replica: Str) {
 // With no members nothing is trimmed, so the last to leave can come back.
 fn State.trim(edit self) {
   if @members.all().values().min() is some(slowest) { @history.trim(slowest) }
+}
+
+// ## Sweeping
+
+pub fn State.has_rows_to_sweep(self) -> Bool {
+  @history.has_rows_to_sweep() or @verdicts.has_rows_to_sweep()
+}
+
+pub fn State.sweep(edit self, limit: Size) {
+  @history.sweep(limit)
+  @verdicts.sweep(limit)
 }

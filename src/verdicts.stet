@@ -38,3 +38,20 @@ pub fn Verdicts.remember(edit self, origin: Origin, fingerprint: Fingerprint, ve
 pub fn Verdicts.forget(edit self, replica: Str, through: TransactionId) {
   if not @is_forgotten(Origin { replica, id: through }) { @forgotten.put(replica, through) }
 }
+
+pub fn Verdicts.has_rows_to_sweep(self) -> Bool { not @forgotten_origins(1).is_empty() }
+
+// Removes up to `limit` forgotten verdicts.
+pub fn Verdicts.sweep(edit self, limit: Size) {
+  for origin in @forgotten_origins(limit) { @given.remove(origin) }
+}
+
+fn Verdicts.forgotten_origins(self, limit: Size) -> List<Origin> {
+  var origins = List<Origin>()
+  for (replica, through) in @forgotten.all().to_list() {
+    rows = @given.all().from(Origin { replica, id: 1 }).through(Origin { replica, id: through })
+    origins.append(rows.limit(limit - origins.size).keys())
+  }
+
+  origins
+}

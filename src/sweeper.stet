@@ -1,0 +1,24 @@
+// Frees the rows of trimmed history and forgotten verdicts. Trimming and forgetting only move a
+// mark, so they're quick however much they cover, and no reply depends on how far this has got.
+import tasks
+import server/rules
+import ./state { database }
+
+const pause = 1s
+const batch_size = 5_000  // Transactions wait while a batch is removed.
+
+// Runs until it's canceled.
+pub fn run() {
+  while tasks.sleep(pause) is :woke {
+    sweep_all() catch e { Log.line("can't remove trimmed history: {e}") }
+  }
+}
+
+fn sweep_all() {
+  while database.state().has_rows_to_sweep() and not tasks.is_canceled() {
+    database.change(rules.no_caller(), (state, tx) => {
+      tx.allow_when_full()
+      state.sweep(batch_size)
+    })
+  }
+}
