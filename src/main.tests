@@ -212,6 +212,33 @@ test "a commit can't be fetched until it's on disk" {
   })
 }
 
+test "a fetch can wait for the next commit" {
+  with_server(() => {
+    (fetched, _) = tasks.all(
+      () => send("west", "FETCH 0 WAIT 60000"),
+      () => {
+        wait(2s)
+        expect send("east", "CERTIFY 1 1 WRITE a") == "REFUSED too_new 0"
+        wait(2s)
+        expect send("east", "CERTIFY 2 0 WRITE a") == "COMMITTED 1"
+      },
+    )
+    expect fetched == "COMMITS 1 1\n1 east 2 AFTER 0 WRITE a"
+    expect send("west", "FETCH 0 WAIT 60000") == fetched
+  })
+}
+
+test "a fetch stops waiting when its time is up, or the next request arrives" {
+  with_server(() => {
+    expect send("west", "FETCH 0 WAIT 15000") == ""
+    expect write_bytes("west", "", 10s).bytes() == "COMMITS 0 0\n"
+
+    expect send("west", "FETCH 0 WAIT 60000") == ""
+    expect send("west", "ACK 0") == "COMMITS 0 0\nOK"
+    expect send("west", "FETCH 1 WAIT 60000") == "ERR too_new"
+  })
+}
+
 // ## Trimming
 
 // East commits this many transactions, each of which writes the key a.
@@ -345,9 +372,10 @@ test "a transaction that's cut off isn't certified, since some of its reads may 
   })
 }
 
-test "a shutdown doesn't wait for an idle replica" {
+test "a shutdown doesn't wait for a replica that's idle, or waiting for a commit" {
   with_server(() => {
     expect send("east", "CERTIFY 1 0 WRITE a") == "COMMITTED 1"
+    expect send("west", "FETCH 1 WAIT 60000") == ""
     since = checkpoint()
     send_sigterm()
     expect since.exit_codes() == [0]

@@ -6,11 +6,12 @@ import ./state { State }
 import ./transaction { Position, Transaction, TransactionId }
 
 const no_bound = "*"
+const max_wait_ms = 60_000
 
 pub type Request =
   | certify(id: TransactionId, transaction: Transaction)
   | forget(through: TransactionId)
-  | fetch(after: Position)
+  | fetch(after: Position, wait: Duration)
   | join(Position)
   | acknowledge(Position)
   | leave
@@ -30,7 +31,8 @@ pub fn parse(line: [u8]) -> Request {
     ["CERTIFY", id, snapshot, ..] =>
       :certify(parse_id(id), parse_transaction(parse_position(snapshot), words[3..]))
     ["FORGET", through] => :forget(parse_id(through))
-    ["FETCH", after] => :fetch(parse_position(after))
+    ["FETCH", after] => :fetch(parse_position(after), 0s)
+    ["FETCH", after, "WAIT", ms] => :fetch(parse_position(after), parse_wait(ms))
     ["JOIN", position] => :join(parse_position(position))
     ["ACK", position] => :acknowledge(parse_position(position))
     ["LEAVE"] => :leave
@@ -74,6 +76,12 @@ fn parse_position(word: Str) -> Position { Position.of(parse_number(word)) else 
 
 fn parse_id(word: Str) -> TransactionId {
   TransactionId.of(parse_number(word)) else fail Rejection.bad
+}
+
+fn parse_wait(word: Str) -> Duration {
+  ms = parse_number(word)
+  if ms > max_wait_ms { fail Rejection.bad }
+  Duration.from_ms(ms)
 }
 
 fn parse_range(start: Str, end: Str) -> KeyRange {

@@ -27,5 +27,7 @@ test "a key may have 1,024 bytes" {
 
 expect parse_range("*", "b") == KeyRange { end: "b" }
 expect parse_range("b", "*") == KeyRange { start: "b" }
+expect parse("FETCH 0 WAIT 60000") == :fetch(0, 1m)
+expect parse("FETCH 0 WAIT 60001") fails :bad
 expect parse("") fails :unknown
 expect parse([0xff]) fails :unknown

@@ -7,10 +7,11 @@ import server/auth_throttle
 import server/config
 import server/listener
 import server/rules
+import server/store
 import ./protocol { Request }
 import ./rejection { Rejection }
 import ./state { database, State }
-import ./transaction { Origin }
+import ./transaction { Origin, Position }
 
 const max_hello_size = 1_024
 const max_line_size = 1 << 20
@@ -28,12 +29,13 @@ pub fn handle_connection(edit connection: listener.Connection, tokens: config.To
   loop {
     connection.mark_idle()  // A shutdown doesn't wait for a connection that is between requests.
     line = connection.read_line(max_line_size)
-    reply = respond(replica, protocol.parse(line)) catch e {
+    reply = respond(edit connection, replica, protocol.parse(line)) catch e {
       match e {
         // The client may be speaking another protocol, so its later lines mustn't run as commands.
         Rejection(:unknown) => return connection.send("ERR unknown\n")
         Rejection(reason) => "ERR {reason.name}"
         error.Error(failure) => unsaved_reply(failure)
+        listener.EndReason(reason) => fail reason
       }
     }
 
@@ -52,7 +54,7 @@ fn sign_in(edit connection: listener.Connection, tokens: config.Tokens) -> Text?
   }
 }
 
-fn respond(replica: Str, request: Request) -> Text {
+fn respond(edit connection: listener.Connection, replica: Str, request: Request) -> Text {
   match request {
     :certify(id, transaction) => {
       origin = Origin { replica, id }
@@ -64,8 +66,22 @@ fn respond(replica: Str, request: Request) -> Text {
     :acknowledge(position) => save_progress(state => state.acknowledge(replica, position))
     :leave => save_progress(state => state.leave(replica))
     :status => protocol.status_reply(database.state())
-    :fetch(after) => protocol.page_reply(database.state().history.page_after(after))
+    :fetch(after, wait) => {
+      if wait > 0s { wait_for_commit(edit connection, after, wait) }
+      protocol.page_reply(database.state().history.page_after(after))
+    }
   }
+}
+
+// Waits while the replica has every commit. Its next request ends the wait, and so does a shutdown,
+// which closes the connection.
+fn wait_for_commit(edit connection: listener.Connection, after: Position, wait: Duration) {
+  connection.mark_idle()
+  _ = connection.wait_for_input_or(
+    store.on_sync,
+    wait,
+    () => database.state().history.head != after,
+  )
 }
 
 // These changes are what lets a full server make room, so they have to work when it's full.
