@@ -14,8 +14,11 @@ pub data Commit {
 // Consecutive commits with their numbers, and the latest commit at the time.
 pub data Page { commits: List<(Position, Commit)>, head: Position }
 
-// A page ends once it has this many commits, or this many bytes of keys and payloads.
-pub data PageLimits { commits: Size = 1_000, bytes: Size = 1 << 20 }
+// About how many bytes its keys and payload take in a reply.
+fn Commit.size(self) -> Int { @writes.sum(key => key.size + 8) + (@payload?.size else 0) }
+
+// A page ends once it has this many commits, or their sizes add up to this many bytes.
+pub data PageLimits { commits: Size = 1_000, bytes: Size = 256 << 10 }
 
 // A commit after a transaction's snapshot, and a key that it wrote and the transaction read.
 pub data Conflict { number: Position, origin: Origin, key: Key }
@@ -132,7 +135,7 @@ pub fn History.page_after(self, position: Position, limits: PageLimits = PageLim
   while position + commits.size < @head and commits.size < limits.commits and bytes < limits.bytes {
     number = position + commits.size + 1
     commit = @commits.get(number) else panic("the retained history has no gaps")
-    bytes += commit.writes.sum(key => key.size) + (commit.payload?.size else 0)
+    bytes += commit.size()
     commits.push((number, commit))
   }
 

@@ -69,7 +69,7 @@ test "a page ends at either limit, but has room for one commit of any size" {
   history = history_of(["aa", "bb", "cc", "dd"])
   expect numbers_in(history.page_after(1)) == [2, 3, 4]
   expect numbers_in(history.page_after(1, PageLimits { commits: 2 })) == [2, 3]
-  expect numbers_in(history.page_after(0, PageLimits { bytes: 4 })) == [1, 2]
+  expect numbers_in(history.page_after(0, PageLimits { bytes: 20 })) == [1, 2]
   expect numbers_in(history.page_after(0, PageLimits { bytes: 1 })) == [1]
   expect history.page_after(4).commits.is_empty()
   expect history.page_after(5) fails :too_new

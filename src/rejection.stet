@@ -7,3 +7,4 @@ pub type Rejection =
   | too_new     // The position is past the latest commit.
   | too_old     // The position is before the retained history.
   | not_joined  // The replica has to be a member to do that.
+  | full        // There is no room for another transaction until replicas catch up.

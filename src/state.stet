@@ -48,10 +48,17 @@ pub State is saved_state.Stored {
 
 // ## Transactions
 
-pub fn State.certify(edit self, origin: Origin, transaction: Transaction) -> Verdict {
+// A repeat gets its verdict even if the server is full, or the replica has left.
+pub fn State.certify(
+  edit self,
+  origin: Origin,
+  transaction: Transaction,
+  is_full: Bool = false,
+) -> Verdict {
   fingerprint = transaction.fingerprint()
   if @verdicts.recall(origin, fingerprint) is some(verdict) { return verdict }
   if not @members.has(origin.replica) { fail Rejection.not_joined }
+  if is_full { fail Rejection.full }
 
   verdict = @history.certify(origin, transaction)
   @verdicts.remember(origin, fingerprint, verdict)

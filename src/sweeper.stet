@@ -5,12 +5,14 @@ import server/rules
 import ./state { database }
 
 const pause = 1s
-const batch_size = 5_000  // Transactions wait while a batch is removed.
+const batch_size = 2_000  // Transactions wait while a batch is removed.
 
 // Runs until it's canceled.
 pub fn run() {
   while tasks.sleep(pause) is :woke {
-    sweep_all() catch e { Log.line("can't remove trimmed history: {e}") }
+    sweep_all() catch e {
+      if not tasks.is_canceled() { Log.line("can't remove trimmed history: {e}") }
+    }
   }
 }
 

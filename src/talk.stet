@@ -7,14 +7,25 @@ import server/auth_throttle
 import server/config
 import server/listener
 import server/rules
+import server/slots
 import server/store
-import ./protocol { Request }
+import ./history { Verdict }
+import ./protocol
 import ./rejection { Rejection }
 import ./state { database, State }
-import ./transaction { Origin, Position }
+import ./transaction { Origin, Position, Transaction }
 
 const max_hello_size = 1_024
 const max_line_size = 1 << 20
+
+// New transactions are turned away while this much memory is still free. If they could use it all,
+// a replica that's behind couldn't fetch, and so could never let the history be trimmed.
+const memory_for_fetching = 32 << 20
+
+// A line full of short keys takes some 20 times its size in memory until it's saved, so long ones
+// take turns.
+const max_long_bytes_at_once = max_line_size
+const long_line_size = 16 << 10
 
 pub const options: listener.Options = listener.Options {
   idle_timeout: 5m,
@@ -29,7 +40,7 @@ pub fn handle_connection(edit connection: listener.Connection, tokens: config.To
   loop {
     connection.mark_idle()  // A shutdown doesn't wait for a connection that is between requests.
     line = connection.read_line(max_line_size)
-    reply = respond(edit connection, replica, protocol.parse(line)) catch e {
+    reply = respond_in_turn(edit connection, replica, line) catch e {
       match e {
         // The client may be speaking another protocol, so its later lines mustn't run as commands.
         Rejection(:unknown) => return connection.send("ERR unknown\n")
@@ -54,13 +65,22 @@ fn sign_in(edit connection: listener.Connection, tokens: config.Tokens) -> Text?
   }
 }
 
-fn respond(edit connection: listener.Connection, replica: Str, request: Request) -> Text {
-  match request {
-    :certify(id, transaction) => {
-      origin = Origin { replica, id }
-      verdict = database.change(rules.no_caller(), (state, _) => state.certify(origin, transaction))
-      protocol.verdict_reply(verdict)
-    }
+fn respond_in_turn(edit connection: listener.Connection, replica: Str, line: [u8]) -> Text {
+  if line.size < long_line_size { return respond(edit connection, replica, line) }
+  reply = slots.run_when_free_by_size(
+    "long lines",
+    line.size,
+    max_long_bytes_at_once,
+    30s,
+    () => respond(edit connection, replica, line),
+  )
+  reply else fail Rejection.full
+}
+
+fn respond(edit connection: listener.Connection, replica: Str, line: [u8]) -> Text {
+  match protocol.parse(line) {
+    :certify(id, transaction) =>
+      protocol.verdict_reply(certify(Origin { replica, id }, transaction))
     :forget(through) => save_progress(state => state.forget(replica, through))
     :join(position) => save_progress(state => state.join(replica, position))
     :acknowledge(position) => save_progress(state => state.acknowledge(replica, position))
@@ -71,6 +91,11 @@ fn respond(edit connection: listener.Connection, replica: Str, request: Request)
       protocol.page_reply(database.state().history.page_after(after))
     }
   }
+}
+
+fn certify(origin: Origin, transaction: Transaction) -> Verdict {
+  is_full = not config.has_memory_for_growth(memory_for_fetching)
+  database.change(rules.no_caller(), (state, _) => state.certify(origin, transaction, is_full))
 }
 
 // Waits while the replica has every commit. Its next request ends the wait, and so does a shutdown,

@@ -1,0 +1,205 @@
+#!/usr/bin/env python3
+"""Runs the built server, for what a simulation can't show: real sockets, real kills and real sizes.
+
+The test runner starts this in an empty folder, with the program's path in PROGRAM and a free port
+in PORT.
+"""
+import os
+import random
+import socket
+import subprocess
+import threading
+import time
+from concurrent.futures import ThreadPoolExecutor
+
+PORT = int(os.environ["PORT"])
+MAX_LINE = 1 << 20
+NAMES = [f"replica{i}" for i in range(8)]
+restarting = threading.Lock()  # Clients wait for this before they connect again.
+
+
+def token_of(name):
+    return f"{name}-0123456789abcdef"
+
+
+class Server:
+    """Runs the program in a `with` block, and expects it to stop cleanly at the end."""
+
+    def __init__(self, data, **settings):
+        self.command = [os.environ["PROGRAM"], "--listen", f"127.0.0.1:{PORT}", "--data", data]
+        tokens = ",".join(f"{name}:{token_of(name)}" for name in NAMES)
+        self.environment = {**os.environ, "TOKENS": tokens, "BACKUP_SENT": "none", **settings}
+
+    def __enter__(self):
+        self.process = subprocess.Popen(self.command, env=self.environment, stdout=subprocess.PIPE)
+        assert self.process.stdout.readline().startswith(b"listening")
+        return self
+
+    def kill_and_restart(self):
+        with restarting:
+            self.process.kill()
+            self.process.wait()
+            self.__enter__()
+
+    def __exit__(self, failure, *_):
+        self.process.terminate()
+        assert self.process.wait(20) == 0 or failure
+
+
+class Client:
+    def __init__(self, name):
+        self.socket = socket.create_connection(("127.0.0.1", PORT), timeout=60)
+        self.lines = self.socket.makefile("r", encoding="utf-8")
+        self.expect(f"HELLO {token_of(name)}", f"OK {name}")
+
+    def read(self):
+        line = self.lines.readline()
+        if not line.endswith("\n"):
+            raise ConnectionError("the server closed the connection")
+        return line[:-1]
+
+    def ask(self, request):
+        self.socket.sendall(f"{request}\n".encode())
+        return self.read()
+
+    def expect(self, request, expected):
+        reply = self.ask(request)
+        assert reply == expected, f"{request[:60]} gave {reply[:60]}, and not {expected}"
+
+    def fetch(self, after):
+        """Returns the words of each commit after this position, up to the head."""
+        commits = []
+        while True:
+            _, count, head = self.ask(f"FETCH {after + len(commits)}").split()
+            commits += [self.read().split() for _ in range(int(count))]
+            if after + len(commits) == int(head):
+                return commits
+
+
+class Replica:
+    """Keeps a copy of some counters, and adds to them. It retries until it has a verdict."""
+
+    def __init__(self, name):
+        self.name, self.client = name, Client(name)
+        self.counters, self.position, self.last_id = {}, 0, 0
+        self.client.expect("JOIN 0", "OK")
+
+    def retry(self, action):
+        while True:
+            try:
+                return action(self.client)
+            except ConnectionError:
+                with restarting:
+                    self.client = Client(self.name)
+
+    def catch_up(self):
+        for commit in self.retry(lambda client: client.fetch(self.position)):
+            number, _, _, _, _, _, key, _, value = commit
+            self.position += 1
+            assert int(number) == self.position
+            self.counters[key] = int(value)
+        self.retry(lambda client: client.expect(f"ACK {self.position}", "OK"))
+
+    def add_one(self):
+        key = f"counter{random.randrange(8)}"
+        while True:
+            self.catch_up()
+            self.last_id += 1
+            read = random.choice([f"READ {key}", f"RANGE {key} {key}x"])
+            value = self.counters.get(key, 0) + 1
+            request = f"CERTIFY {self.last_id} {self.position} {read} WRITE {key} DATA {value}"
+            verdict = self.retry(lambda client: client.ask(request))
+            self.retry(lambda client: client.expect(f"FORGET {self.last_id}", "OK"))
+            if verdict.startswith("COMMITTED"):
+                return
+            assert verdict.startswith("CONFLICT"), verdict
+
+
+def no_update_is_lost_or_repeated_through_kills():
+    additions = 60
+    with Server("counters") as server, ThreadPoolExecutor(len(NAMES)) as pool:
+        replicas = [Replica(name) for name in NAMES]
+        work = [pool.submit(lambda r=r: [r.add_one() for _ in range(additions)]) for r in replicas]
+        for progress in (10, 100, 200):
+            while max(r.position for r in replicas) < progress and not all(w.done() for w in work):
+                time.sleep(0.005)
+            server.kill_and_restart()
+
+        for each in work:
+            each.result()
+        for replica in replicas:
+            replica.catch_up()
+            assert replica.counters == replicas[0].counters
+        assert sum(replicas[0].counters.values()) == additions * len(NAMES)
+
+
+def fill_line(start, clause):
+    """Returns a request that has as many clauses as the longest line can hold."""
+    count = (MAX_LINE - len(start)) // len(clause(0))
+    return start + "".join(clause(i) for i in range(count))
+
+
+def the_largest_requests_work():
+    with Server("large") as server:
+        client = Client(NAMES[0])
+        client.expect("JOIN 0", "OK")
+        writes = fill_line("CERTIFY 1 0", lambda i: f" WRITE {i:05}")
+        client.expect(writes, "COMMITTED 1")
+        client.expect(fill_line("CERTIFY 2 1", lambda i: f" WRITE x{i:05}"), "COMMITTED 2")
+        client.expect(fill_line("CERTIFY 3 1", lambda i: f" READ {i:05}"), "COMMITTED 3")
+
+        # Each of these ranges has every key of commit 1, and none of commit 2.
+        client.expect(fill_line("CERTIFY 4 1", lambda i: f" RANGE * a{i:05}"), "COMMITTED 4")
+        apart = fill_line("CERTIFY 5 1", lambda i: f" RANGE {i:05} {i:05}x")
+        client.expect(apart, "COMMITTED 5")
+        client.expect(fill_line("CERTIFY 6 5", lambda i: f" WRITE {i:01024}"), "COMMITTED 6")
+        payload = fill_line("CERTIFY 7 6 DATA ", lambda _: "x")
+        client.expect(payload, "COMMITTED 7")
+        client.expect(payload + "x", "ERR too_long")
+
+        server.kill_and_restart()
+        client = Client(NAMES[0])
+        client.expect(writes, "COMMITTED 1")
+        commits = client.fetch(0)
+        assert commits[0][5:] == writes.split()[3:] and commits[6][5:] == payload.split()[3:]
+        client.expect("ACK 7", "OK")
+        client.expect("FETCH 6", "ERR too_old")
+
+
+def a_full_server_recovers_when_its_replicas_catch_up(data, clauses):
+    def submit(client, id, snapshot=0):
+        return client.ask(f"CERTIFY {id} {snapshot} {clauses(id)}")
+
+    def fill(first_id):
+        client = Client(NAMES[0])
+        for id in range(first_id, first_id + 1_000):
+            reply = submit(client, id)
+            if not reply.startswith("COMMITTED"):
+                return reply
+
+    with Server(data, STET_MEMORY=str(192 << 20)) as server, ThreadPoolExecutor(8) as pool:
+        client = Client(NAMES[0])
+        client.expect("JOIN 0", "OK")
+        assert submit(client, 1) == "COMMITTED 1"
+        replies = list(pool.map(fill, range(1_000, 9_000, 1_000)))
+        assert replies == ["ERR full"] * 8, replies
+        commits = client.fetch(0)
+
+        server.kill_and_restart()
+        client = Client(NAMES[0])
+        assert submit(client, 1) == "COMMITTED 1"
+        assert client.fetch(0) == commits
+        head = len(commits)
+        client.expect(f"ACK {head}", "OK")
+        deadline = time.monotonic() + 30
+        while (reply := submit(client, 2, head)) == "ERR full" and time.monotonic() < deadline:
+            time.sleep(0.2)
+        assert reply == f"COMMITTED {head + 1}", reply
+
+
+no_update_is_lost_or_repeated_through_kills()
+the_largest_requests_work()
+a_full_server_recovers_when_its_replicas_catch_up("payloads", lambda _: "DATA " + "x" * 1_000_000)
+a_full_server_recovers_when_its_replicas_catch_up(
+    "keys", lambda id: " ".join(f"WRITE {id}/{i}" for i in range(60_000))
+)
