@@ -9,13 +9,27 @@ pub type Key = Text where 1 <= it.size <= max_key_size
 pub data KeyRange { start: Text = "", end: Key? = none }
 
 pub fn KeyRange.has(self, key: Str) -> Bool {
+  claim result == not (key < @start or (@end is some(end) and end <= key))
+
   @start <= key and (if @end is some(end) { key < end } else { true })
+}
+
+pub spec fn is_covered(ranges: [KeyRange], key: Key) -> Bool {
+  any range in ranges { range.has(key) }
 }
 
 // Returns ranges that have the same keys, but are in order, and don't overlap or touch.
 pub fn merge(ranges: [KeyRange]) -> List<KeyRange> {
+  claim every key: Key { is_covered(result, key) == is_covered(ranges, key) }
+
   var merged = List<KeyRange>()
-  for range in ranges.sorted_by(range => range.start[..]) {
+  sorted = ranges.sorted_by(range => range.start[..])
+  for done, range in sorted {
+    invariant every key: Key { is_covered(merged, key) == is_covered(sorted[..done], key) }
+    invariant if merged.last() is some(last) {
+      every i in done..sorted.size { last.start <= sorted[i].start }
+    }
+
     if edit merged.last() is some(last) and last.reaches(range.start) {
       last.end = later_end(last.end, range.end)
     } else {

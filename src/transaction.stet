@@ -29,6 +29,14 @@ pub fn Transaction.new(
   take writes: List<Key> = [],
   take payload: Text? = none,
 ) -> Transaction {
+  // Nothing that the replica listed is lost, and nothing is added.
+  claim every it: Key {
+    result.has_read(it) == ((old reads).has(it) or key.is_covered(ranges, it))
+  }
+
+  claim every it: Key { result.writes.has(it) == (old writes).has(it) }
+  claim result.snapshot == snapshot and result.payload == old payload
+
   Transaction {
     snapshot,
     reads: sorted_once(reads),
@@ -36,6 +44,10 @@ pub fn Transaction.new(
     writes: sorted_once(writes),
     payload,
   }
+}
+
+pub spec fn Transaction.has_read(self, it: Key) -> Bool {
+  @reads.has(it) or key.is_covered(@ranges, it)
 }
 
 // Tells a repeat of a transaction from another one under the same id. Fingerprints are saved, so a
@@ -50,6 +62,8 @@ pub fn Transaction.fingerprint(self) -> Fingerprint {
 }
 
 fn sorted_once(take keys: List<Key>) -> List<Key> {
+  claim every it: Key { result.has(it) == (old keys).has(it) }
+
   keys.sort()
   keys.dedup()
   keys
