@@ -48,6 +48,58 @@ pub History is store.Tables
 
 pub fn History.new() -> History { History {} }
 
+// Whether this commit is retained, and wrote the key.
+pub spec fn History.wrote(self, number: Position, key: Key) -> Bool {
+  number > @floor and @commits.row(number) is some(commit) and commit.writes.has(key)
+}
+
+// The retained commits have no gaps, their hints are safe, and `last_writes` agrees with them.
+pub spec fn History.is_valid(self) -> Bool {
+  @floor <= @head
+    and @has_no_gaps()
+    and @has_safe_hints()
+    and @has_every_write()
+    and @has_only_real_writes()
+}
+
+spec fn History.has_no_gaps(self) -> Bool {
+  every number: Position {
+    if number > @floor { (@commits.row(number) is not none) == (number <= @head) }
+  }
+}
+
+// Of two commits that write the same key, the later always waits for the earlier.
+spec fn History.has_safe_hints(self) -> Bool {
+  every earlier: Position, later: Position, key: Key {
+    if earlier < later and @wrote(earlier, key) and @wrote(later, key) {
+      @commits.row(later) is some(commit) and commit.after >= earlier
+    }
+  }
+}
+
+spec fn History.has_every_write(self) -> Bool {
+  every number: Position, key: Key {
+    if @wrote(number, key) { @last_writes.row(key) is some(last) and last >= number }
+  }
+}
+
+spec fn History.has_only_real_writes(self) -> Bool {
+  every key: Key {
+    if @last_writes.row(key) is some(last) and last > @floor { @wrote(last, key) }
+  }
+}
+
+// Whether no commit after the transaction's snapshot wrote anything that it read.
+pub spec fn History.is_fresh(self, transaction: Transaction) -> Bool {
+  every number: Position, key: Key {
+    if number > transaction.snapshot and @wrote(number, key) { not transaction.has_read(key) }
+  }
+}
+
+spec fn History.is_written_since(self, key: Key, snapshot: Position) -> Bool {
+  @last_writes.row(key) is some(last) and last > snapshot
+}
+
 // Fails unless a replica could carry on from this position.
 pub fn History.check_retained(self, position: Position) {
   if position < @floor { fail Rejection.too_old }
@@ -57,6 +109,39 @@ pub fn History.check_retained(self, position: Position) {
 // ## Certifying
 
 pub fn History.certify(edit self, origin: Origin, transaction: Transaction) -> Verdict {
+  spec was = old self
+  claim if was.is_valid() { @is_valid() }
+
+  // A transaction commits exactly when its snapshot is retained and nothing that it read is stale.
+  claim if was.is_valid() {
+    (result is :committed(_))
+      == (was.floor <= transaction.snapshot <= was.head and was.is_fresh(transaction))
+  }
+
+  claim (result is :too_old(_)) == (transaction.snapshot < was.floor)
+
+  // A conflict names a commit that really is one.
+  claim if was.is_valid() and result is :conflict(conflict) {
+    conflict.number > transaction.snapshot
+      and was.wrote(conflict.number, conflict.key)
+      and transaction.has_read(conflict.key)
+      and was.commits.row(conflict.number)?.origin == conflict.origin
+  }
+
+  // A commit takes the next number, and any other verdict leaves no trace.
+  claim if result is :committed(number) {
+    number == was.head + 1 and @has_appended(was, origin, transaction)
+  } else {
+    identical(self, was)
+  }
+
+  // It waits for no more than it has to, and never for itself or a later commit.
+  claim if was.is_valid()
+      and result is :committed(number)
+      and @commits.row(number) is some(commit) {
+    commit.after < number and was.is_last_to_write(commit.after, transaction.writes)
+  }
+
   if transaction.snapshot < @floor { return :too_old(@floor) }
   if transaction.snapshot > @head { return :too_new(@head) }
   if @find_stale_read(transaction) is some(key) { return :conflict(@conflict_at(key)) }
@@ -66,6 +151,14 @@ pub fn History.certify(edit self, origin: Origin, transaction: Transaction) -> V
 
 // Returns a key that the transaction read, and that has been written since its snapshot.
 fn History.find_stale_read(self, transaction: Transaction) -> Key? {
+  claim if result is some(key) {
+    transaction.has_read(key) and @is_written_since(key, transaction.snapshot)
+  } else {
+    every key: Key {
+      not (transaction.has_read(key) and @is_written_since(key, transaction.snapshot))
+    }
+  }
+
   for key in transaction.reads {
     if @last_writes.get(key) is some(number) and number > transaction.snapshot { return key }
   }
@@ -81,6 +174,12 @@ fn History.find_stale_read(self, transaction: Transaction) -> Key? {
 // the range or those written since, whichever are fewer, so that a wide range is cheap with a
 // recent snapshot, and an old snapshot with a narrow range.
 fn History.find_write_in(self, range: KeyRange, snapshot: Position) -> Key? {
+  claim if result is some(key) {
+    range.has(key) and @is_written_since(key, snapshot)
+  } else {
+    every key: Key { not (range.has(key) and @is_written_since(key, snapshot)) }
+  }
+
   in_range = @last_writes.all().from(range.start).before(range.end).count()
   written_since = @last_writes.all_by(it => it.number).after(snapshot).count()
   if in_range <= written_since {
@@ -89,6 +188,12 @@ fn History.find_write_in(self, range: KeyRange, snapshot: Position) -> Key? {
     }
   } else {
     for row in @last_writes.all_by(it => it.number).after(snapshot) {
+      invariant every key: Key {
+        if range.has(key) and @is_written_since(key, snapshot) {
+          _rest.rows_left().get(key) is not none
+        }
+      }
+
       if range.has(row.key()) { return row.key() }
     }
   }
@@ -102,7 +207,37 @@ fn History.conflict_at(self, key: Key) -> Conflict {
   Conflict { number, origin, key }
 }
 
+// Whether this is the latest commit to write any of the keys, or the floor if no retained one did.
+spec fn History.is_last_to_write(self, number: Position, keys: [Key]) -> Bool {
+  (number == @floor or any key in keys { @wrote(number, key) })
+    and every later: Position, key: Key {
+      if later > number and keys.has(key) { not @wrote(later, key) }
+    }
+}
+
+// Whether this is `was` with one more commit, which has the transaction's writes and payload.
+pub spec fn History.has_appended(
+  self,
+  was: History,
+  origin: Origin,
+  transaction: Transaction,
+) -> Bool {
+  @floor == was.floor
+    and @head == was.head + 1
+    and @commits.differs_only_at(was.commits, @head)
+    and @commits.row(@head) is some(commit)
+    and commit.origin == origin
+    and commit.writes == transaction.writes
+    and commit.payload == transaction.payload
+}
+
 fn History.append(edit self, origin: Origin, transaction: Transaction) {
+  claim @has_appended(old self, origin, transaction)
+  claim if (old self).is_valid() { @is_valid() }
+  claim if (old self).is_valid() and @commits.row(@head) is some(commit) {
+    commit.after < @head and (old self).is_last_to_write(commit.after, transaction.writes)
+  }
+
   after = @last_write_of(transaction.writes)
   @head += 1
   @commits.insert(@head, Commit {
@@ -112,12 +247,22 @@ fn History.append(edit self, origin: Origin, transaction: Transaction) {
     payload: transaction.payload,
   })
 
-  for key in transaction.writes { @last_writes.put(key, @head) }
+  for done, key in transaction.writes {
+    invariant every other: Key {
+      @last_writes.row(other)
+        == if transaction.writes[..done].has(other) { @head } else { (old @last_writes).row(other) }
+    }
+
+    @last_writes.put(key, @head)
+  }
 }
 
 // Returns the latest commit that wrote any of the keys, or the floor if no retained one did. Every
 // member has applied the floor already, so waiting for it delays nobody.
 fn History.last_write_of(self, keys: [Key]) -> Position {
+  claim result >= @floor and every key in keys { not @is_written_since(key, result) }
+  claim result == @floor or any key in keys { @last_writes.row(key) == result }
+
   var latest = @floor
   for key in keys {
     if @last_writes.get(key) is some(number) { latest = max(latest, number) }
@@ -129,6 +274,19 @@ fn History.last_write_of(self, keys: [Key]) -> Position {
 // ## Fetching
 
 pub fn History.page_after(self, position: Position, limits: PageLimits = PageLimits {}) -> Page {
+  claim succeeds == (@floor <= position <= @head)
+
+  // It has the next commits in order, with none skipped, and it's empty only if there are none.
+  claim if succeeds {
+    every i, (number, commit) in result.commits {
+      number == position + 1 + i and @commits.row(number) == commit
+    }
+  }
+
+  claim if succeeds and limits.commits > 0 and limits.bytes > 0 {
+    result.commits.is_empty() == (position == @head)
+  }
+
   @check_retained(position)
 
   var commits = List<(Position, Commit)>(), bytes = 0
@@ -147,6 +305,7 @@ pub fn History.page_after(self, position: Position, limits: PageLimits = PageLim
 // Gives up the commits through this position. Their rows stay until they are swept.
 pub fn History.trim(edit self, through: Position) {
   require @floor <= through <= @head
+  claim if (old self).is_valid() { @is_valid() }
 
   @floor = through
 }
@@ -157,14 +316,23 @@ pub fn History.has_rows_to_sweep(self) -> Bool {
 
 // Removes up to `limit` trimmed rows from each table.
 pub fn History.sweep(edit self, limit: Size) {
+  claim if (old self).is_valid() { @is_valid() }
+  claim every number: Position {
+    if number > @floor { @commits.row(number) == (old @commits).row(number) }
+  }
+
   for number in @trimmed_commits(limit) { @commits.remove(number) }
   for key in @trimmed_writes(limit) { @last_writes.remove(key) }
 }
 
 fn History.trimmed_commits(self, limit: Size) -> List<Position> {
+  claim every number in result { number <= @floor }
+
   @commits.all().through(@floor).limit(limit).keys()
 }
 
 fn History.trimmed_writes(self, limit: Size) -> List<Key> {
+  claim every key in result { not @is_written_since(key, @floor) }
+
   @last_writes.all_by(it => it.number).through(@floor).limit(limit).keys()
 }
