@@ -89,9 +89,9 @@ spec fn History.has_only_real_writes(self) -> Bool {
   }
 }
 
-// Whether no commit after the transaction's snapshot wrote anything that it read.
-pub spec fn History.is_fresh(self, transaction: Transaction) -> Bool {
-  every number: Position, key: Key {
+// Whether the transaction's snapshot is retained, and no commit since wrote anything that it read.
+pub spec fn History.can_commit(self, transaction: Transaction) -> Bool {
+  @floor <= transaction.snapshot <= @head and every number: Position, key: Key {
     if number > transaction.snapshot and @wrote(number, key) { not transaction.has_read(key) }
   }
 }
@@ -100,7 +100,18 @@ spec fn History.is_written_since(self, key: Key, snapshot: Position) -> Bool {
   @last_writes.row(key) is some(last) and last > snapshot
 }
 
-// Fails unless a replica could carry on from this position.
+// Whether a change has only added commits at the head, and removed them below the floor.
+pub fn History.keeps_commits_of(self, before: History) -> Bool {
+  @floor >= before.floor
+    and @head >= before.head
+    and @commits.all_changes(before.commits, (number, _, commit) => {
+      if commit is none { number <= @floor } else { number > before.head }
+    })
+}
+
+// Whether a replica could carry on from this position.
+pub fn History.retains(self, position: Position) -> Bool { @floor <= position <= @head }
+
 pub fn History.check_retained(self, position: Position) {
   if position < @floor { fail Rejection.too_old }
   if position > @head { fail Rejection.too_new }
@@ -112,13 +123,9 @@ pub fn History.certify(edit self, origin: Origin, transaction: Transaction) -> V
   spec was = old self
   claim if was.is_valid() { @is_valid() }
 
-  // A transaction commits exactly when its snapshot is retained and nothing that it read is stale.
-  claim if was.is_valid() {
-    (result is :committed(_))
-      == (was.floor <= transaction.snapshot <= was.head and was.is_fresh(transaction))
-  }
-
+  claim if was.is_valid() { (result is :committed(_)) == was.can_commit(transaction) }
   claim (result is :too_old(_)) == (transaction.snapshot < was.floor)
+  claim if was.is_valid() { (result is :too_new(_)) == (transaction.snapshot > was.head) }
 
   // A conflict names a commit that really is one.
   claim if was.is_valid() and result is :conflict(conflict) {
@@ -306,6 +313,7 @@ pub fn History.page_after(self, position: Position, limits: PageLimits = PageLim
 pub fn History.trim(edit self, through: Position) {
   require @floor <= through <= @head
   claim if (old self).is_valid() { @is_valid() }
+  claim @floor == through
 
   @floor = through
 }
@@ -318,7 +326,8 @@ pub fn History.has_rows_to_sweep(self) -> Bool {
 pub fn History.sweep(edit self, limit: Size) {
   claim if (old self).is_valid() { @is_valid() }
   claim every number: Position {
-    if number > @floor { @commits.row(number) == (old @commits).row(number) }
+    @commits.row(number) == (old @commits).row(number)
+      or (number <= @floor and @commits.row(number) is none)
   }
 
   for number in @trimmed_commits(limit) { @commits.remove(number) }

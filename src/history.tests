@@ -97,3 +97,20 @@ test "sweeping goes in batches, and spares a key that was written again after th
   expect not history.has_rows_to_sweep()
   expect history.submit(Transaction(3, reads: ["a"])) == "conflict 4 a"
 }
+
+// Returns whether the rule allows this edit, with two commits of which the first is trimmed.
+fn is_allowed(make_edit: fn(edit History)) -> Bool {
+  var before = history_of(["a", "b"])
+  before.trim(1)
+  var after = copy before
+  make_edit(edit after)
+  after.keeps_commits_of(before)
+}
+
+test "a commit can't be changed, or removed until it's trimmed" {
+  expect is_allowed(it => it.commits.remove(1))
+  expect not is_allowed(it => it.commits.remove(2))
+  expect not is_allowed(it => _ = it.commits.update(2, commit => { commit.payload = "x" }))
+  expect not is_allowed(it => { it.head = 1 })
+  expect not is_allowed(it => { it.floor = 0 })
+}

@@ -21,30 +21,35 @@ pub fn State.new() -> State { State {} }
 pub const database = saved_state.Database<State>.new()
 
 pub State is saved_state.Stored {
-  // This runs after every change, and nothing is saved if a rule is broken.
+  // This runs after every change, and nothing is saved if a rule is broken. The `proved require`
+  // lines show that no request can break one.
   fn rules(before: State, after: State, edit tx: saved_state.Tx) {
-    commits_are_fixed = after.history.commits.all_changes(
-      before.history.commits,
-      (number, _, commit) => {
-        if commit is none { number <= after.history.floor } else { number > before.history.head }
-      },
-    )
-    tx.guard_rule("a commit stays as it is until it's trimmed", commits_are_fixed)
+    keeps_commits = after.history.keeps_commits_of(before.history)
+    tx.guard_rule("a commit stays as it is until it's trimmed", keeps_commits)
 
-    verdicts_are_fixed = after.verdicts.given.all_changes(
-      before.verdicts.given,
-      (origin, old_row, new_row) => {
-        old_row is none or (new_row is none and after.verdicts.is_forgotten(origin))
-      },
-    )
-    tx.guard_rule("a verdict stays as it is until it's forgotten", verdicts_are_fixed)
+    keeps_verdicts = after.verdicts.keeps_verdicts_of(before.verdicts)
+    tx.guard_rule("a verdict stays as it is until it's forgotten", keeps_verdicts)
 
-    members_can_catch_up = after.members.all()
-      .values()
-      .all(position => { after.history.floor <= position <= after.history.head })
+    members_can_catch_up =
+      after.members.all().values().all(position => after.history.retains(position))
     tx.guard_rule("history that a member needs is never trimmed", members_can_catch_up)
+
+    if not tx.skips_proof {
+      proved require if before.is_valid() { after.is_valid() }
+      proved require if before.is_valid() { keeps_commits }
+      proved require if before.is_valid() { keeps_verdicts }
+      proved require if before.is_valid() { members_can_catch_up }
+    }
   }
 }
+
+spec fn State.is_valid(self) -> Bool {
+  @history.is_valid() and every replica: Text {
+    if @members.row(replica) is some(position) { @history.floor <= position <= @history.head }
+  }
+}
+
+pub proof fn new_state_is_valid() { claim State {}.is_valid() }
 
 // ## Transactions
 
@@ -55,6 +60,40 @@ pub fn State.certify(
   transaction: Transaction,
   is_full: Bool = false,
 ) -> Verdict {
+  spec was = old self
+
+  // A verdict is remembered, and asking again gets it back and changes nothing.
+  claim if succeeds {
+    @verdicts.given.row(origin) is some(given)
+      and given.verdict == result
+      and given.fingerprint == transaction.fingerprint()
+  }
+
+  claim if was.verdicts.given.row(origin) is some(given)
+      and given.fingerprint == transaction.fingerprint()
+      and not was.verdicts.is_forgotten(origin) {
+    succeeds and result == given.verdict
+  }
+
+  // A member's new transaction gets a verdict if there's room, and it commits just if it should.
+  spec is_new = was.verdicts.given.row(origin) is none and not was.verdicts.is_forgotten(origin)
+  claim if is_new {
+    succeeds == (was.members.row(origin.replica) is not none and not is_full)
+  }
+
+  claim if is_new and succeeds and was.is_valid() {
+    (result is :committed(_)) == was.history.can_commit(transaction)
+  }
+
+  claim if is_new and succeeds and result is :committed(number) {
+    number == @history.head and @history.has_appended(was.history, origin, transaction)
+  } else {
+    identical(@history, was.history)
+  }
+
+  // An id that has been used or forgotten changes nothing, so no transaction commits twice.
+  claim if not is_new { identical(self, was) }
+
   fingerprint = transaction.fingerprint()
   if @verdicts.recall(origin, fingerprint) is some(verdict) { return verdict }
   if not @members.has(origin.replica) { fail Rejection.not_joined }
@@ -92,6 +131,9 @@ pub fn State.leave(edit self, replica: Str) {
 
 // With no members nothing is trimmed, so the last to leave can come back.
 fn State.trim(edit self) {
+  claim @history.floor >= old @history.floor and @history.head == old @history.head
+  claim identical(@history.commits, old @history.commits)
+
   if @members.all().values().min() is some(slowest) { @history.trim(slowest) }
 }
 

@@ -22,6 +22,17 @@ pub fn Verdicts.is_forgotten(self, origin: Origin) -> Bool {
   @forgotten.get(origin.replica) is some(through) and origin.id <= through
 }
 
+// Whether a change has kept every verdict that isn't forgotten, and brought back no forgotten id.
+pub fn Verdicts.keeps_verdicts_of(self, before: Verdicts) -> Bool {
+  @given.all_changes(before.given, (origin, old_row, new_row) => {
+    old_row is none or (new_row is none and @is_forgotten(origin))
+  })
+    and @forgotten.all_changes(
+      before.forgotten,
+      (_, old_id, new_id) => (old_id else 0) <= (new_id else 0),
+    )
+}
+
 // Returns the verdict that this transaction was given, or none if its id is unused.
 pub fn Verdicts.recall(self, origin: Origin, fingerprint: Fingerprint) -> Verdict? {
   if @is_forgotten(origin) { fail Rejection.forgotten }
@@ -47,8 +58,12 @@ pub fn Verdicts.sweep(edit self, limit: Size) {
 }
 
 fn Verdicts.forgotten_origins(self, limit: Size) -> List<Origin> {
+  claim every origin in result { @is_forgotten(origin) }
+
   var origins = List<Origin>()
   for (replica, through) in @forgotten.all().to_list() {
+    invariant every origin in origins { @is_forgotten(origin) }
+
     rows = @given.all().from(Origin { replica, id: 1 }).through(Origin { replica, id: through })
     origins.append(rows.limit(limit - origins.size).keys())
   }
