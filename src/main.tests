@@ -364,6 +364,14 @@ test "a line that isn't a command closes the connection, and the lines after it 
   })
 }
 
+test "requests that are sent together are each answered as soon as they're saved" {
+  with_server(() => {
+    set_disk_fault(:slow(2s))
+    expect send("east", "CERTIFY 1 0 WRITE a\nCERTIFY 2 0 WRITE a") == "COMMITTED 1"
+    expect write_bytes("east", "", 10s).bytes() == "COMMITTED 2\n"
+  })
+}
+
 test "a transaction that's cut off isn't certified, since some of its reads may be missing" {
   with_server(() => {
     _ = write_bytes("east", "CERTIFY 1 0 WRITE a", 1s)

@@ -51,6 +51,7 @@ pub fn handle_connection(edit connection: listener.Connection, tokens: config.To
     }
 
     connection.send("{reply}\n")
+    connection.flush()  // The next request may have to wait, and this reply shouldn't wait with it.
   }
 }
 
