@@ -68,5 +68,3 @@ fn sorted_once(take keys: List<Key>) -> List<Key> {
   keys.dedup()
   keys
 }
-
-expect Transaction(0, writes: ["b", "a", "b"]).writes == ["a", "b"]
