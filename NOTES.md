@@ -12,3 +12,17 @@
 4. Every replica fetches the same commits in the same order, with no gaps, and a commit that anyone was told about is never lost or changed.
 5. If I apply commits in parallel as the hints allow, I get the same data as by applying them in order.
 6. History that I still need is never trimmed while I'm a member.
+
+## Other rules
+- A replica only holds history back once it has joined, so a new cluster's replicas should all join before any acknowledges. One that comes later starts from a copy of another's data.
+- A transaction that writes nothing is checked like any other, and takes a commit number.
+- If several commits conflict with a transaction, any one of them may be named.
+- A repeat may list its keys and ranges in another order, and still counts as the same transaction.
+- A repeat gets its verdict even if its replica has left, or the server has no room for new ones.
+- An `ACK` or a `FORGET` that's behind an earlier one changes nothing. A `JOIN` can move a position back, as far as the floor.
+- `FORGET` also retires the ids below it that were never used, and it can't be undone.
+- While there are no members, nothing is trimmed.
+- Removing a replica's token doesn't make it leave.
+- A `FETCH` stops waiting as soon as another request arrives on its connection.
+- New transactions get `ERR full` while there's still memory to answer fetches, so that replicas can catch up.
+- A line of 16 KB or more waits its turn behind other long ones, and gets `ERR full` after 30 seconds.

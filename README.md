@@ -1,2 +1,91 @@
 # Write Conflict Certifier
-A TCP server that gives the transactions of several writable database replicas one order. SPEC.md says what it's for.
+A TCP server that gives the transactions of several writable database replicas one order. It rejects those that read stale data, and marks which commits can be applied together. A verdict is on disk before anyone hears of it.
+
+## Running it
+Build it with `stet build`. Then give each replica a name and a token of 16 or more random bytes:
+
+    TOKENS=east:east-0123456789abcdef,west:west-0123456789abcdef \
+      tmp/main --listen 127.0.0.1:7400 --data data
+
+Here is one replica's session. Lines that begin with `>` are what it sends.
+
+    > HELLO east-0123456789abcdef
+    OK east
+    > JOIN 0
+    OK
+    > CERTIFY 1 0 RANGE room/a room/b WRITE room/a7 DATA ann
+    COMMITTED 1
+    > CERTIFY 2 0 RANGE room/a room/b WRITE room/a9 DATA bo
+    CONFLICT 1 east 1 room/a7
+    > CERTIFY 3 0 READ seat/4 WRITE seat/4 DATA cy
+    COMMITTED 2
+    > FETCH 0
+    COMMITS 2 2
+    1 east 1 AFTER 0 WRITE room/a7 DATA ann
+    2 east 3 AFTER 0 WRITE seat/4 DATA cy
+    > ACK 2
+    OK
+    > CERTIFY 4 0 READ seat/5 WRITE seat/5
+    REFUSED too_old 2
+    > CERTIFY 1 0 RANGE room/a room/b WRITE room/a7 DATA ann
+    COMMITTED 1
+    > FORGET 4
+    OK
+
+## The protocol
+A request is a line of UTF-8 of up to 1 MiB, with single spaces between its words. Each connection's requests are done one at a time, so open several for more throughput. One that's silent for five minutes is closed.
+
+Commits are numbered from 1. A *position* or *snapshot* n means every commit up to n. The *head* is the latest commit, and the *floor* is the latest that has been trimmed.
+
+| Request | Reply | |
+|-|-|-|
+| `HELLO token` | `OK name` | Every connection begins with this. |
+| `JOIN position` | `OK` | Makes the replica a member, so that it can certify, and the commits after that position are kept for it. It can be sent again after a restart. |
+| `CERTIFY id snapshot clause…` | a verdict | The replica numbers its own transactions, from 1 up. |
+| `FETCH position [WAIT ms]` | `COMMITS count head`, and a line for each | Gets the commits after the position, at most 1,000 or about 256 KB at a time. If there are none, `WAIT` waits up to 60,000 ms for one. |
+| `ACK position` | `OK` | The replica has applied this far, and has no open transaction with an older snapshot. History is trimmed up to the slowest member. |
+| `FORGET id` | `OK` | The replica won't ask again about its ids up to this one. Verdicts take memory until then. |
+| `LEAVE` | `OK` | Stops keeping history for the replica. For one that's gone for good, send this with its token. |
+| `STATUS` | `STATUS count floor head`, and `name position` for each member | Shows who is holding the history back. |
+
+**The clauses** are any number of `READ key`, `RANGE start end` and `WRITE key`, and then optionally `DATA word`, which is passed on to those who fetch the commit. A key is a word of up to 1,024 bytes other than `*`, and keys are compared byte by byte. Send binary keys in hex, which keeps their order. A range includes its start but not its end, and `*` leaves either open. List a key that was looked up and not found as read, and one that was deleted as written.
+
+| Verdict | |
+|-|-|
+| `COMMITTED number` | Nothing that it read has been written since its snapshot. |
+| `CONFLICT number replica id key` | That commit came after its snapshot, and wrote that key, which it read. |
+| `REFUSED too_old floor` | Its snapshot is older than the retained history. |
+| `REFUSED too_new head` | Its snapshot is past the latest commit. |
+
+A verdict is final. To run a rejected transaction again, give it a new snapshot and a new id.
+
+**A fetched commit** is `number replica id AFTER n`, followed by its `WRITE` and `DATA` clauses. It can be applied as soon as every commit up to n has been, alongside any others that are ready. The commits in between write none of its keys. Only give readers a snapshot that has no gaps.
+
+**Errors** aren't verdicts. After `ERR unsure` or a lost connection, the request may have been saved, so send it again. With any other error, that request changed nothing.
+
+| `ERR` | |
+|-|-|
+| `bad` | An argument is malformed or out of range, or a range is empty. |
+| `not_joined` | Only a member can do that. |
+| `too_old`, `too_new` | The position is before the floor, or past the head. |
+| `id_reused`, `forgotten` | The id belongs to a different transaction, or has been forgotten. |
+| `full` | There's no room in memory or on disk. Try again later. |
+| `denied`, `unknown`, `too_long` | The token is wrong, there's no such command, or the line is too long. The connection is closed. |
+
+## What's proved
+These hold for any series of requests from an empty store, given that the store's library works as it says.
+- A member's new transaction commits exactly when its snapshot is retained, and no later commit wrote a key that it read or any key inside one of its ranges. Otherwise it's refused as too old or too new if its snapshot is, or else told of a commit that really conflicts.
+- A transaction that's asked about again gets the same verdict and changes nothing, until its id is forgotten. An id never commits twice, even after that.
+- Commits are numbered without gaps, and none is changed, or removed before it's trimmed. A fetch returns the next ones in order.
+- Of two retained commits that write the same key, the later is marked to wait for the earlier. None waits for more than the last commit that wrote one of its keys, or the floor.
+- History is never trimmed past a member's position.
+
+## What's only tested
+- Parsing requests, writing replies and signing in. So is telling a repeat from a different transaction under the same id, which goes by a SHA-256 hash.
+- That `JOIN`, `ACK`, `LEAVE` and `FORGET` record what they're told, and that history is in fact trimmed and its memory freed. These, the verdicts and the hints are compared with a plain model.
+- That verdicts and commits survive crashes, power failures and disk faults, and that replicas which race get consistent answers. These are simulated, and test/run.py also kills the real server under load, sends it the largest requests and fills its memory.
+
+## Limits
+- There's one certifier, with no standby. If its folder is lost or restored from a backup, the replicas have to be brought back in line by hand.
+- Nothing is encrypted, including tokens, so keep it on a private network or behind a TLS tunnel.
+- The retained history and the verdicts are held in memory. `STET_MEMORY` sets the limit, which should be 192 MB or more.
