@@ -74,7 +74,7 @@ A verdict is final. To run a rejected transaction again, give it a new snapshot 
 
 ## What's proved
 These hold for any series of requests from an empty store, given that the store's library works as it says.
-- A member's new transaction commits exactly when its snapshot is retained, and no later commit wrote a key that it read or any key inside one of its ranges. Otherwise it's refused as too old or too new if its snapshot is, or else told of a commit that really conflicts.
+- If there's room for it, a member's new transaction commits exactly when its snapshot is retained, and no later commit wrote a key that it read or any key inside one of its ranges. Otherwise it's refused as too old or too new if its snapshot is, or else told of a commit that really conflicts.
 - A transaction that's asked about again gets the same verdict and changes nothing, until its id is forgotten. An id never commits twice, even after that.
 - Commits are numbered without gaps, and none is changed, or removed before it's trimmed. A fetch returns the next ones in order.
 - Of two retained commits that write the same key, the later is marked to wait for the earlier. None waits for more than the last commit that wrote one of its keys, or the floor.

@@ -89,11 +89,23 @@ spec fn History.has_only_real_writes(self) -> Bool {
   }
 }
 
-// Whether the transaction's snapshot is retained, and no commit since wrote anything that it read.
-pub spec fn History.can_commit(self, transaction: Transaction) -> Bool {
-  @floor <= transaction.snapshot <= @head and every number: Position, key: Key {
-    if number > transaction.snapshot and @wrote(number, key) { not transaction.has_read(key) }
+// Whether the transaction deserves this verdict. It can't deserve verdicts of two kinds.
+pub spec fn History.is_right(self, verdict: Verdict, transaction: Transaction) -> Bool {
+  is_retained = @floor <= transaction.snapshot <= @head
+  match verdict {
+    :too_old(floor) => transaction.snapshot < @floor and floor == @floor
+    :too_new(head) => transaction.snapshot > @head and head == @head
+    :conflict(conflict) => is_retained
+      and @makes_stale(conflict.number, conflict.key, transaction)
+      and @commits.row(conflict.number)?.origin == conflict.origin
+    :committed(_) => is_retained
+      and every number: Position, key: Key { not @makes_stale(number, key, transaction) }
   }
+}
+
+// Whether this commit came after the transaction's snapshot, and wrote this key, which it read.
+spec fn History.makes_stale(self, number: Position, key: Key, transaction: Transaction) -> Bool {
+  number > transaction.snapshot and @wrote(number, key) and transaction.has_read(key)
 }
 
 spec fn History.is_written_since(self, key: Key, snapshot: Position) -> Bool {
@@ -123,17 +135,7 @@ pub fn History.certify(edit self, origin: Origin, transaction: Transaction) -> V
   spec was = old self
   claim if was.is_valid() { @is_valid() }
 
-  claim if was.is_valid() { (result is :committed(_)) == was.can_commit(transaction) }
-  claim (result is :too_old(_)) == (transaction.snapshot < was.floor)
-  claim if was.is_valid() { (result is :too_new(_)) == (transaction.snapshot > was.head) }
-
-  // A conflict names a commit that really is one.
-  claim if was.is_valid() and result is :conflict(conflict) {
-    conflict.number > transaction.snapshot
-      and was.wrote(conflict.number, conflict.key)
-      and transaction.has_read(conflict.key)
-      and was.commits.row(conflict.number)?.origin == conflict.origin
-  }
+  claim if was.is_valid() { was.is_right(result, transaction) }
 
   // A commit takes the next number, and any other verdict leaves no trace.
   claim if result is :committed(number) {

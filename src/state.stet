@@ -75,15 +75,13 @@ pub fn State.certify(
     succeeds and result == given.verdict
   }
 
-  // A member's new transaction gets a verdict if there's room, and it commits just if it should.
+  // A member's new transaction gets the right verdict, if there's room for it.
   spec is_new = was.verdicts.given.row(origin) is none and not was.verdicts.is_forgotten(origin)
   claim if is_new {
     succeeds == (was.members.row(origin.replica) is not none and not is_full)
   }
 
-  claim if is_new and succeeds and was.is_valid() {
-    (result is :committed(_)) == was.history.can_commit(transaction)
-  }
+  claim if is_new and succeeds and was.is_valid() { was.history.is_right(result, transaction) }
 
   claim if is_new and succeeds and result is :committed(number) {
     number == @history.head and @history.has_appended(was.history, origin, transaction)

@@ -19,6 +19,8 @@ pub Verdicts is store.Tables
 pub fn Verdicts.new() -> Verdicts { Verdicts {} }
 
 pub fn Verdicts.is_forgotten(self, origin: Origin) -> Bool {
+  claim result == (origin.id <= (@forgotten.row(origin.replica) else 0))
+
   @forgotten.get(origin.replica) is some(through) and origin.id <= through
 }
 
