@@ -1,6 +1,7 @@
 // Parses requests and writes replies. README.md describes the protocol.
+import ./grammar
 import ./history { Conflict, Page, Verdict }
-import ./key { Key, KeyRange }
+import ./key { is_covered, Key, KeyRange }
 import ./rejection { Rejection }
 import ./state { State }
 import ./transaction { Position, Transaction, TransactionId }
@@ -23,6 +24,9 @@ pub type Request =
 pub fn parse_hello(line: [u8]) -> Str? { (try line.utf8()).strip_prefix("HELLO ") }
 
 pub fn parse(line: [u8]) -> Request {
+  claim succeeds == grammar.is_request(line)
+  claim if succeeds { grammar.asks(line, result) }
+
   text = line.utf8() else fail Rejection.unknown
 
   // Words are split at single spaces, so that an empty key is refused and not skipped.
@@ -43,9 +47,27 @@ pub fn parse(line: [u8]) -> Request {
 }
 
 fn parse_transaction(snapshot: Position, clauses: [Str]) -> Transaction {
+  claim if grammar.are_clauses(clauses) { succeeds } else { fails :bad }
+  claim if succeeds {
+    result.snapshot == snapshot and grammar.describe(clauses, result)
+  }
+
   var reads = List<Key>(), ranges = List<KeyRange>(), writes = List<Key>()
   var payload: Text? = none, rest = clauses
   while not rest.is_empty() {
+    invariant grammar.are_clauses(clauses) == grammar.are_clauses(rest)
+    invariant grammar.payload(clauses)
+      == if rest.is_empty() { payload } else { grammar.payload(rest) }
+    invariant rest.is_empty() or payload is none
+    invariant every key: Key {
+      grammar.reads(clauses, key)
+        == (reads.has(key) or is_covered(ranges, key) or grammar.reads(rest, key))
+    }
+
+    invariant every key: Key {
+      grammar.writes(clauses, key) == (writes.has(key) or grammar.writes(rest, key))
+    }
+
     match rest {
       ["READ", key, ..] => {
         reads.push(parse_key(key))
@@ -85,6 +107,11 @@ fn parse_wait(word: Str) -> Duration {
 }
 
 fn parse_range(start: Str, end: Str) -> KeyRange {
+  claim if grammar.is_range(start, end) { succeeds } else { fails :bad }
+  claim if succeeds {
+    every key: Key { result.has(key) == grammar.is_in_range(key, start, end) }
+  }
+
   range = KeyRange {
     start: if start == no_bound { "" } else { parse_key(start) },
     end: if end == no_bound { none } else { parse_key(end) },
@@ -97,12 +124,16 @@ fn parse_range(start: Str, end: Str) -> KeyRange {
 }
 
 fn parse_key(word: Str) -> Key {
+  claim if grammar.is_key(word) { succeeds and result == word } else { fails :bad }
+
   if word == no_bound or not is_word(word) { fail Rejection.bad }
   Key.of(word) else fail Rejection.bad
 }
 
 // Whether the text can be sent as one word of a line, with no space or control character in it.
 pub fn is_word(text: Str) -> Bool {
+  claim result == grammar.is_word(text)
+
   not text.is_empty() and text.bytes.all(byte => byte > ' ' and byte != 0x7f)
 }
 

@@ -20,6 +20,22 @@ test "a malformed transaction is refused whole" {
   expect parse(line) fails :bad
 }
 
+test "every clause reaches the transaction, even if its keys are named like clauses" {
+  line = "CERTIFY 7 3 READ b WRITE READ RANGE x * READ DATA WRITE w RANGE c d READ a DATA WRITE"
+  :certify(id, transaction) = parse(line) else panic("it's a transaction")
+  expect id == 7 and transaction.snapshot == 3
+  expect transaction.reads == ["DATA", "a", "b"]
+  expect transaction.ranges == [KeyRange { start: "c", end: "d" }, KeyRange { start: "x" }]
+  expect transaction.writes == ["READ", "w"]
+  expect transaction.payload == "WRITE"
+}
+
+test "a key keeps its bytes" {
+  printable = List.filled_by(94, i => u8('!' + i)).into_text() else panic("it's ASCII")
+  word = each(printable, "É", "e\u{301}", "\u{a0}", "%41", "**")
+  expect parse_key(word) == word
+}
+
 test "a key may have 1,024 bytes" {
   expect parse_key("k".repeat(1_024)).size == 1_024
   expect parse_key("k".repeat(1_025)) fails :bad

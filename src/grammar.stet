@@ -1,0 +1,115 @@
+// What README.md says that a line means, for the claims in protocol.stet and talk.stet. None of it
+// runs. It shares no constant or helper with the parser, so that one slip can't change both.
+import ./key { Key }
+import ./protocol { Request }
+import ./transaction { Transaction }
+
+// ## Words
+
+pub spec fn is_word(word: [u8]) -> Bool {
+  word.size > 0 and every byte in word { byte > ' ' and byte != 0x7f }
+}
+
+pub spec fn is_key(word: [u8]) -> Bool { is_word(word) and word.size <= 1_024 and word != "*" }
+
+// The number that the word spells in decimal digits, if it fits in an Int.
+pub spec fn number(word: [u8]) -> Int? { word.parse_digits(10) }
+
+spec fn is_position(word: [u8]) -> Bool { number(word) is not none }
+
+spec fn is_id(word: [u8]) -> Bool { number(word) is some(id) and id >= 1 }
+
+spec fn is_wait(word: [u8]) -> Bool { number(word) is some(ms) and ms <= 60_000 }
+
+// A `*` leaves an end open, and a range can't be empty.
+pub spec fn is_range(start: [u8], end: [u8]) -> Bool {
+  (start == "*" or is_key(start))
+    and (end == "*" or is_key(end))
+    and (start == "*" or end == "*" or start < end)
+}
+
+pub spec fn is_in_range(key: [u8], start: [u8], end: [u8]) -> Bool {
+  (start == "*" or start <= key) and (end == "*" or key < end)
+}
+
+// ## A transaction's clauses
+
+pub spec fn are_clauses(words: [[u8]]) -> Bool {
+  match words {
+    [] => true
+    ["READ" | "WRITE", key, ..] => is_key(key) and are_clauses(words[2..])
+    ["RANGE", start, end, ..] => is_range(start, end) and are_clauses(words[3..])
+    ["DATA", word] => is_word(word)
+    else => false
+  }
+}
+
+// Whether the clauses list this key as read, or a range that has it.
+pub spec fn reads(words: [[u8]], key: [u8]) -> Bool {
+  match words {
+    ["READ", read, ..] => key == read or reads(words[2..], key)
+    ["RANGE", start, end, ..] => is_in_range(key, start, end) or reads(words[3..], key)
+    ["WRITE", _, ..] => reads(words[2..], key)
+    else => false
+  }
+}
+
+pub spec fn writes(words: [[u8]], key: [u8]) -> Bool {
+  match words {
+    ["WRITE", written, ..] => key == written or writes(words[2..], key)
+    ["RANGE", _, _, ..] => writes(words[3..], key)
+    ["READ", _, ..] => writes(words[2..], key)
+    else => false
+  }
+}
+
+pub spec fn payload(words: [[u8]]) -> [u8]? {
+  match words {
+    ["DATA", word] => word
+    ["RANGE", _, _, ..] => payload(words[3..])
+    ["READ" | "WRITE", _, ..] => payload(words[2..])
+    else => none
+  }
+}
+
+// Whether the transaction has all that the clauses list, byte for byte, and nothing else.
+pub spec fn describe(words: [[u8]], transaction: Transaction) -> Bool {
+  (every key: Key { transaction.has_read(key) == reads(words, key) })
+    and (every key: Key { transaction.writes.has(key) == writes(words, key) })
+    and transaction.payload == payload(words)
+}
+
+// ## Requests
+
+pub spec fn is_request(line: [u8]) -> Bool {
+  words = line.parts(' ')
+  is_utf8(line) and match words {
+    ["CERTIFY", id, snapshot, ..] => is_id(id) and is_position(snapshot) and are_clauses(words[3..])
+    ["FORGET", id] => is_id(id)
+    ["FETCH" | "JOIN" | "ACK", position] => is_position(position)
+    ["FETCH", position, "WAIT", ms] => is_position(position) and is_wait(ms)
+    ["LEAVE" | "STATUS"] => true
+    else => false
+  }
+}
+
+// Whether this is the request that the line makes.
+pub spec fn asks(line: [u8], request: Request) -> Bool {
+  words = line.parts(' ')
+  match request {
+    :certify(id, transaction) => words is ["CERTIFY", id_word, snapshot, ..]
+      and number(id_word) == id
+      and number(snapshot) == transaction.snapshot
+      and describe(words[3..], transaction)
+    :forget(through) => words is ["FORGET", id] and number(id) == through
+    :fetch(after, wait) => match words {
+      ["FETCH", position] => number(position) == after and wait == 0s
+      ["FETCH", position, "WAIT", ms] => number(position) == after and number(ms) == wait.ms()
+      else => false
+    }
+    :join(position) => words is ["JOIN", word] and number(word) == position
+    :acknowledge(position) => words is ["ACK", word] and number(word) == position
+    :leave => words is ["LEAVE"]
+    :status => words is ["STATUS"]
+  }
+}
