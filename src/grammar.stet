@@ -1,8 +1,9 @@
 // What README.md says that a line means, for the claims in protocol.stet and talk.stet. None of it
 // runs. It shares no constant or helper with the parser, so that one slip can't change both.
+import ./history { Commit, Page, Verdict }
 import ./key { Key }
 import ./protocol { Request }
-import ./transaction { Transaction }
+import ./transaction { Origin, Transaction }
 
 // ## Words
 
@@ -112,4 +113,36 @@ pub spec fn asks(line: [u8], request: Request) -> Bool {
     :leave => words is ["LEAVE"]
     :status => words is ["STATUS"]
   }
+}
+
+// ## Replies
+
+pub spec fn verdict_line(verdict: Verdict) -> [u8] {
+  match verdict {
+    :committed(number) => "COMMITTED " + signed_decimal(number)
+    :conflict(conflict) =>
+      "CONFLICT " + commit_name(conflict.number, conflict.origin) + " " + conflict.key.bytes
+    :too_old(floor) => "REFUSED too_old " + signed_decimal(floor)
+    :too_new(head) => "REFUSED too_new " + signed_decimal(head)
+  }
+}
+
+pub spec fn page_lines(page: Page) -> [u8] {
+  "COMMITS "
+    + signed_decimal(page.commits.size)
+    + " "
+    + signed_decimal(page.head)
+    + page.commits.flat_map(((number, commit)) => "\n" + commit_line(number, commit))
+}
+
+pub spec fn commit_line(number: Int, commit: Commit) -> [u8] {
+  commit_name(number, commit.origin)
+    + " AFTER "
+    + signed_decimal(commit.after)
+    + commit.writes.flat_map(key => " WRITE " + key.bytes)
+    + if commit.payload is some(word) { " DATA " + word.bytes } else { [] }
+}
+
+spec fn commit_name(number: Int, origin: Origin) -> [u8] {
+  signed_decimal(number) + " " + origin.replica.bytes + " " + signed_decimal(origin.id)
 }

@@ -283,7 +283,13 @@ fn History.last_write_of(self, keys: [Key]) -> Position {
 // ## Fetching
 
 pub fn History.page_after(self, position: Position, limits: PageLimits = PageLimits {}) -> Page {
-  claim succeeds == (@floor <= position <= @head)
+  claim if position < @floor {
+    fails :too_old
+  } else if position > @head {
+    fails :too_new
+  } else {
+    succeeds and result.head == @head
+  }
 
   // It has the next commits in order, with none skipped, and it's empty only if there are none.
   claim if succeeds {

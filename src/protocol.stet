@@ -140,6 +140,8 @@ pub fn is_word(text: Str) -> Bool {
 // ## Replies
 
 pub fn verdict_reply(verdict: Verdict) -> Text {
+  claim result == grammar.verdict_line(verdict)
+
   match verdict {
     :committed(number) => "COMMITTED {number}"
     :conflict(Conflict { number, origin, key }) =>
@@ -150,6 +152,8 @@ pub fn verdict_reply(verdict: Verdict) -> Text {
 }
 
 pub fn page_reply(page: Page) -> Text {
+  claim result == grammar.page_lines(page)
+
   var reply = "COMMITS {page.commits.size} {page.head}"
   for (number, commit) in page.commits {
     reply.add("\n{number} {commit.origin.replica} {commit.origin.id} AFTER {commit.after}")
