@@ -307,6 +307,7 @@ pub fn History.page_after(self, position: Position, limits: PageLimits = PageLim
   var commits = List<(Position, Commit)>(), bytes = 0
   while position + commits.size < @head and commits.size < limits.commits and bytes < limits.bytes {
     number = position + commits.size + 1
+    prove if @is_valid() { @commits.row(number) is not none }  // So a member can always fetch.
     commit = @commits.get(number) else panic("the retained history has no gaps")
     bytes += commit.size()
     commits.push((number, commit))

@@ -35,10 +35,12 @@ pub State is saved_state.Stored {
     tx.guard_rule("history that a member needs is never trimmed", members_can_catch_up)
 
     if not tx.skips_proof {
-      proved require if before.is_valid() { after.is_valid() }
       proved require if before.is_valid() { keeps_commits }
       proved require if before.is_valid() { keeps_verdicts }
       proved require if before.is_valid() { members_can_catch_up }
+
+      // This comes last because it implies the line above, which would otherwise ask for nothing.
+      proved require if before.is_valid() { after.is_valid() }
     }
   }
 }
@@ -50,6 +52,16 @@ spec fn State.is_valid(self) -> Bool {
 }
 
 pub proof fn new_state_is_valid() { claim State {}.is_valid() }
+
+// Whatever the others have done, a member isn't too old, and every commit that it lacks is there.
+pub proof fn a_member_is_never_stranded(state: State, replica: Str, position: Position) {
+  require state.is_valid(), state.members.row(replica) == position
+
+  claim state.history.floor <= position <= state.history.head
+  claim every number: Position {
+    if position < number <= state.history.head { state.history.commits.row(number) is not none }
+  }
+}
 
 // ## Transactions
 
@@ -92,6 +104,9 @@ pub fn State.certify(
   // An id that has been used or forgotten changes nothing, so no transaction commits twice.
   claim if not is_new { identical(self, was) }
 
+  // No transaction moves a member, so none can cause a trim.
+  claim identical(@members, was.members)
+
   fingerprint = transaction.fingerprint()
   if @verdicts.recall(origin, fingerprint) is some(verdict) { return verdict }
   if not @members.has(origin.replica) { fail Rejection.not_joined }
@@ -108,8 +123,34 @@ pub fn State.forget(edit self, replica: Str, through: TransactionId) {
 
 // ## Members
 
+// Whether this is `was` with the replica at this position, or gone if that's none, and the history
+// trimmed to match. Every other member stays where it was, and so does every commit and verdict.
+spec fn State.has_moved(self, was: State, replica: Str, position: Position?) -> Bool {
+  @members.row(replica) == position
+    and @members.differs_only_at(was.members, replica)
+    and @is_trimmed_to_slowest(was.history.floor)
+    and @history.head == was.history.head
+    and identical(@history.commits, was.history.commits)
+    and identical(@verdicts, was.verdicts)
+}
+
+// Whether the floor is the lowest position of any member, or is still `old_floor` if there's none.
+spec fn State.is_trimmed_to_slowest(self, old_floor: Position) -> Bool {
+  positions = @members.entries().map(entry => entry.1)
+  if positions.is_empty() { @history.floor == old_floor } else { positions.min() == @history.floor }
+}
+
 // A member may join again, as after a restart or a restore, and that can move its position back.
 pub fn State.join(edit self, replica: Str, position: Position) {
+  spec was = old self
+  claim if position < was.history.floor {
+    fails :too_old and identical(self, was)
+  } else if position > was.history.head {
+    fails :too_new and identical(self, was)
+  } else {
+    succeeds and @has_moved(was, replica, position)
+  }
+
   @history.check_retained(position)
   @members.put(replica, position)
   @trim()
@@ -117,12 +158,27 @@ pub fn State.join(edit self, replica: Str, position: Position) {
 
 // An acknowledgment that arrives after a later one changes nothing.
 pub fn State.acknowledge(edit self, replica: Str, position: Position) {
+  spec was = old self
+  claim if was.members.row(replica) is some(current) {
+    if position <= current {
+      succeeds and identical(self, was)
+    } else if was.history.floor <= position <= was.history.head {
+      succeeds and @has_moved(was, replica, position)
+    } else {
+      fails and identical(self, was)
+    }
+  } else {
+    fails :not_joined and identical(self, was)
+  }
+
   current = @members.get(replica) else fail Rejection.not_joined
   if position > current { @join(replica, position) }
 }
 
 // Its verdicts stay, or it could join again and commit a transaction for a second time.
 pub fn State.leave(edit self, replica: Str) {
+  claim @has_moved(old self, replica, none)
+
   @members.remove(replica)
   @trim()
 }
@@ -142,6 +198,9 @@ pub fn State.has_rows_to_sweep(self) -> Bool {
 }
 
 pub fn State.sweep(edit self, limit: Size) {
+  // It moves no member, and trims nothing more.
+  claim identical(@members, old @members) and @history.floor == old @history.floor
+
   @history.sweep(limit)
   @verdicts.sweep(limit)
 }
