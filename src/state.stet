@@ -87,10 +87,23 @@ pub fn State.certify(
     succeeds and result == given.verdict
   }
 
+  // A forgotten id is refused even before its verdict is swept, and so is a different transaction.
+  claim if was.verdicts.is_forgotten(origin) {
+    fails :forgotten
+  } else if was.verdicts.given.row(origin) is some(given) {
+    if given.fingerprint != transaction.fingerprint() { fails :id_reused }
+  }
+
   // A member's new transaction gets the right verdict, if there's room for it.
   spec is_new = was.verdicts.given.row(origin) is none and not was.verdicts.is_forgotten(origin)
   claim if is_new {
-    succeeds == (was.members.row(origin.replica) is not none and not is_full)
+    if was.members.row(origin.replica) is none {
+      fails :not_joined
+    } else if is_full {
+      fails :full
+    } else {
+      succeeds
+    }
   }
 
   claim if is_new and succeeds and was.is_valid() { was.history.is_right(result, transaction) }
@@ -101,11 +114,17 @@ pub fn State.certify(
     identical(@history, was.history)
   }
 
+  // This follows, but `rules` isn't proved without it.
+  claim @history.keeps_commits_of(was.history)
+
   // An id that has been used or forgotten changes nothing, so no transaction commits twice.
   claim if not is_new { identical(self, was) }
 
-  // No transaction moves a member, so none can cause a trim.
-  claim identical(@members, was.members)
+  // A rejected request leaves its id unused. No transaction uses or retires another id, or moves a
+  // member.
+  claim if fails { identical(self, was) }
+  claim @verdicts.given.differs_only_at(was.verdicts.given, origin)
+  claim identical(@verdicts.forgotten, was.verdicts.forgotten) and identical(@members, was.members)
 
   fingerprint = transaction.fingerprint()
   if @verdicts.recall(origin, fingerprint) is some(verdict) { return verdict }
@@ -118,6 +137,17 @@ pub fn State.certify(
 }
 
 pub fn State.forget(edit self, replica: Str, through: TransactionId) {
+  spec was = old self
+
+  // It retires this replica's ids up to that one, and no others.
+  claim every origin: Origin {
+    @verdicts.is_forgotten(origin)
+      == (was.verdicts.is_forgotten(origin) or (origin.replica == replica and origin.id <= through))
+  }
+
+  claim identical(@verdicts.given, was.verdicts.given)
+  claim identical(@history, was.history) and identical(@members, was.members)
+
   @verdicts.forget(replica, through)
 }
 
@@ -198,8 +228,11 @@ pub fn State.has_rows_to_sweep(self) -> Bool {
 }
 
 pub fn State.sweep(edit self, limit: Size) {
-  // It moves no member, and trims nothing more.
-  claim identical(@members, old @members) and @history.floor == old @history.floor
+  spec was = old self
+
+  // It moves no member, and trims and forgets nothing more.
+  claim identical(@members, was.members) and identical(@verdicts.forgotten, was.verdicts.forgotten)
+  claim @history.floor == was.history.floor and @history.head == was.history.head
 
   @history.sweep(limit)
   @verdicts.sweep(limit)
