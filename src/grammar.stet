@@ -82,6 +82,10 @@ pub spec fn describe(words: [[u8]], transaction: Transaction) -> Bool {
 
 // ## Requests
 
+pub spec fn is_command(line: [u8], name: [u8]) -> Bool {
+  line.parts(' ') is [first, ..] and first == name
+}
+
 pub spec fn is_request(line: [u8]) -> Bool {
   words = line.parts(' ')
   is_utf8(line) and match words {

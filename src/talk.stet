@@ -7,9 +7,11 @@ import server/auth_throttle
 import server/config
 import server/listener
 import server/rules
+import server/saved_state
 import server/slots
 import server/store
-import ./history { Verdict }
+import ./grammar
+import ./history { History, Verdict }
 import ./protocol
 import ./rejection { Rejection }
 import ./state { database, State }
@@ -79,6 +81,47 @@ fn respond_in_turn(edit connection: listener.Connection, replica: Str, line: [u8
 }
 
 fn respond(edit connection: listener.Connection, replica: Str, line: [u8]) -> Text {
+  // It changes only what the line asks for, and only in this replica's name.
+  claim before State.certify(_, origin, transaction, _) {
+    origin.replica == replica and grammar.asks(line, :certify(origin.id, transaction))
+  }
+
+  claim before State.forget(_, name, id) { name == replica and grammar.asks(line, :forget(id)) }
+  claim before State.leave(_, name) { name == replica and grammar.asks(line, :leave) }
+  claim before State.acknowledge(_, name, position) {
+    name == replica and grammar.asks(line, :acknowledge(position))
+  }
+
+  claim before State.join(_, name, position) {
+    name == replica
+      and (grammar.asks(line, :join(position)) or grammar.asks(line, :acknowledge(position)))
+  }
+
+  // A fetch reads what's on disk, from the position that was asked for.
+  claim before History.page_after(history, position, limits) {
+    (any saved_state.Database<State>.state returned saved { identical(saved.history, history) })
+      and (any wait: Duration { grammar.asks(line, :fetch(position, wait)) })
+      and limits.commits > 0
+      and limits.bytes > 0
+  }
+
+  // It does do what the line asks, and its reply is the answer to that.
+  claim if succeeds and grammar.is_command(line, "CERTIFY") {
+    any State.certify returned verdict { result == grammar.verdict_line(verdict) }
+  }
+
+  claim if succeeds and grammar.is_command(line, "FETCH") {
+    any History.page_after returned page { result == grammar.page_lines(page) }
+  }
+
+  claim if succeeds and grammar.is_command(line, "JOIN") { State.join returned _ }
+  claim if succeeds and grammar.is_command(line, "ACK") { State.acknowledge returned _ }
+  claim if succeeds and grammar.is_command(line, "LEAVE") { State.leave returned _ }
+  claim if succeeds and grammar.is_command(line, "FORGET") { State.forget returned _ }
+
+  // Nobody is told of a change that may not have been saved.
+  claim if succeeds { saved_state.Database.change never failed }
+
   match protocol.parse(line) {
     :certify(id, transaction) =>
       protocol.verdict_reply(certify(Origin { replica, id }, transaction))
