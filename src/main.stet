@@ -6,13 +6,28 @@ import cli
 import net
 import system
 import tasks
+import server/auth_throttle
 import server/config
 import server/listener
 import server/saved_state
 import ./protocol
-import ./state { database }
+import ./state { database, State }
 import ./sweeper
 import ./talk
+
+// A connection acts only for the replica whose token it gave.
+claim before talk.respond(_, replica, _) inside talk.handle_connection {
+  any auth_throttle.verify_token_text returned :valid(owner) { owner == replica }
+}
+
+// There's no way round the claims on `respond`. Only it and the sweeper reach what's saved, and the
+// sweeper can't act for a replica.
+claim never uses saved_state.Database.state except [talk.respond, sweeper.sweep_all]
+claim never uses saved_state.Database.change except [talk.respond, sweeper.sweep_all]
+claim never uses State.certify except [talk.respond]
+claim never uses State.forget except [talk.respond]
+claim never uses State.join except [talk.respond]
+claim never uses State.leave except [talk.respond]
 
 data Options is cli.Cli {
   listen: net.Address,  // where replicas connect

@@ -1,8 +1,8 @@
 // These tests run the real main on a simulated network, disk and clock.
 import tasks
 import server/scenarios {
-  becomes_true, checkpoint, close, power_loss, send_sigterm, set_disk_fault, start, stored_rows,
-  wait, write_bytes,
+  becomes_true, checkpoint, close, count_writes_containing, power_loss, send_sigterm,
+  set_disk_fault, start, stored_rows, wait, write_bytes,
 }
 
 with scenarios
@@ -342,6 +342,31 @@ test "a client without a token is turned away, and its later lines aren't run" {
     expect reply.bytes() == "ERR denied\n"
     expect reply.is_closed()
     expect send("east", "CERTIFY 1 0 WRITE a") == "COMMITTED 1"
+  })
+}
+
+test "a token has to be exact, and is never logged, saved or sent back" {
+  with_server(() => {
+    token = token_of("east")
+    since = checkpoint()
+    for guess in [
+      "{token}0",
+      "{token} ",
+      " {token}",
+      token.upper_ascii(),
+      token[..token.size - 1],
+    ] {
+      reply = write_bytes("stranger", "HELLO {guess}\nSTATUS\n", 1s)
+      expect reply.bytes() == "ERR denied\n" and reply.is_closed()
+      close("stranger")
+    }
+
+    connect("again", "east")
+    expect send("again", "CERTIFY 1 0 WRITE a") == "COMMITTED 1"
+
+    // A connection can't become another replica's.
+    expect send("west", "HELLO {token}") == "ERR unknown"
+    expect since.places_reached(token).is_empty() and count_writes_containing(token) == 0
   })
 }
 

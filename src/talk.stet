@@ -37,6 +37,16 @@ pub const options: listener.Options = listener.Options {
 }
 
 pub fn handle_connection(edit connection: listener.Connection, tokens: config.Tokens) {
+  // A request is the line that was just read, and its answer is sent whole.
+  claim before respond_in_turn(_, _, line) {
+    last listener.Connection.read_line returned read and read == line
+  }
+
+  claim before listener.Connection.send(_, bytes) {
+    not (last respond_in_turn returned _)
+      or (last respond_in_turn returned reply and bytes == reply + "\n")
+  }
+
   replica = sign_in(edit connection, tokens) else return connection.send("ERR denied\n")
   connection.send("OK {replica}\n")
   loop {
@@ -69,6 +79,9 @@ fn sign_in(edit connection: listener.Connection, tokens: config.Tokens) -> Text?
 }
 
 fn respond_in_turn(edit connection: listener.Connection, replica: Str, line: [u8]) -> Text {
+  claim before respond(_, _, given) { given == line }
+  claim if succeeds { respond returned result }
+
   if line.size < long_line_size { return respond(edit connection, replica, line) }
   reply = slots.run_when_free_by_size(
     "long lines",
