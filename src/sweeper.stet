@@ -2,7 +2,8 @@
 // mark, so they're quick however much they cover, and no reply depends on how far this has got.
 import tasks
 import server/rules
-import ./state { database }
+import server/saved_state
+import ./state { database, State }
 
 const pause = 1s
 const batch_size = 2_000  // Transactions wait while a batch is removed.
@@ -17,6 +18,8 @@ pub fn run() {
 }
 
 fn sweep_all() {
+  claim before State.sweep { saved_state.Tx.allow_when_full called }
+
   while database.state().has_rows_to_sweep() and not tasks.is_canceled() {
     database.change(rules.no_caller(), (state, tx) => {
       tx.allow_when_full()

@@ -168,6 +168,8 @@ fn wait_for_commit(edit connection: listener.Connection, after: Position, wait: 
 
 // These changes are what lets a full server make room, so they have to work when it's full.
 fn save_progress(apply: pure fn(edit State) fails Rejection uses nothing) -> Text {
+  claim if succeeds { saved_state.Tx.allow_when_full called }
+
   database.change(rules.no_caller(), (state, tx) => {
     tx.allow_when_full()
     apply(edit state)
