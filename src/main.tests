@@ -4,6 +4,7 @@ import server/scenarios {
   becomes_true, checkpoint, close, count_writes_containing, power_loss, send_sigterm,
   set_disk_fault, start, stored_rows, wait, write_bytes,
 }
+import ./model
 
 with scenarios
 
@@ -330,6 +331,23 @@ test "a join that races a trim is either refused or keeps its history" {
     fetched = send("west", "FETCH 0")
     expect (joined, fetched) == ("OK", "COMMITS 1 1\n1 east 1 AFTER 0 WRITE a")
       or (joined, fetched) == ("ERR too_old", "ERR too_old")
+  })
+}
+
+// ## Everything together
+
+test "the server agrees with the model, through sweeps and power failures" (seed: u32) {
+  with_server(() => {
+    for replica in replicas { expect send(replica, "LEAVE") == "OK" }
+
+    var run = model.Run(replicas, seed)
+    for _ in 0..3 {
+      for _ in 0..20 { run.step(send) }
+
+      run.check_history(send)
+      lose_power_and_restart()
+      run.check_history(send)
+    }
   })
 }
 
