@@ -52,13 +52,23 @@ pub spec fn Transaction.has_read(self, it: Key) -> Bool {
 
 // Tells a repeat of a transaction from another one under the same id. Fingerprints are saved, so a
 // change to how they're made would turn away the repeats that span an upgrade.
-pub fn Transaction.fingerprint(self) -> Fingerprint {
+pub fn Transaction.fingerprint(self) -> Fingerprint { sha256.sha256(@spelling()) }
+
+fn Transaction.spelling(self) -> Text {
+  // No part of the transaction is left out.
+  claim result
+    == signed_decimal(@snapshot)
+      + @reads.flat_map(read => " READ " + read.bytes)
+      + @ranges.flat_map(range => " RANGE " + range.start.bytes + " " + (range.end else "").bytes)
+      + @writes.flat_map(write => " WRITE " + write.bytes)
+      + if @payload is some(payload) { " DATA " + payload.bytes } else { [] }
+
   var text = "{@snapshot}"
   for read in @reads { text.add(" READ {read}") }
   for range in @ranges { text.add(" RANGE {range.start} {range.end else ""}") }
   for write in @writes { text.add(" WRITE {write}") }
   if @payload is some(payload) { text.add(" DATA {payload}") }
-  sha256.sha256(text)
+  text
 }
 
 fn sorted_once(take keys: List<Key>) -> List<Key> {
