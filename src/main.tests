@@ -91,6 +91,17 @@ test "a transaction that can't be saved takes no number" {
   })
 }
 
+test "a transaction whose sync fails may have been saved, so its replica is told to ask again" {
+  with_server(() => {
+    set_disk_fault(:error)
+    expect send("east", "CERTIFY 1 0 WRITE a") == "ERR unsure"
+    set_disk_fault(:ok)
+    wait(5s)
+    expect send("east", "CERTIFY 1 0 WRITE a") == "COMMITTED 1"
+    expect send("west", "FETCH 0") == "COMMITS 1 1\n1 east 1 AFTER 0 WRITE a"
+  })
+}
+
 // ## Asking again
 
 test "asking again gets the same verdict, whatever has happened since" {
@@ -153,6 +164,20 @@ test "a retry that races the first try commits once" {
   })
 }
 
+test "a retry isn't given a verdict that the first try has yet to save" {
+  with_server(() => {
+    connect("retry", "east")
+    set_disk_fault(:slow(20s))
+    for connection in ["east", "retry"] {
+      expect write_bytes(connection, "CERTIFY 1 0 WRITE a\n", 1s).bytes().is_empty()
+    }
+
+    for connection in ["east", "retry"] {
+      expect write_bytes(connection, "", 1m).bytes() == "COMMITTED 1\n"
+    }
+  })
+}
+
 // This runs many times, each with a different fault inside `simulate`: a crash, a power loss, a
 // full disk or a failed sync, at each write and sync in turn.
 test "whatever fails, a verdict that was given stands, and one of two rivals commits" {
@@ -210,6 +235,25 @@ test "a commit can't be fetched until it's on disk" {
       },
     )
     expect replies == ("COMMITTED 1", "COMMITS 0 0")
+  })
+}
+
+test "whatever fails, a commit that was fetched stands, and one that was turned away isn't there" {
+  with_server(() => {
+    (fetched, reply) = simulate(() => {
+      tasks.all(() => send("west", "FETCH 0 WAIT 5000"), () => send("east", "CERTIFY 1 0 WRITE a"))
+    })
+
+    // Nothing is sent again, since that would put back a commit that had been lost.
+    lose_power_and_restart()
+    saved = send("north", "FETCH 0")
+    (empty, committed) = ("COMMITS 0 0", "COMMITS 1 1\n1 east 1 AFTER 0 WRITE a")
+    expect fetched == "" or fetched == empty or (fetched == committed and saved == committed)
+    match reply {
+      "COMMITTED 1" => expect saved == committed
+      "ERR full" => expect saved == empty
+      else => expect reply is "" | "ERR unsure" and (saved == empty or saved == committed)
+    }
   })
 }
 
@@ -317,6 +361,24 @@ test "whatever fails, trimmed history and forgotten verdicts are removed, and no
     expect send("east", "CERTIFY 1 0 WRITE a") == "ERR forgotten"
     expect send("east", "CERTIFY 2 0 WRITE a") == "COMMITTED 2"
     expect send("north", "CERTIFY 1 2 RANGE * *") == "CONFLICT 3 west 1 b"
+  })
+}
+
+test "whatever fails, a replica that was told that it has joined keeps its history" {
+  with_server(() => {
+    commit_some(1)
+    for replica in ["west", "north"] { expect send(replica, "LEAVE") == "OK" }
+    reply = simulate(() => send("west", "JOIN 0"))
+
+    lose_power_and_restart()
+    expect send("east", "ACK 1") == "OK"
+    (left_out, joined) = ("STATUS 1 1 1\neast 1", "STATUS 2 0 1\neast 1\nwest 0")
+    status = send("west", "STATUS")
+    match reply {
+      "OK" => expect status == joined
+      "ERR full" => expect status == left_out
+      else => expect reply is "" | "ERR unsure" and (status == left_out or status == joined)
+    }
   })
 }
 

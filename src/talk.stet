@@ -179,6 +179,9 @@ fn save_progress(apply: pure fn(edit State) fails Rejection uses nothing) -> Tex
 }
 
 fn unsaved_reply(failure: error.Error) -> Text {
+  // Any other error would promise that nothing was saved.
+  claim result == "ERR unsure" or failure.had_no_effect()
+
   Log.line("can't save a change: {failure}")
   if failure.status == 507 and failure.had_no_effect() { "ERR full" } else { "ERR unsure" }
 }
