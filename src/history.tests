@@ -111,6 +111,7 @@ test "a commit can't be changed, or removed until it's trimmed" {
   expect is_allowed(it => it.commits.remove(1))
   expect not is_allowed(it => it.commits.remove(2))
   expect not is_allowed(it => _ = it.commits.update(2, commit => { commit.payload = "x" }))
+  expect not is_allowed(it => _ = it.commits.update(1, commit => { commit.payload = "x" }))
   expect not is_allowed(it => { it.head = 1 })
   expect not is_allowed(it => { it.floor = 0 })
 }
