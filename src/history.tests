@@ -75,6 +75,19 @@ test "a page ends at either limit, but has room for one commit of any size" {
   expect history.page_after(5) fails :too_new
 }
 
+test "a page has at most 1,000 commits, or about 256 KB of keys and payloads" {
+  (transaction, count) = each(
+    (Transaction(0), 1_000),
+    (Transaction(0, writes: [Key("k".repeat(1_016))]), 256),
+    (Transaction(0, payload: "x".repeat(1_024)), 256),
+  )
+  var history = History()
+  for _ in 0..=count { _ = history.submit(transaction) }
+
+  page = history.page_after(0)
+  expect page.commits.size == count and page.head == count + 1
+}
+
 test "a snapshot at the floor is still checked, and an older one is refused" {
   var history = history_of(["a", "b", "c"])
   history.trim(2)

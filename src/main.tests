@@ -364,6 +364,16 @@ test "whatever fails, trimmed history and forgotten verdicts are removed, and no
   })
 }
 
+test "the sweeper doesn't pause between batches, or it couldn't keep up with a busy server" {
+  with_server(() => {
+    writes = List.filled_by(4_001, i => " WRITE {i}").join("")
+    expect send("east", "CERTIFY 1 0{writes}") == "COMMITTED 1"
+    for replica in replicas { expect send(replica, "ACK 1") == "OK" }
+    wait(1.5s)
+    expect stored_row_counts() == [0, 0, 1]
+  })
+}
+
 test "whatever fails, a replica that was told that it has joined keeps its history" {
   with_server(() => {
     commit_some(1)
@@ -482,6 +492,28 @@ test "a transaction that's cut off isn't certified, since some of its reads may 
     _ = write_bytes("east", "CERTIFY 1 0 WRITE a", 1s)
     close("east")
     expect send("west", "CERTIFY 1 0 READ a") == "COMMITTED 1"
+  })
+}
+
+test "a long line waits its turn for 30 seconds, and a short one doesn't have to" {
+  with_server(() => {
+    set_disk_fault(:slow(1m))
+    expect send("north", "CERTIFY 1 0 DATA ".pad_end(1 << 20, 'x')) == ""
+    long = "CERTIFY 1 0 DATA ".pad_end(16 << 10, 'x')
+    expect write_bytes("east", "{long}\n", 29s).bytes().is_empty()
+    expect send("west", "FETCH 0") == "COMMITS 0 0"
+    expect write_bytes("east", "", 2s).bytes() == "ERR full\n"
+
+    set_disk_fault(:ok)
+    expect write_bytes("north", "", 1m).bytes() == "COMMITTED 1\n"
+    expect send("east", long) == "COMMITTED 2"
+  })
+}
+
+test "a connection is closed once it has been silent for five minutes" {
+  with_server(() => {
+    expect not write_bytes("east", "", 295s).is_closed()
+    expect write_bytes("east", "", 10s).is_closed()
   })
 }
 

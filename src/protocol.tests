@@ -20,6 +20,12 @@ test "a malformed transaction is refused whole" {
   expect parse(line) fails :bad
 }
 
+test "a known command with the wrong arguments is bad, which keeps its connection open" {
+  line =
+    each("FORGET", "FORGET 0", "FETCH 0 WAIT", "JOIN", "JOIN +1", "ACK 1 2", "LEAVE 1", "STATUS ")
+  expect parse(line) fails :bad
+}
+
 test "every clause reaches the transaction, even if its keys are named like clauses" {
   line = "CERTIFY 7 3 READ b WRITE READ RANGE x * READ DATA WRITE w RANGE c d READ a DATA WRITE"
   :certify(id, transaction) = parse(line) else panic("it's a transaction")

@@ -133,6 +133,14 @@ def no_update_is_lost_or_repeated_through_kills():
         assert sum(replicas[0].counters.values()) == additions * len(NAMES)
 
 
+def other_users_cant_read_the_data():
+    os.umask(0)
+    with Server("private"):
+        Client(NAMES[0]).expect("JOIN 0", "OK")
+    for path in ["private", *(entry.path for entry in os.scandir("private"))]:
+        assert os.stat(path).st_mode & 0o077 == 0, path
+
+
 def fill_line(start, clause):
     """Returns a request that has as many clauses as the longest line can hold."""
     count = (MAX_LINE - len(start)) // len(clause(0))
@@ -198,6 +206,7 @@ def a_full_server_recovers_when_its_replicas_catch_up(data, clauses):
 
 
 no_update_is_lost_or_repeated_through_kills()
+other_users_cant_read_the_data()
 the_largest_requests_work()
 a_full_server_recovers_when_its_replicas_catch_up("payloads", lambda _: "DATA " + "x" * 1_000_000)
 a_full_server_recovers_when_its_replicas_catch_up(
