@@ -48,7 +48,7 @@ Commits are numbered from 1. A *position* or *snapshot* n means every commit up 
 | `LEAVE` | `OK` | Stops keeping history for the replica. For one that's gone for good, send this with its token. |
 | `STATUS` | `STATUS count floor head`, and `name position` for each member | Shows who is holding the history back. |
 
-**The clauses** are any number of `READ key`, `RANGE start end` and `WRITE key`, and then optionally `DATA word`, which is passed on to those who fetch the commit. A key is a word of up to 1,024 bytes other than `*`, and keys are compared byte by byte. Send binary keys in hex, which keeps their order. A range includes its start but not its end, and `*` leaves either open. List a key that was looked up and not found as read, and one that was deleted as written.
+**The clauses** are any number of `READ key`, `RANGE start end` and `WRITE key`, and then optionally `DATA word`, which is passed on to those who fetch the commit. A key is a word of up to 1,024 bytes other than `*`, with no ASCII control character, and keys are compared byte by byte. Send binary keys in hex, which keeps their order. A range includes its start but not its end, and `*` leaves either open. List a key that was looked up and not found as read, and one that was deleted as written.
 
 | Verdict | |
 |-|-|
@@ -73,19 +73,32 @@ A verdict is final. To run a rejected transaction again, give it a new snapshot 
 | `denied`, `unknown`, `too_long` | The token is wrong, there's no such command, or the line is too long. The connection is closed. |
 
 ## What's proved
-These hold for any series of requests from an empty store, given that the store's library works as it says.
+These hold for any series of requests from an empty store.
+- A line is taken as a request exactly when it has one of the forms above. Its transaction has every read, range and write that the line lists, byte for byte, and no others. src/grammar.stet says what a line means.
+- A request does what its line asks, for the replica that signed in on that connection. Nothing but requests and the sweeper, which removes what's trimmed or forgotten, reads or changes the saved data.
 - If there's room for it, a member's new transaction commits exactly when its snapshot is retained, and no later commit wrote a key that it read or any key inside one of its ranges. Otherwise it's refused as too old or too new if its snapshot is, or else told of a commit that really conflicts.
-- A transaction that's asked about again gets the same verdict and changes nothing, until its id is forgotten. An id never commits twice, even after that.
+- A transaction that's asked about again gets the same verdict and changes nothing, until its id is forgotten. An id never commits twice, even after that. `FORGET` retires just that replica's ids up to the one that it names.
 - Commits are numbered without gaps, and none is changed, or removed before it's trimmed. A fetch returns the next ones in order.
+- A verdict's line says what was decided, and a fetched line has its commit's origin, hint, writes and payload. No verdict or `OK` is sent for a change that the store failed to save, and the reply is `ERR unsure` unless the store says that it had no effect.
 - Of two retained commits that write the same key, the later is marked to wait for the earlier. None waits for more than the last commit that wrote one of its keys, or the floor.
-- History is never trimmed past a member's position.
+- `JOIN`, `ACK` and `LEAVE` record what they're told, and move no other member. History is trimmed to exactly the slowest member, so every commit after a member's position is still there.
+
+**Where the proofs stop.** They take the word of the libraries for the store, the connection and the check of a token. They cover the requests that finish, so they don't rule out a panic, or running out of memory or time. To them, "the same transaction" means one with the same SHA-256 fingerprint. They don't cover a data folder that something else has edited, and nothing checks it against these rules at startup.
+
+## What's checked as it runs
+Three of the proved rules are also checked on every change, which isn't saved if it breaks one: a commit stays as it is until it's trimmed, a verdict stays as it is until it's forgotten, and no member's history is trimmed.
 
 ## What's only tested
-- Parsing requests, writing replies and signing in. So is telling a repeat from a different transaction under the same id, which goes by a SHA-256 hash.
-- That `JOIN`, `ACK`, `LEAVE` and `FORGET` record what they're told, and that history is in fact trimmed and its memory freed. These, the verdicts and the hints are compared with a plain model.
-- That verdicts and commits survive crashes, power failures and disk faults, and that replicas which race get consistent answers. These are simulated, and test/run.py also kills the real server under load, sends it the largest requests and fills its memory.
+- That every request gets a reply, the wording of `OK`, `STATUS` and the errors, and reading the token from `HELLO`. So is that tokens are never logged, saved or sent back.
+- That a different transaction has a different fingerprint, and a reordered one has the same. It's only proved that the text for the hash leaves nothing out.
+- That applying commits in any order that the hints allow gives the same data, and that trimmed history and forgotten verdicts are in fact removed.
+- That verdicts, commits and memberships survive crashes, power failures and disk faults, that nobody hears of one before it's on disk, and that replicas which race get consistent answers. These are simulated.
+- When the server counts as full, and that replicas can still fetch and report their progress then. It's only proved that those changes and the sweeper's ask for the store's reserve.
+- `WAIT`, the timeouts, and the limits on lines and pages.
+
+The whole server is also compared with a plain model, line by line, in src/model.tests. test/run.py kills the real server under load, sends it the largest requests and fills its memory.
 
 ## Limits
 - There's one certifier, with no standby. If its folder is lost or restored from a backup, the replicas have to be brought back in line by hand.
 - Nothing is encrypted, including tokens, so keep it on a private network or behind a TLS tunnel.
-- The retained history and the verdicts are held in memory. `STET_MEMORY` sets the limit, which should be 192 MB or more.
+- The retained history and the verdicts are held in memory. `STET_MEMORY` sets the limit, which should be 192 MB or more. Let replicas catch up before you lower it, since a server that starts with over three quarters of it in use may not be able to answer their fetches.
