@@ -79,7 +79,7 @@ These hold for any series of requests from an empty store.
 - If there's room for it, a member's new transaction commits exactly when its snapshot is retained, and no later commit wrote a key that it read or any key inside one of its ranges. Otherwise it's refused as too old or too new if its snapshot is, or else told of a commit that really conflicts.
 - A transaction that's asked about again gets the same verdict and changes nothing, until its id is forgotten. An id never commits twice, even after that. `FORGET` retires just that replica's ids up to the one that it names.
 - Commits are numbered without gaps, and none is changed, or removed before it's trimmed. A fetch returns the next ones in order.
-- A verdict's line says what was decided, and a fetched line has its commit's origin, hint, writes and payload. No verdict or `OK` is sent for a change that the store failed to save, and the reply is `ERR unsure` unless the store says that it had no effect.
+- A verdict's line says what was decided, and a fetched line has its commit's origin, hint, writes and payload. No verdict or `OK` is sent for a change that the store failed to save.
 - Of two retained commits that write the same key, the later is marked to wait for the earlier. None waits for more than the last commit that wrote one of its keys, or the floor.
 - `JOIN`, `ACK` and `LEAVE` record what they're told, and move no other member. History is trimmed to exactly the slowest member, so every commit after a member's position is still there.
 
@@ -89,7 +89,7 @@ These hold for any series of requests from an empty store.
 Three of the proved rules are also checked on every change, which isn't saved if it breaks one: a commit stays as it is until it's trimmed, a verdict stays as it is until it's forgotten, and no member's history is trimmed.
 
 ## What's only tested
-- That every request gets a reply, the wording of `OK`, `STATUS` and the errors, and reading the token from `HELLO`. So is that tokens are never logged, saved or sent back.
+- That every request gets a reply, the wording of `OK` and `STATUS`, which error is sent, and reading the token from `HELLO`. So is that tokens are never logged, saved or sent back.
 - That a different transaction has a different fingerprint, and a reordered one has the same. It's only proved that the text for the hash leaves nothing out.
 - That applying commits in any order that the hints allow gives the same data, and that trimmed history and forgotten verdicts are in fact removed.
 - That verdicts, commits and memberships survive crashes, power failures and disk faults, that nobody hears of one before it's on disk, and that replicas which race get consistent answers. These are simulated.

@@ -37,14 +37,17 @@ pub const options: listener.Options = listener.Options {
 }
 
 pub fn handle_connection(edit connection: listener.Connection, tokens: config.Tokens) {
-  // A request is the line that was just read, and its answer is sent whole.
+  // A request is the line that was just read, and its reply is its whole answer, or else an error.
   claim before respond_in_turn(_, _, line) {
     last listener.Connection.read_line returned read and read == line
   }
 
   claim before listener.Connection.send(_, bytes) {
-    not (last respond_in_turn returned _)
-      or (last respond_in_turn returned reply and bytes == reply + "\n")
+    if last respond_in_turn returned reply {
+      bytes == reply + "\n"
+    } else {
+      respond_in_turn never called or bytes.starts_with("ERR ")
+    }
   }
 
   replica = sign_in(edit connection, tokens) else return connection.send("ERR denied\n")
