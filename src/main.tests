@@ -510,6 +510,13 @@ test "a long line waits its turn for 30 seconds, and a short one doesn't have to
   })
 }
 
+test "a fetch that's waiting for a commit doesn't hold up a long transaction" {
+  with_server(() => {
+    expect send("west", "FETCH 0 WAIT {"60000".pad_start(1_040_000, '0')}") == ""
+    expect send("east", "CERTIFY 1 0 DATA ".pad_end(16 << 10, 'x')) == "COMMITTED 1"
+  })
+}
+
 test "a connection is closed once it has been silent for five minutes" {
   with_server(() => {
     expect not write_bytes("east", "", 295s).is_closed()
