@@ -85,6 +85,9 @@ fn respond_in_turn(edit connection: listener.Connection, replica: Str, line: [u8
   claim before respond(_, _, given) { given == line }
   claim if succeeds { respond returned result }
 
+  // Only a transaction takes a turn, so none is held through a wait for a client or a commit.
+  claim before slots.run_when_free_by_size { grammar.is_command(line, "CERTIFY") }
+
   if line.size < long_line_size { return respond(edit connection, replica, line) }
   reply = slots.run_when_free_by_size(
     "long lines",
