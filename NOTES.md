@@ -26,4 +26,4 @@
 - A `FETCH` stops waiting as soon as another request arrives on its connection.
 - New transactions get `ERR full` while there's still memory to answer fetches, so that replicas can catch up.
 - When the disk is full, `JOIN`, `ACK`, `LEAVE` and `FORGET` still work, for as long as the store's small reserve lasts.
-- A line of 16 KB or more waits its turn behind other long ones, and gets `ERR full` after 30 seconds.
+- A transaction of 16 KB or more waits its turn behind other long ones, and gets `ERR full` after 30 seconds.

@@ -23,6 +23,13 @@ pub type Request =
 // Returns the token from the line that a connection has to begin with.
 pub fn parse_hello(line: [u8]) -> Str? { (try line.utf8()).strip_prefix("HELLO ") }
 
+// This looks only at the first word, so it's cheap however long the line is.
+pub fn is_transaction(line: [u8]) -> Bool {
+  claim result == grammar.is_command(line, "CERTIFY")
+
+  line.cut(' ').0 == "CERTIFY"
+}
+
 pub fn parse(line: [u8]) -> Request {
   claim succeeds == grammar.is_request(line)
   claim if succeeds { grammar.asks(line, result) }

@@ -88,7 +88,10 @@ fn respond_in_turn(edit connection: listener.Connection, replica: Str, line: [u8
   // Only a transaction takes a turn, so none is held through a wait for a client or a commit.
   claim before slots.run_when_free_by_size { grammar.is_command(line, "CERTIFY") }
 
-  if line.size < long_line_size { return respond(edit connection, replica, line) }
+  if not protocol.is_transaction(line) or line.size < long_line_size {
+    return respond(edit connection, replica, line)
+  }
+
   reply = slots.run_when_free_by_size(
     "long lines",
     line.size,
@@ -123,6 +126,9 @@ fn respond(edit connection: listener.Connection, replica: Str, line: [u8]) -> Te
       and limits.commits > 0
       and limits.bytes > 0
   }
+
+  // Only a fetch waits for its client or for a commit.
+  claim grammar.is_command(line, "FETCH") or listener.Connection.wait_for_input_or never called
 
   // It does do what the line asks, and its reply is the answer to that.
   claim if succeeds and grammar.is_command(line, "CERTIFY") {
