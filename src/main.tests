@@ -460,6 +460,15 @@ test "a token has to be exact, and is never logged, saved or sent back" {
   })
 }
 
+test "a replica can sign in with a token of 512 bytes in hex" {
+  token = "a7".repeat(512)
+  with_server(() => {
+    send_sigterm()
+    start(["TOKENS=east:{token}"])
+    expect send("new", "HELLO {token}") == "OK east"
+  })
+}
+
 test "the server won't start with a replica whose name would break a reply" {
   with_server(() => {
     send_sigterm()
