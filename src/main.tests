@@ -469,6 +469,19 @@ test "a replica can sign in with a token of 512 bytes in hex" {
   })
 }
 
+test "the longest token that the server starts with can sign in" {
+  longest = "t".repeat(16_384)
+  with_server(() => {
+    send_sigterm()
+    since = checkpoint()
+    start(["TOKENS=east:{longest}t"])
+    expect since.exit_codes() == [2]
+
+    start(["TOKENS=east:{longest}"])
+    expect send("new", "HELLO {longest}") == "OK east"
+  })
+}
+
 test "the server won't start with a replica whose name would break a reply" {
   with_server(() => {
     send_sigterm()
