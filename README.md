@@ -2,7 +2,7 @@
 A TCP server that gives the transactions of several writable database replicas one order. It rejects those that read stale data, and marks which commits can be applied together. A verdict is on disk before anyone hears of it.
 
 ## Running it
-Build it with `stet build`. Then give each replica a name and a token of 16 or more random bytes:
+Build it with `stet build`. Then give each replica a name and a token of 16 to 16,384 random bytes:
 
     TOKENS=east:east-0123456789abcdef,west:west-0123456789abcdef \
       tmp/main --listen 127.0.0.1:7400 --data data

@@ -17,7 +17,7 @@ import ./rejection { Rejection }
 import ./state { database, State }
 import ./transaction { Origin, Position, Transaction }
 
-const max_hello_size = 1_024
+const max_hello_size = "HELLO ".size + 16_384  // TOKENS can't hold a longer token.
 const max_line_size = 1 << 20
 
 // New transactions are turned away while this much memory is still free. If they could use it all,
