@@ -58,8 +58,11 @@ class Client:
             raise ConnectionError("the server closed the connection")
         return line[:-1]
 
-    def ask(self, request):
+    def send(self, request):
         self.socket.sendall(f"{request}\n".encode())
+
+    def ask(self, request):
+        self.send(request)
         return self.read()
 
     def expect(self, request, expected):
@@ -205,6 +208,14 @@ def a_full_server_recovers_when_its_replicas_catch_up(data, clauses):
         assert reply == f"COMMITTED {head + 1}", reply
 
 
+def a_client_that_has_finished_sending_gets_its_reply(request, expected):
+    with Server("finished"):
+        client = Client(NAMES[0])
+        client.send(request)
+        client.socket.shutdown(socket.SHUT_WR)
+        assert client.read() == expected
+
+
 no_update_is_lost_or_repeated_through_kills()
 other_users_cant_read_the_data()
 the_largest_requests_work()
@@ -212,3 +223,4 @@ a_full_server_recovers_when_its_replicas_catch_up("payloads", lambda _: "DATA " 
 a_full_server_recovers_when_its_replicas_catch_up(
     "keys", lambda id: " ".join(f"WRITE {id}/{i}" for i in range(60_000))
 )
+a_client_that_has_finished_sending_gets_its_reply("FETCH 0 WAIT 500", "COMMITS 0 0")
