@@ -208,12 +208,24 @@ def a_full_server_recovers_when_its_replicas_catch_up(data, clauses):
         assert reply == f"COMMITTED {head + 1}", reply
 
 
-def a_client_that_has_finished_sending_gets_its_reply(request, expected):
+def a_client_that_has_finished_sending_gets_its_reply():
     with Server("finished"):
-        client = Client(NAMES[0])
-        client.send(request)
-        client.socket.shutdown(socket.SHUT_WR)
-        assert client.read() == expected
+        for request, expected in [
+            ("STATUS", "STATUS 0 0 0"),
+            ("JOIN 0", "OK"),
+            ("CERTIFY 1 0", "COMMITTED 1"),
+            ("CERTIFY 2 0 DATA " + "x" * 1_000_000, "COMMITTED 2"),
+            ("FETCH 0", "COMMITS 2 2"),
+            ("FETCH 2 WAIT 500", "COMMITS 0 2"),
+            ("ACK 2", "OK"),
+            ("FORGET 2", "OK"),
+            ("LEAVE", "OK"),
+            ("ACK 2", "ERR not_joined"),
+        ]:
+            client = Client(NAMES[0])
+            client.send(request)
+            client.socket.shutdown(socket.SHUT_WR)
+            assert client.lines.read().startswith(f"{expected}\n"), request[:60]
 
 
 no_update_is_lost_or_repeated_through_kills()
@@ -223,4 +235,4 @@ a_full_server_recovers_when_its_replicas_catch_up("payloads", lambda _: "DATA " 
 a_full_server_recovers_when_its_replicas_catch_up(
     "keys", lambda id: " ".join(f"WRITE {id}/{i}" for i in range(60_000))
 )
-a_client_that_has_finished_sending_gets_its_reply("FETCH 0 WAIT 500", "COMMITS 0 0")
+a_client_that_has_finished_sending_gets_its_reply()
