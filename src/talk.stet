@@ -175,7 +175,9 @@ fn wait_for_commit(edit connection: listener.Connection, after: Position, wait: 
     store.on_sync,
     wait,
     () => database.state().history.head != after,
-  )
+  ) catch :closed {
+    return  // It has nothing more to send, but may still be reading.
+  }
 }
 
 // These changes are what lets a full server make room, so they have to work when it's full.
