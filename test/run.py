@@ -14,6 +14,7 @@ from concurrent.futures import ThreadPoolExecutor
 
 PORT = int(os.environ["PORT"])
 MAX_LINE = 1 << 20
+LEAST_MEMORY = str(192 << 20)  # as README.md gives it
 NAMES = [f"replica{i}" for i in range(8)]
 restarting = threading.Lock()  # Clients wait for this before they connect again.
 
@@ -188,7 +189,7 @@ def a_full_server_recovers_when_its_replicas_catch_up(data, clauses):
             if not reply.startswith("COMMITTED"):
                 return reply
 
-    with Server(data, STET_MEMORY=str(192 << 20)) as server, ThreadPoolExecutor(8) as pool:
+    with Server(data, STET_MEMORY=LEAST_MEMORY) as server, ThreadPoolExecutor(8) as pool:
         client = Client(NAMES[0])
         client.expect("JOIN 0", "OK")
         assert submit(client, 1) == "COMMITTED 1"
@@ -228,6 +229,29 @@ def a_client_that_has_finished_sending_gets_its_reply():
             assert client.lines.read().startswith(f"{expected}\n"), request[:60]
 
 
+def short_key(number, size):
+    return "".join(chr(ord("0") + (number >> 6 * place) % 64) for place in range(size))
+
+
+# No transaction takes more memory to save or to fetch than one with this many keys.
+MOST_WRITES = "".join(f" WRITE {short_key(i, 3)}" for i in range(104_000))
+
+
+def fill_memory(client, clauses, head=0):
+    """Commits one transaction after another until the server is full, and returns the head."""
+    while (reply := client.ask(f"CERTIFY {head + 1} {head}{clauses(head)}")) != "ERR full":
+        head += 1
+        assert reply == f"COMMITTED {head}", reply
+    return head
+
+
+def a_transaction_that_doesnt_fit_is_told_so():
+    with Server("fitting", STET_MEMORY=LEAST_MEMORY):
+        client = Client(NAMES[0])
+        client.expect("JOIN 0", "OK")
+        assert fill_memory(client, lambda _: MOST_WRITES) > 0
+
+
 no_update_is_lost_or_repeated_through_kills()
 other_users_cant_read_the_data()
 the_largest_requests_work()
@@ -236,3 +260,4 @@ a_full_server_recovers_when_its_replicas_catch_up(
     "keys", lambda id: " ".join(f"WRITE {id}/{i}" for i in range(60_000))
 )
 a_client_that_has_finished_sending_gets_its_reply()
+a_transaction_that_doesnt_fit_is_told_so()
