@@ -246,10 +246,20 @@ def fill_memory(client, clauses, head=0):
 
 
 def a_transaction_that_doesnt_fit_is_told_so():
-    with Server("fitting", STET_MEMORY=LEAST_MEMORY):
-        client = Client(NAMES[0])
-        client.expect("JOIN 0", "OK")
-        assert fill_memory(client, lambda _: MOST_WRITES) > 0
+    def writes(first, count, key):
+        return "".join(f" WRITE {key(first + i)}" for i in range(count))
+
+    for name, clauses in {
+        "same-short": lambda _: MOST_WRITES,
+        "new-short": lambda head: writes(head * 95_000, 95_000, lambda i: short_key(i, 4)),
+        "same-long": lambda _: writes(0, 1_000, lambda i: f"{i:01024}"),
+        "new-long": lambda head: writes(head * 1_000, 1_000, lambda i: f"{i:01024}"),
+    }.items():
+        with Server(name, STET_MEMORY=LEAST_MEMORY):
+            client = Client(NAMES[0])
+            client.expect("JOIN 0", "OK")
+            head = fill_memory(client, clauses)
+            assert head >= 3 and len(client.fetch(0)) == head, name
 
 
 no_update_is_lost_or_repeated_through_kills()
