@@ -24,6 +24,9 @@ const max_line_size = 1 << 20
 // a replica that's behind couldn't fetch, and so could never let the history be trimmed.
 const memory_for_fetching = 32 << 20
 
+// While a transaction is being saved, the store takes up to this much for each key that it writes.
+const memory_per_write = 512
+
 // A line full of short keys takes some 20 times its size in memory until it's saved, so long ones
 // take turns.
 const max_long_bytes_at_once = max_line_size
@@ -163,7 +166,8 @@ fn respond(edit connection: listener.Connection, replica: Str, line: [u8]) -> Te
 }
 
 fn certify(origin: Origin, transaction: Transaction) -> Verdict {
-  is_full = not config.has_memory_for_growth(memory_for_fetching)
+  memory_for_saving = memory_per_write * transaction.writes.size
+  is_full = not config.has_memory_for_growth(memory_for_saving + memory_for_fetching)
   database.change(rules.no_caller(), (state, _) => state.certify(origin, transaction, is_full))
 }
 
