@@ -6,6 +6,7 @@ in PORT.
 """
 import os
 import random
+import signal
 import socket
 import subprocess
 import threading
@@ -262,6 +263,44 @@ def a_transaction_that_doesnt_fit_is_told_so():
             assert head >= 3 and len(client.fetch(0)) == head, name
 
 
+PAYLOAD = " DATA " + "x" * 1_000_000
+
+
+def fill_around_largest_commit():
+    """Fills the server with payloads, apart from commit 11. Returns a client, and the head."""
+    client = Client(NAMES[0])
+    client.expect("JOIN 0", "OK")
+    for id, clauses in enumerate([PAYLOAD] * 10 + [MOST_WRITES], start=1):
+        client.expect(f"CERTIFY {id} 0{clauses}", f"COMMITTED {id}")
+    return client, fill_memory(client, lambda _: PAYLOAD, head=11)
+
+
+def transactions_that_arrive_together_leave_room_to_fetch():
+    with Server("together", STET_MEMORY=str(512 << 20)) as server:
+        crowd = [Client(NAMES[0]) for _ in range(900)]
+        client, head = fill_around_largest_commit()
+
+        # This makes a little room, once it's swept.
+        client.expect("ACK 10", "OK")
+        deadline = time.monotonic() + 30
+        while client.ask(f"CERTIFY {head + 1} {head}{PAYLOAD}") == "ERR full":
+            assert time.monotonic() < deadline
+            time.sleep(0.2)
+        head += 1
+
+        server.process.send_signal(signal.SIGSTOP)
+        for at, each in enumerate(crowd):
+            writes = "".join(f" WRITE {short_key(at * 1_480 + i, 4)}" for i in range(1_480))
+            each.send(f"CERTIFY {1_000 + at} {head}{writes}")
+        server.process.send_signal(signal.SIGCONT)
+
+        replies = [each.read() for each in crowd]
+        commits = sum(reply.startswith("COMMITTED") for reply in replies)
+        assert commits > 0 and commits + replies.count("ERR full") == len(crowd), replies
+        client.expect("FETCH 10", f"COMMITS 1 {head + commits}")
+        assert client.read().count(" WRITE ") == 104_000
+
+
 no_update_is_lost_or_repeated_through_kills()
 other_users_cant_read_the_data()
 the_largest_requests_work()
@@ -271,3 +310,4 @@ a_full_server_recovers_when_its_replicas_catch_up(
 )
 a_client_that_has_finished_sending_gets_its_reply()
 a_transaction_that_doesnt_fit_is_told_so()
+transactions_that_arrive_together_leave_room_to_fetch()
