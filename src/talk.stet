@@ -88,6 +88,11 @@ fn respond_in_turn(edit connection: listener.Connection, replica: Str, line: [u8
   claim before respond(_, _, given) { given == line }
   claim if succeeds { respond returned result }
 
+  // No transaction goes without a turn, so only so many can be let into the same free memory.
+  claim if succeeds and grammar.is_command(line, "CERTIFY") {
+    slots.run_when_free_by_size returned _
+  }
+
   // Only a transaction takes a turn, so none is held through a wait for a client or a commit.
   claim before slots.run_when_free_by_size { grammar.is_command(line, "CERTIFY") }
 
