@@ -26,4 +26,4 @@
 - A `FETCH` stops waiting as soon as another request arrives on its connection, or its client finishes sending.
 - New transactions get `ERR full` while there's still memory to answer fetches, so that replicas can catch up. One that writes many keys needs more room, so it gets that sooner.
 - When the disk is full, `JOIN`, `ACK`, `LEAVE` and `FORGET` still work, for as long as the store's small reserve lasts.
-- A transaction of 16 KB or more waits its turn behind other long ones, and gets `ERR full` after 30 seconds.
+- Transactions of 16 KB or more are saved up to 1 MiB at a time, and shorter ones up to 256 KB at a time. Each waits its turn behind its own kind, and gets `ERR full` after 30 seconds, even if it's a repeat.

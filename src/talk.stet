@@ -27,9 +27,14 @@ const memory_for_fetching = 32 << 20
 // While a transaction is being saved, the store takes up to this much for each key that it writes.
 const memory_per_write = 512
 
-// A line full of short keys takes some 20 times its size in memory until it's saved, so long ones
-// take turns.
-const max_long_bytes_at_once = max_line_size
+// Transactions take turns, by the size of their lines. A line full of short keys takes many times
+// its size in memory, and the check for room can't see what others are about to save. Long ones
+// have a queue of their own, so that they don't hold up the rest.
+table Queue | max_bytes_at_once: Size {
+  short     | 256 << 10
+  long      | max_line_size
+}
+
 const long_line_size = 16 << 10
 
 pub const options: listener.Options = listener.Options {
@@ -96,14 +101,12 @@ fn respond_in_turn(edit connection: listener.Connection, replica: Str, line: [u8
   // Only a transaction takes a turn, so none is held through a wait for a client or a commit.
   claim before slots.run_when_free_by_size { grammar.is_command(line, "CERTIFY") }
 
-  if not protocol.is_transaction(line) or line.size < long_line_size {
-    return respond(edit connection, replica, line)
-  }
-
+  if not protocol.is_transaction(line) { return respond(edit connection, replica, line) }
+  queue: Queue = if line.size < long_line_size { :short } else { :long }
   reply = slots.run_when_free_by_size(
-    "long lines",
+    queue.name,
     line.size,
-    max_long_bytes_at_once,
+    queue.max_bytes_at_once,
     30s,
     () => respond(edit connection, replica, line),
   )
