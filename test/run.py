@@ -49,8 +49,13 @@ class Server:
 
 
 class Client:
-    def __init__(self, name):
-        self.socket = socket.create_connection(("127.0.0.1", PORT), timeout=60)
+    def __init__(self, name, is_remote=False):
+        self.socket = socket.socket()
+        self.socket.settimeout(60)
+        if is_remote:  # On loopback, the system would otherwise take a whole reply at once.
+            self.socket.setsockopt(socket.SOL_SOCKET, socket.SO_RCVBUF, 64 << 10)
+            self.socket.setsockopt(socket.IPPROTO_TCP, socket.TCP_MAXSEG, 1_400)
+        self.socket.connect(("127.0.0.1", PORT))
         self.lines = self.socket.makefile("r", encoding="utf-8")
         self.expect(f"HELLO {token_of(name)}", f"OK {name}")
 
@@ -301,6 +306,17 @@ def transactions_that_arrive_together_leave_room_to_fetch():
         assert client.read().count(" WRITE ") == 104_000
 
 
+def a_crowd_of_slow_readers_can_fetch_from_a_full_server():
+    with Server("readers", STET_MEMORY=LEAST_MEMORY), ThreadPoolExecutor(80) as pool:
+        _, head = fill_around_largest_commit()
+        crowd = [Client(NAMES[1], is_remote=True) for _ in range(80)]
+        for each in crowd:
+            each.send("FETCH 0")
+        time.sleep(0.3)
+        pages = list(pool.map(lambda each: (each.read(), each.read().count("x")), crowd))
+        assert pages == [(f"COMMITS 1 {head}", 1_000_000)] * len(crowd)
+
+
 no_update_is_lost_or_repeated_through_kills()
 other_users_cant_read_the_data()
 the_largest_requests_work()
@@ -311,3 +327,4 @@ a_full_server_recovers_when_its_replicas_catch_up(
 a_client_that_has_finished_sending_gets_its_reply()
 a_transaction_that_doesnt_fit_is_told_so()
 transactions_that_arrive_together_leave_room_to_fetch()
+a_crowd_of_slow_readers_can_fetch_from_a_full_server()
