@@ -141,6 +141,9 @@ fn respond(edit connection: listener.Connection, replica: Str, line: [u8]) -> Te
   // Only a fetch waits for its client or for a commit.
   claim grammar.is_command(line, "FETCH") or listener.Connection.wait_for_input_or never called
 
+  // No page is built until there's memory for it.
+  claim before History.page_after { listener.Connection.reserve_memory returned _ }
+
   // It does do what the line asks, and its reply is the answer to that.
   claim if succeeds and grammar.is_command(line, "CERTIFY") {
     any State.certify returned verdict { result == grammar.verdict_line(verdict) }
