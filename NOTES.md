@@ -25,5 +25,6 @@
 - Removing a replica's token doesn't make it leave.
 - A `FETCH` stops waiting as soon as another request arrives on its connection, or its client finishes sending.
 - New transactions get `ERR full` while there's still memory to answer fetches, so that replicas can catch up. One that writes many keys needs more room, so it gets that sooner.
+- When memory is short, a large `FETCH` waits for it, for up to a minute before `ERR full`. A client that then stops reading its reply for 2 seconds may be disconnected.
 - When the disk is full, `JOIN`, `ACK`, `LEAVE` and `FORGET` still work, for as long as the store's small reserve lasts.
 - Transactions of 16 KB or more are saved up to 1 MiB at a time, and shorter ones up to 256 KB at a time. Each waits its turn behind its own kind, and gets `ERR full` after 30 seconds, even if it's a repeat.

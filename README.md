@@ -69,7 +69,7 @@ A verdict is final. To run a rejected transaction again, give it a new snapshot 
 | `not_joined` | Only a member can do that. |
 | `too_old`, `too_new` | The position is before the floor, or past the head. |
 | `id_reused`, `forgotten` | The id belongs to a different transaction, or has been forgotten. |
-| `full` | There's no room in memory or on disk. Try again later. |
+| `full` | There's no room in memory or on disk. Try again later. If there was none for the connection or its reply, it's closed. |
 | `denied`, `unknown`, `too_long` | The token is wrong, there's no such command, or the line is too long. The connection is closed. |
 
 ## What's proved

@@ -20,6 +20,8 @@ fn Commit.size(self) -> Int { @writes.sum(key => key.size + 8) + (@payload?.size
 // A page ends once it has this many commits, or their sizes add up to this many bytes.
 pub data PageLimits { commits: Size = 1_000, bytes: Size = 256 << 10 }
 
+pub data PageSize { commits: Size, bytes: Int }
+
 // A commit after a transaction's snapshot, and a key that it wrote and the transaction read.
 pub data Conflict { number: Position, origin: Origin, key: Key }
 
@@ -302,18 +304,46 @@ pub fn History.page_after(self, position: Position, limits: PageLimits = PageLim
     result.commits.is_empty() == (position == @head)
   }
 
-  @check_retained(position)
-
-  var commits = List<(Position, Commit)>(), bytes = 0
-  while position + commits.size < @head and commits.size < limits.commits and bytes < limits.bytes {
+  count = @measure_page(position, limits).commits
+  var commits = List<(Position, Commit)>()
+  while commits.size < count {
     number = position + commits.size + 1
     prove if @is_valid() { @commits.row(number) is not none }  // So a member can always fetch.
     commit = @commits.get(number) else panic("the retained history has no gaps")
-    bytes += commit.size()
     commits.push((number, commit))
   }
 
   Page { commits, head: @head }
+}
+
+// Finds where a page ends, without copying its commits.
+pub fn History.measure_page(
+  self,
+  position: Position,
+  limits: PageLimits = PageLimits {},
+) -> PageSize {
+  claim if position < @floor {
+    fails :too_old
+  } else if position > @head {
+    fails :too_new
+  } else {
+    succeeds and position + result.commits <= @head
+  }
+
+  claim if succeeds and limits.commits > 0 and limits.bytes > 0 {
+    (result.commits == 0) == (position == @head)
+  }
+
+  @check_retained(position)
+
+  var commits: Size = 0, bytes = 0
+  while commits < @head - position and commits < limits.commits and bytes < limits.bytes {
+    commits += 1
+    size = @commits.read(position + commits, commit => commit.size())
+    bytes += size else panic("the retained history has no gaps")
+  }
+
+  PageSize { commits, bytes }
 }
 
 // ## Trimming

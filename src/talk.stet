@@ -11,7 +11,7 @@ import server/saved_state
 import server/slots
 import server/store
 import ./grammar
-import ./history { History, Verdict }
+import ./history { History, PageLimits, Verdict }
 import ./protocol
 import ./rejection { Rejection }
 import ./state { database, State }
@@ -26,6 +26,10 @@ const memory_for_fetching = 32 << 20
 
 // While a transaction is being saved, the store takes up to this much for each key that it writes.
 const memory_per_write = 512
+
+// A page and its reply take up to this much, for each commit and each byte of keys and payloads.
+const memory_per_fetched_commit = 1_024
+const memory_per_fetched_byte = 12
 
 // Transactions take turns, by the size of their lines. A line full of short keys takes many times
 // its size in memory, and the check for room can't see what others are about to save. Long ones
@@ -171,7 +175,8 @@ fn respond(edit connection: listener.Connection, replica: Str, line: [u8]) -> Te
     :status => protocol.status_reply(database.state())
     :fetch(after, wait) => {
       if wait > 0s { wait_for_commit(edit connection, after, wait) }
-      protocol.page_reply(database.state().history.page_after(after))
+      limits = reserve_page(edit connection, after)
+      protocol.page_reply(database.state().history.page_after(after, limits))
     }
   }
 }
@@ -193,6 +198,19 @@ fn wait_for_commit(edit connection: listener.Connection, after: Position, wait: 
   ) catch :closed {
     return  // It has nothing more to send, but may still be reading.
   }
+}
+
+// Waits until there's memory to send the next page. Returns limits that keep the page from growing
+// by the commits that were made during that wait.
+fn reserve_page(edit connection: listener.Connection, after: Position) -> PageLimits {
+  claim if succeeds { listener.Connection.reserve_memory returned _ }
+  claim if succeeds { result.commits > 0 and result.bytes > 0 }
+
+  size = database.state().history.measure_page(after)
+  connection.reserve_memory(
+    size.commits * memory_per_fetched_commit + size.bytes * memory_per_fetched_byte
+  )
+  PageLimits { commits: max(size.commits, 1) }
 }
 
 // These changes are what lets a full server make room, so they have to work when it's full.
