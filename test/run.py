@@ -6,12 +6,14 @@ in PORT.
 """
 import os
 import random
+import resource
 import signal
 import socket
 import subprocess
 import threading
 import time
 from concurrent.futures import ThreadPoolExecutor
+from contextlib import ExitStack, suppress
 
 PORT = int(os.environ["PORT"])
 MAX_LINE = 1 << 20
@@ -317,6 +319,20 @@ def a_crowd_of_slow_readers_can_fetch_from_a_full_server():
         assert pages == [(f"COMMITS 1 {head}", 1_000_000)] * len(crowd)
 
 
+def strangers_cant_take_the_memory_for_fetching():
+    _, most_files = resource.getrlimit(resource.RLIMIT_NOFILE)
+    resource.setrlimit(resource.RLIMIT_NOFILE, (most_files, most_files))
+    with Server("strangers", STET_MEMORY=LEAST_MEMORY), ExitStack() as strangers:
+        _, head = fill_around_largest_commit()
+        address = ("127.0.0.1", PORT)
+        crowd = [strangers.enter_context(socket.create_connection(address)) for _ in range(4_800)]
+        for stranger in crowd:
+            with suppress(ConnectionError):  # The server may have turned it away.
+                stranger.send(b"H" * 16_000)
+        time.sleep(0.5)
+        assert len(Client(NAMES[1]).fetch(10)) == head - 10
+
+
 no_update_is_lost_or_repeated_through_kills()
 other_users_cant_read_the_data()
 the_largest_requests_work()
@@ -328,3 +344,4 @@ a_client_that_has_finished_sending_gets_its_reply()
 a_transaction_that_doesnt_fit_is_told_so()
 transactions_that_arrive_together_leave_room_to_fetch()
 a_crowd_of_slow_readers_can_fetch_from_a_full_server()
+strangers_cant_take_the_memory_for_fetching()
