@@ -102,3 +102,4 @@ The whole server is also compared with a plain model, line by line, in src/model
 - There's one certifier, with no standby. If its folder is lost or restored from a backup, the replicas have to be brought back in line by hand.
 - Nothing is encrypted, including tokens, so keep it on a private network or behind a TLS tunnel.
 - The retained history and the verdicts are held in memory. `STET_MEMORY` sets the limit, which should be 192 MB or more. Let replicas catch up before you lower it, since a server that starts with over three quarters of it in use may not be able to answer their fetches.
+- There can be two connections for each MB of that limit. Beyond that, a new one takes the place of one that hasn't signed in, or gets `ERR full`.

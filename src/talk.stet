@@ -46,6 +46,10 @@ pub const options: listener.Options = listener.Options {
   request_read_timeout: 30s,
   shutdown_timeout: 4s,
   files_per_connection: 0,
+
+  // The listener would give connections half of the memory, but the history can take more than the
+  // other half. This is some ten times what one uses, which keeps them to a twentieth.
+  memory_per_connection: 256 << 10,
 }
 
 pub fn handle_connection(edit connection: listener.Connection, tokens: config.Tokens) {
