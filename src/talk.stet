@@ -133,9 +133,12 @@ fn respond(edit connection: listener.Connection, replica: Str, line: [u8]) -> Te
     name == replica and grammar.asks(line, :acknowledge(position))
   }
 
-  claim before State.join(_, name, position) {
+  // An ACK goes through `join` too, but only to move a member forward.
+  claim before State.join(state, name, position) {
+    is_forward = state.members.row(name) is some(current) and position > current
     name == replica
-      and (grammar.asks(line, :join(position)) or grammar.asks(line, :acknowledge(position)))
+      and (grammar.asks(line, :join(position))
+        or (grammar.asks(line, :acknowledge(position)) and is_forward))
   }
 
   // A fetch reads what's on disk, from the position that was asked for.
@@ -168,6 +171,11 @@ fn respond(edit connection: listener.Connection, replica: Str, line: [u8]) -> Te
 
   // Nobody is told of a change that may not have been saved.
   claim if succeeds { saved_state.Database.change never failed }
+  claim if succeeds
+      and not grammar.is_command(line, "FETCH")
+      and not grammar.is_command(line, "STATUS") {
+    saved_state.Database.change returned _
+  }
 
   match protocol.parse(line) {
     :certify(id, transaction) =>
