@@ -4,6 +4,8 @@
 - **Should two writes of one key conflict, if neither transaction read it?** SPEC.md only rejects stale reads, so both commit, and the later one is marked to be applied after the earlier. A replica that wants the first writer to win lists the key as read too.
 - **How long is "asking again returns the same verdict" good for?** If verdicts were trimmed with the history, a late retry of a committed transaction would be told that it's too old, and might be run twice. So a verdict is kept until its own replica says to forget it, and that id is refused from then on.
 - **What if a replica never catches up?** Its history is kept until it leaves, even if that fills the server's memory and new transactions have to wait.
+- **Should long lines that don't fit in memory wait, instead of losing their connections?** They could take turns at being read, but then a few slow senders would hold up everyone's long transactions. So they're all read at once, and those that are cut off are safe to send again.
+- **Should the server refuse to start with too little memory to answer a large fetch?** It starts, since small fetches and `ACK` may still free enough. Otherwise it needs a higher `STET_MEMORY`.
 
 ## Rules that must always hold
 1. My transaction never commits if a commit after my snapshot wrote anything that I read, even a new key inside a range. It's rejected for a conflict only if there is one, and I'm told which.

@@ -79,7 +79,7 @@ These hold for any series of requests from an empty store.
 - If there's room for it, a member's new transaction commits exactly when its snapshot is retained, and no later commit wrote a key that it read or any key inside one of its ranges. Otherwise it's refused as too old or too new if its snapshot is, or else told of a commit that really conflicts.
 - A transaction that's asked about again gets the same verdict and changes nothing, until its id is forgotten. An id never commits twice, even after that. `FORGET` retires just that replica's ids up to the one that it names.
 - Commits are numbered without gaps, and none is changed, or removed before it's trimmed. A fetch returns the next ones in order.
-- A verdict's line says what was decided, and a fetched line has its commit's origin, hint, writes and payload. No verdict or `OK` is sent for a change that the store failed to save.
+- A verdict's line says what was decided, and a fetched line has its commit's origin, hint, writes and payload. A verdict, or the `OK` for a change, is sent only after the store has reported success.
 - Of two retained commits that write the same key, the later is marked to wait for the earlier. None waits for more than the last commit that wrote one of its keys, or the floor.
 - `JOIN`, `ACK` and `LEAVE` record what they're told, and move no other member. History is trimmed to exactly the slowest member, so every commit after a member's position is still there.
 
@@ -93,13 +93,15 @@ Three of the proved rules are also checked on every change, which isn't saved if
 - That a different transaction has a different fingerprint, and a reordered one has the same. It's only proved that the text for the hash leaves nothing out.
 - That applying commits in any order that the hints allow gives the same data, and that trimmed history and forgotten verdicts are in fact removed.
 - That verdicts, commits and memberships survive crashes, power failures and disk faults, that nobody hears of one before it's on disk, and that replicas which race get consistent answers. These are simulated.
-- When the server counts as full, and that replicas can still fetch and report their progress then. It's only proved that those changes and the sweeper's ask for the store's reserve.
+- When the server counts as full, and that replicas can still fetch and report their progress then. It's only proved that those changes and the sweeper's ask for the store's reserve, that a fetch asks for memory first, and that transactions, and nothing else, take turns. The amounts of memory come from measurements.
 - `WAIT`, the timeouts, and the limits on lines and pages.
 
-The whole server is also compared with a plain model, line by line, in src/model.tests. test/run.py kills the real server under load, sends it the largest requests and fills its memory.
+The whole server is also compared with a plain model, line by line, in src/model.tests. test/run.py kills the real server under load, sends it the largest requests, fills its memory, and crowds it with writers, slow readers and strangers.
 
 ## Limits
 - There's one certifier, with no standby. If its folder is lost or restored from a backup, the replicas have to be brought back in line by hand.
 - Nothing is encrypted, including tokens, so keep it on a private network or behind a TLS tunnel.
-- The retained history and the verdicts are held in memory. `STET_MEMORY` sets the limit, which should be 192 MB or more. Let replicas catch up before you lower it, since a server that starts with over three quarters of it in use may not be able to answer their fetches.
+- The retained history and the verdicts are held in memory. `STET_MEMORY` sets the limit, which should be 192 MB or more. Let replicas catch up before you lower it, since a server that starts with about 70% of it in use answers large fetches with `ERR full`, and a fuller one may not take any request. Raising the limit again cures that.
+- A long line takes memory while it waits its turn. If more arrive at once than fit, which is about 35 of 1 MiB on a full server with 192 MB, the rest lose their connections and have to be sent again.
+- Checking a range holds up other changes. It's slow only if the range has many retained keys, and many others have been written since the snapshot: two million of each take about a second.
 - There can be two connections for each MB of that limit. Beyond that, a new one takes the place of one that hasn't signed in, or gets `ERR full`.
