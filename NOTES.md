@@ -1,11 +1,8 @@
 # Notes
 
 ## Open questions
-- **Should two writes of one key conflict, if neither transaction read it?** SPEC.md only rejects stale reads, so both commit, and the later one is marked to be applied after the earlier. A replica that wants the first writer to win lists the key as read too.
-- **How long is "asking again returns the same verdict" good for?** If verdicts were trimmed with the history, a late retry of a committed transaction would be told that it's too old, and might be run twice. So a verdict is kept until its own replica says to forget it, and that id is refused from then on.
-- **What if a replica never catches up?** Its history is kept until it leaves, even if that fills the server's memory and new transactions have to wait.
-- **Should long lines that don't fit in memory wait, instead of losing their connections?** They could take turns at being read, but then a few slow senders would hold up everyone's long transactions. So they're all read at once, and those that are cut off are safe to send again.
-- **Should the server refuse to start with too little memory to answer a large fetch?** It starts, since small fetches and `ACK` may still free enough. Otherwise it needs a higher `STET_MEMORY`.
+- **Is a `RESERVE` a repeat if it names the same keys by other clauses?** The ticket only covers the same clauses, and other keys. It counts as a repeat if the clauses merge into the same ranges, as when one is split in two, or a key inside it is listed too.
+- **Should a full disk come before `BLOCKED`?** The ticket puts `ERR full` first, and for memory it is. But the server only finds that the disk is full by writing to it, and a blocked request writes nothing, so it gets `BLOCKED`.
 
 ## Rules that must always hold
 1. My transaction never commits if a commit after my snapshot wrote anything that I read, even a new key inside a range. It's rejected for a conflict only if there is one, and I'm told which.
@@ -14,8 +11,15 @@
 4. Every replica fetches the same commits in the same order, with no gaps, and a commit that anyone was told about is never lost or changed.
 5. If I apply commits in parallel as the hints allow, I get the same data as by applying them in order.
 6. History that I still need is never trimmed while I'm a member.
+7. While my reservation lasts, no other transaction commits a write to any key in it, even after a crash.
+8. If I certify while it lasts, from a retained snapshot at or after its position, and read and write only its keys, I commit, provided there's room.
+9. Once it has ended, it blocks nobody, and never comes back.
+10. No two reservations share a key.
 
 ## Other rules
+- Two writes of one key don't conflict if neither transaction read it. Both commit, and the later is marked to be applied after the earlier. A replica that wants the first writer to win lists the key as read too.
+- A verdict is kept until its own replica says to forget it, however far the history is trimmed.
+- A member that never catches up has its history kept until it leaves, even if that fills the server's memory.
 - A replica only holds history back once it has joined, so a new cluster's replicas should all join before any acknowledges. One that comes later starts from a copy of another's data.
 - A transaction that writes nothing is checked like any other, and takes a commit number.
 - If several commits conflict with a transaction, any one of them may be named.
@@ -28,5 +32,8 @@
 - A `FETCH` stops waiting as soon as another request arrives on its connection, or its client finishes sending.
 - New transactions get `ERR full` while there's still memory to answer fetches, so that replicas can catch up. One that writes many keys needs more room, so it gets that sooner.
 - When memory is short, a large `FETCH` waits for it, for up to a minute before `ERR full`. A client that then stops reading its reply for 2 seconds may be disconnected.
-- When the disk is full, `JOIN`, `ACK`, `LEAVE` and `FORGET` still work, for as long as the store's small reserve lasts.
+- When the disk is full, `JOIN`, `ACK`, `LEAVE`, `FORGET` and `RELEASE` still work, for as long as the store's small reserve lasts.
 - Transactions of 16 KB or more are saved up to 1 MiB at a time, and shorter ones up to 256 KB at a time. Each waits its turn behind its own kind, and gets `ERR full` after 30 seconds, even if it's a repeat.
+- A `RESERVE` takes its turn with the transactions, and like them needs more room if it names many keys.
+- A reservation's ms count from when it's granted, which is before it's saved and the reply is sent. A transaction is checked against the reservations when its turn comes, and not when it arrives.
+- Ranges that overlap count as sharing a key. That includes `RANGE * !`, though no key comes before `!`.
