@@ -6,7 +6,10 @@ pub type Key = Text where 1 <= it.size <= max_key_size
 
 // The keys from `start` up to `end`, but not `end` itself. An empty start is before every key, and
 // a range with no end goes on past every key.
-pub data KeyRange { start: Text = "", end: Key? = none }
+pub data KeyRange { start: Text = "", end: Text? = none }
+
+// The range that has this key and no other.
+pub fn range_of(key: Key) -> KeyRange { KeyRange { start: key, end: "{key}\u{0}" } }
 
 pub fn KeyRange.has(self, key: Str) -> Bool {
   claim result == not (key < @start or (@end is some(end) and end <= key))
@@ -44,7 +47,7 @@ fn KeyRange.reaches(self, start: Str) -> Bool {
   if @end is some(end) { start <= end } else { true }
 }
 
-fn later_end(first: Key?, second: Key?) -> Key? {
+fn later_end(first: Text?, second: Text?) -> Text? {
   a = try first
   b = try second
   if a < b { b } else { a }

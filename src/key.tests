@@ -16,3 +16,9 @@ test "a range has its start, and not its end" {
   expect ["b", "ba", "c", "czz"].all(key => range.has(key))
   expect not ["a", "azz", "d", "da", "é"].any(key => range.has(key))
 }
+
+test "a key's range has none of its neighbors" {
+  key = Key(each("b", "b".repeat(1_024)))
+  expect range_of(key).has(key)
+  expect not ["a", "{key}!", "c"].any(other => range_of(key).has(other))
+}
