@@ -1,0 +1,140 @@
+// The keys that slow transactions have reserved. Ending a reservation only moves a mark, so it's
+// quick however many keys it has. Its rows stay, and block nobody, until they are swept.
+import server/store
+import ./key { Key, KeyRange }
+import ./rejection { Rejection }
+import ./spans { Spans }
+import ./steady_clock { Micros, SteadyClock }
+import ./transaction { Origin, Position }
+import ./verdicts { Verdicts }
+
+// One change clears about this many ended spans out of a request's way, and one for each range.
+const clearing_limit = 2_000
+
+// The keys that a replica asks to reserve, and for how long.
+pub type Wanted { pub readonly ranges: List<KeyRange>, pub readonly duration: Duration }
+
+pub fn Wanted.new(ranges: [KeyRange], duration: Duration) -> Wanted {
+  Wanted { ranges: key.merge(ranges), duration }
+}
+
+pub type ReserveAnswer = reserved(Position) | blocked(holder: Origin)
+
+pub data Reservation {
+  position: Position,  // the head when it was granted
+  deadline: Micros,
+  departures: Int,  // how many times its replica had left by then
+}
+
+data ReservationIndexes { deadline: store.Index<Micros>, departures: store.Index<(Text, Int)> }
+
+ReservationIndexes is store.Indexes<Origin, Reservation> {
+  fn add_keys(edit self, origin: Origin, reservation: Reservation) {
+    @deadline.add(reservation.deadline)
+    @departures.add((origin.replica, reservation.departures))
+  }
+}
+
+pub type Reservations {
+  granted: store.Table<Origin, Reservation, store.InMemory, ReservationIndexes> = store.Table(),
+  spans: Spans = Spans(),
+  departures: store.Table<Text, Int> = store.Table(),  // how many times each replica has left
+  clock: SteadyClock = SteadyClock(),
+}
+
+pub Reservations is store.Tables
+
+pub fn Reservations.new() -> Reservations { Reservations {} }
+
+// Whether this id has a reservation that hasn't ended.
+fn Reservations.lasts(self, origin: Origin, verdicts: Verdicts, now: Moment) -> Bool {
+  @granted.get(origin) is some(reservation)
+    and @clock.time_at(now) < reservation.deadline
+    and reservation.departures == @departures_of(origin.replica)
+    and not verdicts.is_forgotten(origin)
+}
+
+fn Reservations.departures_of(self, replica: Str) -> Int { @departures.get(replica) else 0 }
+
+fn Reservations.holder_of(self, key: Str, verdicts: Verdicts, now: Moment) -> Origin? {
+  holder = try @spans.holder_of(key)
+  if @lasts(holder, verdicts, now) { holder } else { none }
+}
+
+// Returns a reservation, other than the writer's own, that has one of the keys.
+pub fn Reservations.find_blocker(
+  self,
+  writer: Origin,
+  keys: [Key],
+  verdicts: Verdicts,
+  now: Moment,
+) -> Origin? {
+  for key in keys {
+    if @holder_of(key, verdicts, now) is some(holder) and holder != writer { return holder }
+  }
+
+  none
+}
+
+// ## Reserving
+
+// Returns the position that this request was given, or none if its id has no reservation.
+pub fn Reservations.recall(
+  self,
+  origin: Origin,
+  wanted: Wanted,
+  verdicts: Verdicts,
+  now: Moment,
+) -> Position? {
+  if not @lasts(origin, verdicts, now) { return none }
+  if not @spans.has_exactly(origin, wanted.ranges) { fail Rejection.id_reused }
+  @granted.get(origin)?.position
+}
+
+// This is for an id that has no reservation. It returns none if it has only cleared some of the
+// ended ones that are in the way, and has to be called again in another change.
+pub fn Reservations.reserve(
+  edit self,
+  origin: Origin,
+  wanted: Wanted,
+  head: Position,
+  verdicts: Verdicts,
+  now: Moment,
+) -> ReserveAnswer? {
+  limit = wanted.ranges.size + clearing_limit
+  var in_the_way = @spans.overlapping(wanted.ranges, limit)
+  for start in in_the_way {
+    if @holder_of(start, verdicts, now) is some(holder) { return :blocked(holder) }
+  }
+
+  // What's left of this id's last reservation mustn't become part of the new one.
+  in_the_way.append(@spans.held_by(origin, limit - in_the_way.size))
+  @clock.note(now)
+  @spans.remove(in_the_way)
+  if in_the_way.size == limit { return none }
+
+  @spans.add(origin, wanted.ranges)
+  @granted.put(origin, Reservation {
+    position: head,
+    deadline: @clock.time + wanted.duration.micros(),
+    departures: @departures_of(origin.replica),
+  })
+
+  :reserved(head)
+}
+
+// ## Ending
+
+pub fn Reservations.end(edit self, origin: Origin) {
+  time = @clock.time
+  _ = @granted.update(origin, reservation => { reservation.deadline = time })
+}
+
+pub fn Reservations.end_all_of(edit self, replica: Str) {
+  @departures.put(replica, @departures_of(replica) + 1)
+}
+
+// Those that have run out by now stay ended, even if the machine's clock is set back.
+pub fn Reservations.end_expired(edit self, now: Moment) {
+  if @granted.size() > 0 { @clock.note(now) }
+}

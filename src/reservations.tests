@@ -1,0 +1,69 @@
+const east = Origin { replica: "east", id: 1 }
+const west = Origin { replica: "west", id: 1 }
+
+fn at(seconds: Int) -> Moment { Moment.from_seconds(1_000_000 + seconds) }
+
+// Asks for the keys for ten seconds, when the head is 7.
+fn Reservations.ask(edit self, origin: Origin, keys: [Key], now: Moment) -> ReserveAnswer? {
+  @reserve(origin, Wanted(keys.map(key.range_of), 10s), 7, Verdicts(), now)
+}
+
+fn Reservations.holder_at(self, key: Str, now: Moment) -> Origin? {
+  @holder_of(key, Verdicts(), now)
+}
+
+fn east_holding(keys: [Key]) -> Reservations {
+  var reservations = Reservations()
+  expect reservations.ask(east, keys, at(0)) == :reserved(7)
+  reservations
+}
+
+test "a reservation blocks the others until its time is up" {
+  var reservations = east_holding(["b"])
+  expect reservations.find_blocker(west, ["a", "b"], Verdicts(), at(10) - 1us) == east
+  expect reservations.find_blocker(east, ["a", "b"], Verdicts(), at(0)) is none
+  expect reservations.ask(west, ["a", "b"], at(9)) == :blocked(east)
+  expect reservations.holder_at("a", at(9)) is none
+
+  expect reservations.find_blocker(west, ["a", "b"], Verdicts(), at(10)) is none
+  expect reservations.ask(west, ["a", "b"], at(10)) == :reserved(7)
+}
+
+test "an id that's reserved afresh doesn't get its old keys back" {
+  var reservations = east_holding(["a"])
+  if each(true, false) { reservations.end(east) } else { reservations.end_all_of("east") }
+  expect reservations.holder_at("a", at(0)) is none
+
+  expect reservations.ask(east, ["b"], at(0)) == :reserved(7)
+  expect reservations.holder_at("a", at(0)) is none and reservations.holder_at("b", at(0)) == east
+}
+
+test "setting the clock back brings back no reservation, and a new one gets its whole time" {
+  var reservations = east_holding(["a"])
+  reservations.end_expired(at(10))
+  expect reservations.holder_at("a", at(5)) is none
+
+  expect reservations.ask(west, ["b"], at(-3_600)) == :reserved(7)
+  expect reservations.holder_at("a", at(-3_600)) is none
+  expect reservations.holder_at("b", at(-3_591)) == west
+  expect reservations.holder_at("b", at(-3_590)) is none
+}
+
+test "a large reservation that has ended is cleared out of the way in batches" {
+  var reservations = east_holding(List.filled_by(5_000, i => Key("k{i}")))
+  expect reservations.ask(west, ["z"], at(5)) == :reserved(7)
+
+  north = Origin { replica: "north", id: 1 }
+  (origin, range, answer) = each(
+    (north, KeyRange { end: "z" }, ReserveAnswer.reserved(7)),
+    (north, KeyRange {}, ReserveAnswer.blocked(west)),
+    (east, KeyRange { end: "b" }, ReserveAnswer.reserved(7)),
+  )
+  wanted = Wanted([range], 10s)
+  for _ in 0..2 {
+    expect reservations.reserve(origin, wanted, 7, Verdicts(), at(10)) is none
+  }
+
+  expect reservations.reserve(origin, wanted, 7, Verdicts(), at(10)) == answer
+  expect reservations.holder_at("k999", at(10)) != east
+}
