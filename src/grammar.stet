@@ -3,6 +3,7 @@
 import ./history { Commit, Page, Verdict }
 import ./key { Key }
 import ./protocol { Request }
+import ./state { CertifyAnswer }
 import ./transaction { Origin, Transaction }
 
 // ## Words
@@ -120,6 +121,17 @@ pub spec fn asks(line: [u8], request: Request) -> Bool {
 }
 
 // ## Replies
+
+pub spec fn certify_line(answer: CertifyAnswer) -> [u8] {
+  match answer {
+    :decided(verdict) => verdict_line(verdict)
+    :blocked(holder) => blocked_line(holder)
+  }
+}
+
+spec fn blocked_line(holder: Origin) -> [u8] {
+  "BLOCKED " + holder.replica.bytes + " " + signed_decimal(holder.id)
+}
 
 pub spec fn verdict_line(verdict: Verdict) -> [u8] {
   match verdict {

@@ -153,11 +153,16 @@ pub fn History.certify(edit self, origin: Origin, transaction: Transaction) -> V
     commit.after < number and was.is_last_to_write(commit.after, transaction.writes)
   }
 
-  if transaction.snapshot < @floor { return :too_old(@floor) }
-  if transaction.snapshot > @head { return :too_new(@head) }
-  if @find_stale_read(transaction) is some(key) { return :conflict(@conflict_at(key)) }
+  if @verdict_against(transaction) is some(verdict) { return verdict }
   @append(origin, transaction)
   :committed(@head)
+}
+
+// Returns why the transaction can't commit, or none if it can.
+pub fn History.verdict_against(self, transaction: Transaction) -> Verdict? {
+  if transaction.snapshot < @floor { return :too_old(@floor) }
+  if transaction.snapshot > @head { return :too_new(@head) }
+  :conflict(@conflict_at(try @find_stale_read(transaction)))
 }
 
 // Returns a key that the transaction read, and that has been written since its snapshot.

@@ -246,8 +246,9 @@ fn Run.check_replay(edit self, take waiting: List<Fetched>) {
 fn answer(edit state: State, replica: Str, line: Str) -> Text {
   {
     match protocol.parse(line) {
-      :certify(id, transaction) =>
-        return protocol.verdict_reply(state.certify(Origin { replica, id }, transaction))
+      :certify(id, transaction) => return protocol.certify_reply(
+        state.certify(Origin { replica, id }, transaction, Clock.now())
+      )
       :fetch(after, _) => return protocol.page_reply(state.history.page_after(after))
       :status => return protocol.status_reply(state)
       :forget(through) => state.forget(replica, through)

@@ -3,8 +3,8 @@ import ./grammar
 import ./history { Conflict, Page, Verdict }
 import ./key { is_covered, Key, KeyRange }
 import ./rejection { Rejection }
-import ./state { State }
-import ./transaction { Position, Transaction, TransactionId }
+import ./state { CertifyAnswer, State }
+import ./transaction { Origin, Position, Transaction, TransactionId }
 
 const no_bound = "*"
 const max_wait_ms = 60_000
@@ -146,7 +146,18 @@ pub fn is_word(text: Str) -> Bool {
 
 // ## Replies
 
-pub fn verdict_reply(verdict: Verdict) -> Text {
+pub fn certify_reply(answer: CertifyAnswer) -> Text {
+  claim result == grammar.certify_line(answer)
+
+  match answer {
+    :decided(verdict) => verdict_reply(verdict)
+    :blocked(holder) => blocked_reply(holder)
+  }
+}
+
+fn blocked_reply(holder: Origin) -> Text { "BLOCKED {holder.replica} {holder.id}" }
+
+fn verdict_reply(verdict: Verdict) -> Text {
   claim result == grammar.verdict_line(verdict)
 
   match verdict {

@@ -3,12 +3,14 @@ import server/saved_state
 import server/store
 import ./history { History, Verdict }
 import ./rejection { Rejection }
+import ./reservations { Reservations, ReserveAnswer, Wanted }
 import ./transaction { Origin, Position, Transaction, TransactionId }
 import ./verdicts { Verdicts }
 
 pub type State {
   pub readonly history: History = History(),
   pub readonly verdicts: Verdicts = Verdicts(),
+  pub readonly reservations: Reservations = Reservations(),
 
   // The replicas that history is kept for. Each needs only the commits after its position.
   pub readonly members: store.Table<Text, Position> = store.Table(),
@@ -65,26 +67,30 @@ pub proof fn a_member_is_never_stranded(state: State, replica: Str, position: Po
 
 // ## Transactions
 
+// A transaction that's blocked has no verdict yet, and can be sent again.
+pub type CertifyAnswer = decided(Verdict) | blocked(holder: Origin)
+
 // A repeat gets its verdict even if the server is full, or the replica has left.
 pub fn State.certify(
   edit self,
   origin: Origin,
   transaction: Transaction,
+  now: Moment,
   is_full: Bool = false,
-) -> Verdict {
+) -> CertifyAnswer {
   spec was = old self
 
   // A verdict is remembered, and asking again gets it back and changes nothing.
-  claim if succeeds {
+  claim if succeeds and result is :decided(verdict) {
     @verdicts.given.row(origin) is some(given)
-      and given.verdict == result
+      and given.verdict == verdict
       and given.fingerprint == transaction.fingerprint()
   }
 
   claim if was.verdicts.given.row(origin) is some(given)
       and given.fingerprint == transaction.fingerprint()
       and not was.verdicts.is_forgotten(origin) {
-    succeeds and result == given.verdict
+    succeeds and result == :decided(given.verdict)
   }
 
   // A forgotten id is refused even before its verdict is swept, and so is a different transaction.
@@ -106,9 +112,11 @@ pub fn State.certify(
     }
   }
 
-  claim if is_new and succeeds and was.is_valid() { was.history.is_right(result, transaction) }
+  claim if is_new and succeeds and was.is_valid() and result is :decided(verdict) {
+    was.history.is_right(verdict, transaction)
+  }
 
-  claim if is_new and succeeds and result is :committed(number) {
+  claim if is_new and succeeds and result is :decided(:committed(number)) {
     number == @history.head and @history.has_appended(was.history, origin, transaction)
   } else {
     identical(@history, was.history)
@@ -127,13 +135,20 @@ pub fn State.certify(
   claim identical(@verdicts.forgotten, was.verdicts.forgotten) and identical(@members, was.members)
 
   fingerprint = transaction.fingerprint()
-  if @verdicts.recall(origin, fingerprint) is some(verdict) { return verdict }
+  if @verdicts.recall(origin, fingerprint) is some(verdict) { return :decided(verdict) }
   if not @members.has(origin.replica) { fail Rejection.not_joined }
   if is_full { fail Rejection.full }
 
+  if @reservations.find_blocker(origin, transaction.writes, @verdicts, now) is some(holder)
+      and @history.verdict_against(transaction) is none {
+    return :blocked(holder)
+  }
+
   verdict = @history.certify(origin, transaction)
   @verdicts.remember(origin, fingerprint, verdict)
-  verdict
+  @reservations.end_expired(now)  // It may have written their keys, so they mustn't come back.
+  @reservations.end(origin)
+  :decided(verdict)
 }
 
 pub fn State.forget(edit self, replica: Str, through: TransactionId) {
@@ -150,6 +165,29 @@ pub fn State.forget(edit self, replica: Str, through: TransactionId) {
 
   @verdicts.forget(replica, through)
 }
+
+// ## Reservations
+
+// Returns none if it has to be called again, in another change.
+pub fn State.reserve(
+  edit self,
+  origin: Origin,
+  wanted: Wanted,
+  now: Moment,
+  is_full: Bool = false,
+) -> ReserveAnswer? {
+  if @verdicts.is_forgotten(origin) { fail Rejection.forgotten }
+  if @verdicts.given.has(origin) { fail Rejection.id_reused }
+  if @reservations.recall(origin, wanted, @verdicts, now) is some(position) {
+    return :reserved(position)
+  }
+
+  if not @members.has(origin.replica) { fail Rejection.not_joined }
+  if is_full { fail Rejection.full }
+  @reservations.reserve(origin, wanted, @history.head, @verdicts, now)
+}
+
+pub fn State.release(edit self, origin: Origin) { @reservations.end(origin) }
 
 // ## Members
 
@@ -209,6 +247,7 @@ pub fn State.acknowledge(edit self, replica: Str, position: Position) {
 pub fn State.leave(edit self, replica: Str) {
   claim @has_moved(old self, replica, none)
 
+  if @members.has(replica) { @reservations.end_all_of(replica) }
   @members.remove(replica)
   @trim()
 }

@@ -1,10 +1,13 @@
 // The first tests break the rules in `State.rules` on purpose, which the commands never do.
+import ./key
+
+const now = Moment.epoch()
 
 // Returns whether the rules allow this edit, after east has made the first commit.
 fn is_allowed(make_edit: fn(edit State) fails Rejection) -> Bool {
   var before = State()
   before.join("east", 0)
-  _ = before.certify(Origin { replica: "east", id: 1 }, Transaction(0, writes: ["a"]))
+  _ = before.certify(Origin { replica: "east", id: 1 }, Transaction(0, writes: ["a"]), now)
 
   var after = copy before, tx = saved_state.fake_tx("", Moment.epoch())
   make_edit(edit after)
@@ -27,8 +30,45 @@ test "a repeat gets its verdict when there's no room, and a new id is left unuse
   var state = State()
   state.join("east", 0)
   (first, second) = (Origin { replica: "east", id: 1 }, Origin { replica: "east", id: 2 })
-  expect state.certify(first, Transaction(0)) == :committed(1)
-  expect state.certify(first, Transaction(0), is_full: true) == :committed(1)
-  expect state.certify(second, Transaction(0), is_full: true) fails :full
-  expect state.certify(second, Transaction(1)) == :committed(2)
+  expect state.certify(first, Transaction(0), now) == :decided(:committed(1))
+  expect state.certify(first, Transaction(0), now, is_full: true) == :decided(:committed(1))
+  expect state.certify(second, Transaction(0), now, is_full: true) fails :full
+  expect state.certify(second, Transaction(1), now) == :decided(:committed(2))
+}
+
+fn wanting(it: key.Key) -> Wanted { Wanted([key.range_of(it)], 1s) }
+
+test "with no room, a reservation still repeats, and what would be blocked is told that it's full" {
+  var state = State()
+  state.join("east", 0)
+  (first, second) = (Origin { replica: "east", id: 1 }, Origin { replica: "east", id: 2 })
+  expect state.reserve(first, wanting("a"), now) == :reserved(0)
+  expect state.reserve(first, wanting("a"), now, is_full: true) == :reserved(0)
+  expect state.reserve(first, wanting("b"), now, is_full: true) fails :id_reused
+  expect state.reserve(second, wanting("a"), now, is_full: true) fails :full
+  expect state.certify(second, Transaction(0, writes: ["a"]), now, is_full: true) fails :full
+  expect state.certify(second, Transaction(0, writes: ["a"]), now) == :blocked(first)
+}
+
+test "a reservation excuses its transaction from no check, and any verdict ends it" {
+  var state = State()
+  state.join("east", 0)
+  (first, second) = (Origin { replica: "east", id: 1 }, Origin { replica: "east", id: 2 })
+  (slow, next) = (Origin { replica: "east", id: 3 }, Origin { replica: "east", id: 4 })
+  for origin in [first, second] {
+    _ = state.certify(origin, Transaction(0, writes: ["a"]), now)
+  }
+
+  state.acknowledge("east", 1)
+  expect state.reserve(slow, wanting("a"), now) == :reserved(2)
+  expect state.certify(next, Transaction(2, writes: ["a"]), now) == :blocked(slow)
+
+  (snapshot, verdict) = each(
+    (0, Verdict.too_old(1)),
+    (1, Verdict.conflict(history.Conflict { number: 2, origin: second, key: "a" })),
+    (2, Verdict.committed(3)),
+    (3, Verdict.too_new(2)),
+  )
+  expect state.certify(slow, Transaction(snapshot, reads: ["a"]), now) == :decided(verdict)
+  expect state.certify(next, Transaction(2, writes: ["a"]), now) is :decided(:committed(_))
 }

@@ -11,10 +11,10 @@ import server/saved_state
 import server/slots
 import server/store
 import ./grammar
-import ./history { History, PageLimits, Verdict }
+import ./history { History, PageLimits }
 import ./protocol
 import ./rejection { Rejection }
-import ./state { database, State }
+import ./state { CertifyAnswer, database, State }
 import ./transaction { Origin, Position, Transaction }
 
 const max_hello_size = "HELLO ".size + 16_384  // TOKENS can't hold a longer token.
@@ -123,7 +123,7 @@ fn respond_in_turn(edit connection: listener.Connection, replica: Str, line: [u8
 
 fn respond(edit connection: listener.Connection, replica: Str, line: [u8]) -> Text {
   // It changes only what the line asks for, and only in this replica's name.
-  claim before State.certify(_, origin, transaction, _) {
+  claim before State.certify(_, origin, transaction, _, _) {
     origin.replica == replica and grammar.asks(line, :certify(origin.id, transaction))
   }
 
@@ -157,7 +157,7 @@ fn respond(edit connection: listener.Connection, replica: Str, line: [u8]) -> Te
 
   // It does do what the line asks, and its reply is the answer to that.
   claim if succeeds and grammar.is_command(line, "CERTIFY") {
-    any State.certify returned verdict { result == grammar.verdict_line(verdict) }
+    any State.certify returned answer { result == grammar.certify_line(answer) }
   }
 
   claim if succeeds and grammar.is_command(line, "FETCH") {
@@ -179,7 +179,7 @@ fn respond(edit connection: listener.Connection, replica: Str, line: [u8]) -> Te
 
   match protocol.parse(line) {
     :certify(id, transaction) =>
-      protocol.verdict_reply(certify(Origin { replica, id }, transaction))
+      protocol.certify_reply(certify(Origin { replica, id }, transaction))
     :forget(through) => save_progress(state => state.forget(replica, through))
     :join(position) => save_progress(state => state.join(replica, position))
     :acknowledge(position) => save_progress(state => state.acknowledge(replica, position))
@@ -193,10 +193,13 @@ fn respond(edit connection: listener.Connection, replica: Str, line: [u8]) -> Te
   }
 }
 
-fn certify(origin: Origin, transaction: Transaction) -> Verdict {
+fn certify(origin: Origin, transaction: Transaction) -> CertifyAnswer {
   memory_for_saving = memory_per_write * transaction.writes.size
   is_full = not config.has_memory_for_growth(memory_for_saving + memory_for_fetching)
-  database.change(rules.no_caller(), (state, _) => state.certify(origin, transaction, is_full))
+  database.change(
+    rules.no_caller(),
+    (state, _) => state.certify(origin, transaction, Clock.now(), is_full),
+  )
 }
 
 // Waits while the replica has every commit. Its next request ends the wait, and so does a shutdown,

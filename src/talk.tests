@@ -5,8 +5,10 @@ import ./sweeper
 
 with Fs, Disk, FileInfo, FileControl = FakeDisk.new()
 
-fn submit(id: transaction.TransactionId) -> Verdict {
-  certify(Origin { replica: "east", id }, Transaction(0, writes: ["a"]))
+fn submit(id: transaction.TransactionId) -> history.Verdict {
+  answer = certify(Origin { replica: "east", id }, Transaction(0, writes: ["a"]))
+  :decided(verdict) = answer else panic("its key isn't reserved")
+  verdict
 }
 
 // East joins and makes two commits, and then there's no room for a third.
