@@ -3,6 +3,7 @@
 import ./history { Commit, Page, Verdict }
 import ./key { Key }
 import ./protocol { Request }
+import ./reservations { ReserveAnswer, Wanted }
 import ./state { CertifyAnswer }
 import ./transaction { Origin, Transaction }
 
@@ -22,6 +23,8 @@ spec fn is_position(word: [u8]) -> Bool { number(word) is not none }
 spec fn is_id(word: [u8]) -> Bool { number(word) is some(id) and id >= 1 }
 
 spec fn is_wait(word: [u8]) -> Bool { number(word) is some(ms) and ms <= 60_000 }
+
+pub spec fn is_lifetime(word: [u8]) -> Bool { number(word) is some(ms) and 1 <= ms <= 60_000 }
 
 // A `*` leaves an end open, and a range can't be empty.
 pub spec fn is_range(start: [u8], end: [u8]) -> Bool {
@@ -81,17 +84,48 @@ pub spec fn describe(words: [[u8]], transaction: Transaction) -> Bool {
     and transaction.payload == payload(words)
 }
 
+// ## A reservation's clauses
+
+pub spec fn are_reserving_clauses(words: [[u8]]) -> Bool {
+  match words {
+    [] => true
+    ["KEY", key, ..] => is_key(key) and are_reserving_clauses(words[2..])
+    ["RANGE", start, end, ..] => is_range(start, end) and are_reserving_clauses(words[3..])
+    else => false
+  }
+}
+
+// Whether the clauses list this key, or a range that has it.
+pub spec fn reserves(words: [[u8]], key: [u8]) -> Bool {
+  match words {
+    ["KEY", listed, ..] => key == listed or reserves(words[2..], key)
+    ["RANGE", start, end, ..] => is_in_range(key, start, end) or reserves(words[3..], key)
+    else => false
+  }
+}
+
+// Whether what's wanted is all the keys that the clauses name and no others, for that long.
+pub spec fn describe_wanted(ms: [u8], words: [[u8]], wanted: Wanted) -> Bool {
+  number(ms) == wanted.duration.ms() and every key: Key { wanted.has(key) == reserves(words, key) }
+}
+
 // ## Requests
 
 pub spec fn is_command(line: [u8], name: [u8]) -> Bool {
   line.parts(' ') is [first, ..] and first == name
 }
 
+pub spec fn has_clauses(line: [u8]) -> Bool {
+  is_command(line, "CERTIFY") or is_command(line, "RESERVE")
+}
+
 pub spec fn is_request(line: [u8]) -> Bool {
   words = line.parts(' ')
   is_utf8(line) and match words {
     ["CERTIFY", id, snapshot, ..] => is_id(id) and is_position(snapshot) and are_clauses(words[3..])
-    ["FORGET", id] => is_id(id)
+    ["RESERVE", id, ms, _, ..] =>
+      is_id(id) and is_lifetime(ms) and are_reserving_clauses(words[3..])
+    ["RELEASE" | "FORGET", id] => is_id(id)
     ["FETCH" | "JOIN" | "ACK", position] => is_position(position)
     ["FETCH", position, "WAIT", ms] => is_position(position) and is_wait(ms)
     ["LEAVE" | "STATUS"] => true
@@ -107,6 +141,10 @@ pub spec fn asks(line: [u8], request: Request) -> Bool {
       and number(id_word) == id
       and number(snapshot) == transaction.snapshot
       and describe(words[3..], transaction)
+    :reserve(id, wanted) => words is ["RESERVE", id_word, ms, ..]
+      and number(id_word) == id
+      and describe_wanted(ms, words[3..], wanted)
+    :release(id) => words is ["RELEASE", word] and number(word) == id
     :forget(through) => words is ["FORGET", id] and number(id) == through
     :fetch(after, wait) => match words {
       ["FETCH", position] => number(position) == after and wait == 0s
@@ -125,6 +163,13 @@ pub spec fn asks(line: [u8], request: Request) -> Bool {
 pub spec fn certify_line(answer: CertifyAnswer) -> [u8] {
   match answer {
     :decided(verdict) => verdict_line(verdict)
+    :blocked(holder) => blocked_line(holder)
+  }
+}
+
+pub spec fn reserve_line(answer: ReserveAnswer) -> [u8] {
+  match answer {
+    :reserved(position) => "RESERVED " + signed_decimal(position)
     :blocked(holder) => blocked_line(holder)
   }
 }

@@ -1,7 +1,7 @@
 // These tests run the real main on a simulated network, disk and clock.
 import tasks
 import server/scenarios {
-  becomes_true, checkpoint, close, count_writes_containing, power_loss, send_sigterm,
+  becomes_true, checkpoint, close, count_writes_containing, kill, power_loss, send_sigterm,
   set_disk_fault, start, stored_rows, wait, write_bytes,
 }
 import ./model
@@ -403,6 +403,91 @@ test "a join that races a trim is either refused or keeps its history" {
     fetched = send("west", "FETCH 0")
     expect (joined, fetched) == ("OK", "COMMITS 1 1\n1 east 1 AFTER 0 WRITE a")
       or (joined, fetched) == ("ERR too_old", "ERR too_old")
+  })
+}
+
+// ## Reserving
+
+// Has each replica send its request in turn, and expects that reply.
+fn expect_replies(steps: [(Str, Str, Str)]) {
+  for (replica, request, reply) in steps { expect send(replica, request) == reply }
+}
+
+test "a slow job reserves its keys and commits, and reservations end in each of their ways" {
+  with_server(() => {
+    // A reservation blocks only writes inside it.
+    expect_replies([
+      ("west", "CERTIFY 1 0 WRITE acct/1", "COMMITTED 1"),
+      ("east", "RESERVE 1 60000 RANGE acct/ acct0 KEY rate", "RESERVED 1"),
+      ("west", "CERTIFY 2 1 WRITE acct/9", "BLOCKED east 1"),
+      ("west", "CERTIFY 3 1 READ acct/1 WRITE acct0", "COMMITTED 2"),
+    ])
+
+    // Repeats and conflicts come first, and the same replica's other ids are blocked.
+    expect_replies([
+      ("west", "CERTIFY 1 0 WRITE acct/1", "COMMITTED 1"),
+      ("west", "CERTIFY 4 0 READ acct/1 WRITE acct/1", "CONFLICT 1 west 1 acct/1"),
+      ("east", "CERTIFY 2 2 WRITE rate", "BLOCKED east 1"),
+    ])
+
+    // Reservations may touch, but not overlap.
+    expect_replies([
+      ("west", "RESERVE 5 60000 RANGE r *", "BLOCKED east 1"),
+      ("west", "RESERVE 5 60000 RANGE acct0 b", "RESERVED 2"),
+      ("west", "RESERVE 4 60000 KEY z", "ERR id_reused"),
+    ])
+
+    // They outlast a crash, and a repeat doesn't change the time that's left.
+    kill()
+    start([])
+    reconnect_all()
+    expect send("east", "RESERVE 1 1 KEY rate RANGE acct/ acct0") == "RESERVED 1"
+    wait(50ms)
+    expect send("east", "RESERVE 1 60000 KEY rate") == "ERR id_reused"
+    expect send("west", "CERTIFY 2 1 WRITE acct/9") == "BLOCKED east 1"
+
+    // The slow job commits, and then the transaction that it blocked does.
+    expect_replies([
+      ("east", "CERTIFY 1 1 RANGE acct/ acct0 WRITE acct/1 WRITE audit", "BLOCKED west 5"),
+      ("east", "CERTIFY 1 1 RANGE acct/ acct0 WRITE acct/1", "COMMITTED 3"),
+      ("west", "CERTIFY 2 1 WRITE acct/9", "COMMITTED 4"),
+    ])
+    expect send("west", "FETCH 2") == """
+      COMMITS 2 4
+      3 east 1 AFTER 1 WRITE acct/1
+      4 west 2 AFTER 0 WRITE acct/9
+      """
+
+    // A replica releases only its own.
+    expect_replies([
+      ("east", "RELEASE 5", "OK"),
+      ("east", "CERTIFY 2 4 WRITE audit", "BLOCKED west 5"),
+      ("west", "RELEASE 5", "OK"),
+      ("east", "CERTIFY 2 4 WRITE audit", "COMMITTED 5"),
+    ])
+
+    // Time runs out.
+    expect send("east", "RESERVE 3 1000 KEY k") == "RESERVED 5"
+    expect send("west", "CERTIFY 6 5 WRITE k") == "BLOCKED east 3"
+    wait(1.5s)
+    expect send("west", "CERTIFY 6 5 WRITE k") == "COMMITTED 6"
+    expect send("east", "CERTIFY 3 5 READ k WRITE k") == "CONFLICT 6 west 6 k"
+
+    // Forgetting, leaving and bad requests.
+    expect_replies([
+      ("east", "RESERVE 4 60000 RANGE * *", "RESERVED 6"),
+      ("east", "FORGET 4", "OK"),
+      ("east", "RESERVE 4 60000 RANGE * *", "ERR forgotten"),
+      ("west", "RESERVE 7 60000 KEY k", "RESERVED 6"),
+      ("west", "LEAVE", "OK"),
+      ("west", "RESERVE 7 60000 KEY k", "ERR not_joined"),
+      ("east", "CERTIFY 5 6 WRITE k", "COMMITTED 7"),
+    ])
+    for rest in ["0 KEY k", "60001 KEY k", "100", "100 WRITE k", "100 RANGE k k"] {
+      expect send("east", "RESERVE 9 {rest}") == "ERR bad"
+    }
+
+    expect send("east", "RELEASE 0") == "ERR bad"
   })
 }
 

@@ -249,6 +249,11 @@ fn answer(edit state: State, replica: Str, line: Str) -> Text {
       :certify(id, transaction) => return protocol.certify_reply(
         state.certify(Origin { replica, id }, transaction, Clock.now())
       )
+      :reserve(id, wanted) => loop {
+        outcome = state.reserve(Origin { replica, id }, wanted, Clock.now()) else continue
+        return protocol.reserve_reply(outcome)
+      }
+      :release(id) => state.release(Origin { replica, id })
       :fetch(after, _) => return protocol.page_reply(state.history.page_after(after))
       :status => return protocol.status_reply(state)
       :forget(through) => state.forget(replica, through)

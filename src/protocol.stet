@@ -1,16 +1,20 @@
 // Parses requests and writes replies. README.md describes the protocol.
 import ./grammar
 import ./history { Conflict, Page, Verdict }
-import ./key { is_covered, Key, KeyRange }
+import ./key { is_covered, Key, KeyRange, range_of }
 import ./rejection { Rejection }
+import ./reservations { ReserveAnswer, Wanted }
 import ./state { CertifyAnswer, State }
 import ./transaction { Origin, Position, Transaction, TransactionId }
 
 const no_bound = "*"
 const max_wait_ms = 60_000
+const max_reservation_ms = 60_000
 
 pub type Request =
   | certify(id: TransactionId, transaction: Transaction)
+  | reserve(id: TransactionId, wanted: Wanted)
+  | release(id: TransactionId)
   | forget(through: TransactionId)
   | fetch(after: Position, wait: Duration)
   | join(Position)
@@ -24,10 +28,10 @@ pub type Request =
 pub fn parse_hello(line: [u8]) -> Str? { (try line.utf8()).strip_prefix("HELLO ") }
 
 // This looks only at the first word, so it's cheap however long the line is.
-pub fn is_transaction(line: [u8]) -> Bool {
-  claim result == grammar.is_command(line, "CERTIFY")
+pub fn has_clauses(line: [u8]) -> Bool {
+  claim result == grammar.has_clauses(line)
 
-  line.cut(' ').0 == "CERTIFY"
+  line.cut(' ').0 is "CERTIFY" | "RESERVE"
 }
 
 pub fn parse(line: [u8]) -> Request {
@@ -41,6 +45,8 @@ pub fn parse(line: [u8]) -> Request {
   match words[..] {
     ["CERTIFY", id, snapshot, ..] =>
       :certify(parse_id(id), parse_transaction(parse_position(snapshot), words[3..]))
+    ["RESERVE", id, ms, _, ..] => :reserve(parse_id(id), parse_wanted(ms, words[3..]))
+    ["RELEASE", id] => :release(parse_id(id))
     ["FORGET", through] => :forget(parse_id(through))
     ["FETCH", after] => :fetch(parse_position(after), 0s)
     ["FETCH", after, "WAIT", ms] => :fetch(parse_position(after), parse_wait(ms))
@@ -48,7 +54,8 @@ pub fn parse(line: [u8]) -> Request {
     ["ACK", position] => :acknowledge(parse_position(position))
     ["LEAVE"] => :leave
     ["STATUS"] => :status
-    ["CERTIFY" | "FORGET" | "FETCH" | "JOIN" | "ACK" | "LEAVE" | "STATUS", ..] => fail Rejection.bad
+    ["CERTIFY" | "RESERVE" | "RELEASE" | "FORGET" | "FETCH", ..] => fail Rejection.bad
+    ["JOIN" | "ACK" | "LEAVE" | "STATUS", ..] => fail Rejection.bad
     else => fail Rejection.unknown
   }
 }
@@ -97,6 +104,41 @@ fn parse_transaction(snapshot: Position, clauses: [Str]) -> Transaction {
   }
 
   Transaction(snapshot, reads, ranges, writes, payload)
+}
+
+fn parse_wanted(ms_word: Str, clauses: [Str]) -> Wanted {
+  claim if grammar.is_lifetime(ms_word) and grammar.are_reserving_clauses(clauses) {
+    succeeds
+  } else {
+    fails :bad
+  }
+
+  claim if succeeds { grammar.describe_wanted(ms_word, clauses, result) }
+
+  ms = parse_number(ms_word)
+  if not (1 <= ms <= max_reservation_ms) { fail Rejection.bad }
+
+  var ranges = List<KeyRange>(), rest = clauses
+  while not rest.is_empty() {
+    invariant grammar.are_reserving_clauses(clauses) == grammar.are_reserving_clauses(rest)
+    invariant every key: Key {
+      grammar.reserves(clauses, key) == (is_covered(ranges, key) or grammar.reserves(rest, key))
+    }
+
+    match rest {
+      ["KEY", key, ..] => {
+        ranges.push(range_of(parse_key(key)))
+        rest = rest[2..]
+      }
+      ["RANGE", start, end, ..] => {
+        ranges.push(parse_range(start, end))
+        rest = rest[3..]
+      }
+      else => fail Rejection.bad
+    }
+  }
+
+  Wanted(ranges, Duration.from_ms(ms))
 }
 
 fn parse_number(word: Str) -> Int { word.parse_digits(10) else fail Rejection.bad }
@@ -151,6 +193,15 @@ pub fn certify_reply(answer: CertifyAnswer) -> Text {
 
   match answer {
     :decided(verdict) => verdict_reply(verdict)
+    :blocked(holder) => blocked_reply(holder)
+  }
+}
+
+pub fn reserve_reply(answer: ReserveAnswer) -> Text {
+  claim result == grammar.reserve_line(answer)
+
+  match answer {
+    :reserved(position) => "RESERVED {position}"
     :blocked(holder) => blocked_reply(holder)
   }
 }

@@ -36,6 +36,34 @@ test "every clause reaches the transaction, even if its keys are named like clau
   expect transaction.payload == "WRITE"
 }
 
+test "a malformed reservation is refused whole" {
+  line = each(
+    "RESERVE",
+    "RESERVE 1",
+    "RESERVE 0 100 KEY a",
+    "RESERVE 1 -1 KEY a",
+    "RESERVE 1 100 ",
+    "RESERVE 1 100 KEY",
+    "RESERVE 1 100 KEY *",
+    "RESERVE 1 100 KEY a ",
+    "RESERVE 1 100 KEY a READ b",
+    "RESERVE 1 100 KEY a DATA x",
+    "RESERVE 1 100 KEY a RANGE b",
+    "RESERVE 1 100 RANGE b a",
+    "RELEASE",
+    "RELEASE 1 2",
+    "CERTIFY 1 0 KEY a",
+  )
+  expect parse(line) fails :bad
+}
+
+test "every clause reaches the reservation, even if its keys are named like clauses" {
+  line = "RESERVE 7 60000 RANGE x * KEY RANGE KEY y KEY KEY"
+  :reserve(id, wanted) = parse(line) else panic("it's a reservation")
+  expect id == 7 and wanted.duration == 1m
+  expect wanted.ranges == [range_of("KEY"), range_of("RANGE"), KeyRange { start: "x" }]
+}
+
 test "a key keeps its bytes" {
   printable = List.filled_by(94, i => u8('!' + i)).into_text() else panic("it's ASCII")
   word = each(printable, "É", "e\u{301}", "\u{a0}", "%41", "**")

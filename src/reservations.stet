@@ -18,6 +18,8 @@ pub fn Wanted.new(ranges: [KeyRange], duration: Duration) -> Wanted {
   Wanted { ranges: key.merge(ranges), duration }
 }
 
+pub spec fn Wanted.has(self, it: Key) -> Bool { key.is_covered(@ranges, it) }
+
 pub type ReserveAnswer = reserved(Position) | blocked(holder: Origin)
 
 pub data Reservation {

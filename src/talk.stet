@@ -14,6 +14,7 @@ import ./grammar
 import ./history { History, PageLimits }
 import ./protocol
 import ./rejection { Rejection }
+import ./reservations { ReserveAnswer, Wanted }
 import ./state { CertifyAnswer, database, State }
 import ./transaction { Origin, Position, Transaction }
 
@@ -27,13 +28,17 @@ const memory_for_fetching = 32 << 20
 // While a transaction is being saved, the store takes up to this much for each key that it writes.
 const memory_per_write = 512
 
+// The same for each range of a reservation. Each of those has copies of its replica's name too.
+const memory_per_range = 512
+const names_per_range = 8
+
 // A page and its reply take up to this much, for each commit and each byte of keys and payloads.
 const memory_per_fetched_commit = 1_024
 const memory_per_fetched_byte = 12
 
-// Transactions take turns, by the size of their lines. A line full of short keys takes many times
-// its size in memory, and the check for room can't see what others are about to save. Long ones
-// have a queue of their own, so that they don't hold up the rest.
+// Transactions and reservations take turns, by the size of their lines. A line full of short keys
+// takes many times its size in memory, and the check for room can't see what others are about to
+// save. Long ones have a queue of their own, so that they don't hold up the rest.
 table Queue | max_bytes_at_once: Size {
   short     | 256 << 10
   long      | max_line_size
@@ -101,15 +106,14 @@ fn respond_in_turn(edit connection: listener.Connection, replica: Str, line: [u8
   claim before respond(_, _, given) { given == line }
   claim if succeeds { respond returned result }
 
-  // No transaction goes without a turn, so only so many can be let into the same free memory.
-  claim if succeeds and grammar.is_command(line, "CERTIFY") {
-    slots.run_when_free_by_size returned _
-  }
+  // No transaction or reservation goes without a turn, so only so many can be let into the same
+  // free memory.
+  claim if succeeds and grammar.has_clauses(line) { slots.run_when_free_by_size returned _ }
 
-  // Only a transaction takes a turn, so none is held through a wait for a client or a commit.
-  claim before slots.run_when_free_by_size { grammar.is_command(line, "CERTIFY") }
+  // Nothing else takes a turn, so none is held through a wait for a client or a commit.
+  claim before slots.run_when_free_by_size { grammar.has_clauses(line) }
 
-  if not protocol.is_transaction(line) { return respond(edit connection, replica, line) }
+  if not protocol.has_clauses(line) { return respond(edit connection, replica, line) }
   queue: Queue = if line.size < long_line_size { :short } else { :long }
   reply = slots.run_when_free_by_size(
     queue.name,
@@ -125,6 +129,14 @@ fn respond(edit connection: listener.Connection, replica: Str, line: [u8]) -> Te
   // It changes only what the line asks for, and only in this replica's name.
   claim before State.certify(_, origin, transaction, _, _) {
     origin.replica == replica and grammar.asks(line, :certify(origin.id, transaction))
+  }
+
+  claim before State.reserve(_, origin, wanted, _, _) {
+    origin.replica == replica and grammar.asks(line, :reserve(origin.id, wanted))
+  }
+
+  claim before State.release(_, origin) {
+    origin.replica == replica and grammar.asks(line, :release(origin.id))
   }
 
   claim before State.forget(_, name, id) { name == replica and grammar.asks(line, :forget(id)) }
@@ -160,10 +172,15 @@ fn respond(edit connection: listener.Connection, replica: Str, line: [u8]) -> Te
     any State.certify returned answer { result == grammar.certify_line(answer) }
   }
 
+  claim if succeeds and grammar.is_command(line, "RESERVE") {
+    any State.reserve returned some(answer) { result == grammar.reserve_line(answer) }
+  }
+
   claim if succeeds and grammar.is_command(line, "FETCH") {
     any History.page_after returned page { result == grammar.page_lines(page) }
   }
 
+  claim if succeeds and grammar.is_command(line, "RELEASE") { State.release returned _ }
   claim if succeeds and grammar.is_command(line, "JOIN") { State.join returned _ }
   claim if succeeds and grammar.is_command(line, "ACK") { State.acknowledge returned _ }
   claim if succeeds and grammar.is_command(line, "LEAVE") { State.leave returned _ }
@@ -180,6 +197,8 @@ fn respond(edit connection: listener.Connection, replica: Str, line: [u8]) -> Te
   match protocol.parse(line) {
     :certify(id, transaction) =>
       protocol.certify_reply(certify(Origin { replica, id }, transaction))
+    :reserve(id, wanted) => protocol.reserve_reply(reserve(Origin { replica, id }, wanted))
+    :release(id) => save_progress(state => state.release(Origin { replica, id }))
     :forget(through) => save_progress(state => state.forget(replica, through))
     :join(position) => save_progress(state => state.join(replica, position))
     :acknowledge(position) => save_progress(state => state.acknowledge(replica, position))
@@ -194,12 +213,26 @@ fn respond(edit connection: listener.Connection, replica: Str, line: [u8]) -> Te
 }
 
 fn certify(origin: Origin, transaction: Transaction) -> CertifyAnswer {
-  memory_for_saving = memory_per_write * transaction.writes.size
-  is_full = not config.has_memory_for_growth(memory_for_saving + memory_for_fetching)
+  is_full = not has_room(memory_per_write * transaction.writes.size)
   database.change(
     rules.no_caller(),
     (state, _) => state.certify(origin, transaction, Clock.now(), is_full),
   )
+}
+
+fn reserve(origin: Origin, wanted: Wanted) -> ReserveAnswer {
+  per_range = memory_per_range + names_per_range * origin.replica.size
+  loop {
+    is_full = not has_room(per_range * wanted.ranges.size)
+    return database.change(
+      rules.no_caller(),
+      (state, _) => state.reserve(origin, wanted, Clock.now(), is_full),
+    ) else continue
+  }
+}
+
+fn has_room(memory_for_saving: Int) -> Bool {
+  config.has_memory_for_growth(memory_for_saving + memory_for_fetching)
 }
 
 // Waits while the replica has every commit. Its next request ends the wait, and so does a shutdown,
