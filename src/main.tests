@@ -491,6 +491,27 @@ test "a slow job reserves its keys and commits, and reservations end in each of 
   })
 }
 
+fn reservation_row_counts() -> List<Int> {
+  ["reservations.granted", "reservations.spans.by_start"].map(name => stored_rows(name).size)
+}
+
+test "however a reservation ends, its rows are removed, and no other's are" {
+  with_server(() => {
+    expect send("west", "RESERVE 1 60000 KEY w") == "RESERVED 0"
+    expect send("east", "RESERVE 1 10000 KEY a RANGE c e") == "RESERVED 0"
+    wait(2s)
+    expect reservation_row_counts() == [2, 3]
+
+    match each("CERTIFY 1 0", "CERTIFY 1 9", "RELEASE 1", "FORGET 1", "LEAVE", "") {
+      "" => wait(8s)
+      request => _ = send("east", request)
+    }
+
+    expect becomes_true(1.5s, () => reservation_row_counts() == [1, 1])
+    expect send("north", "CERTIFY 1 0 WRITE a WRITE w") == "BLOCKED west 1"
+  })
+}
+
 // ## Everything together
 
 test "the server agrees with the model, through sweeps and power failures" (seed: u32) {

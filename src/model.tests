@@ -272,7 +272,7 @@ test "the certifier agrees with the model, and its hints keep replicas the same"
   var run = Run(["east", "eastern", "west"], seed), state = State()
   for _ in 0..120 {
     run.step((replica, line) => answer(edit state, replica, line))
-    if run.rng.below(10) == 0 { state.sweep(1 + run.rng.below(3)) }
+    if run.rng.below(10) == 0 { state.sweep(1 + run.rng.below(3), Clock.now()) }
     run.check_history((replica, line) => answer(edit state, replica, line))
   }
 }

@@ -140,3 +140,40 @@ pub fn Reservations.end_all_of(edit self, replica: Str) {
 pub fn Reservations.end_expired(edit self, now: Moment) {
   if @granted.size() > 0 { @clock.note(now) }
 }
+
+// ## Sweeping
+
+// After the machine's clock is set back, it takes a sweep to get the reservations' time running.
+pub fn Reservations.needs_sweep(self, verdicts: Verdicts, now: Moment) -> Bool {
+  not @ended(1, verdicts, now).is_empty() or (@granted.size() > 0 and @clock.is_stopped(now))
+}
+
+// Removes up to `limit` ended spans, and each ended reservation that then has none.
+pub fn Reservations.sweep(edit self, limit: Size, verdicts: Verdicts, now: Moment) {
+  @end_expired(now)
+
+  var left = limit
+  for origin in @ended(limit, verdicts, now) {
+    starts = @spans.held_by(origin, left)
+    @spans.remove(starts)
+    if starts.size == left { return }  // It may have more.
+    left -= starts.size
+    @granted.remove(origin)
+  }
+}
+
+// Returns up to `limit` reservations that have ended, once for each way in which they have.
+fn Reservations.ended(self, limit: Size, verdicts: Verdicts, now: Moment) -> List<Origin> {
+  var origins = @granted.all_by(it => it.deadline).through(@clock.time_at(now)).limit(limit).keys()
+  for (replica, count) in @departures.all().to_list() {
+    rows = @granted.all_by(it => it.departures).under(replica).before((replica, count))
+    origins.append(rows.limit(limit - origins.size).keys())
+  }
+
+  for (replica, through) in verdicts.forgotten.all().to_list() {
+    rows = @granted.all().from(Origin { replica, id: 1 }).through(Origin { replica, id: through })
+    origins.append(rows.limit(limit - origins.size).keys())
+  }
+
+  origins
+}

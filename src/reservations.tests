@@ -67,3 +67,17 @@ test "a large reservation that has ended is cleared out of the way in batches" {
   expect reservations.reserve(origin, wanted, 7, Verdicts(), at(10)) == answer
   expect reservations.holder_at("k999", at(10)) != east
 }
+
+test "sweeping goes in batches, and spares the keys that have been reserved again" {
+  var reservations = east_holding(["a", "b", "c", "d"])
+  expect not reservations.needs_sweep(Verdicts(), at(9))
+  expect reservations.ask(west, ["a"], at(10)) == :reserved(7)
+
+  reservations.sweep(2, Verdicts(), at(10))
+  expect reservations.spans.overlapping([KeyRange {}], 9) == ["a", "d"]
+  expect reservations.needs_sweep(Verdicts(), at(10))
+  reservations.sweep(2, Verdicts(), at(10))
+  expect reservations.spans.overlapping([KeyRange {}], 9) == ["a"]
+  expect reservations.granted.all().keys() == [west]
+  expect not reservations.needs_sweep(Verdicts(), at(10))
+}

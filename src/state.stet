@@ -262,11 +262,13 @@ fn State.trim(edit self) {
 
 // ## Sweeping
 
-pub fn State.has_rows_to_sweep(self) -> Bool {
-  @history.has_rows_to_sweep() or @verdicts.has_rows_to_sweep()
+pub fn State.needs_sweep(self, now: Moment) -> Bool {
+  @history.has_rows_to_sweep()
+    or @verdicts.has_rows_to_sweep()
+    or @reservations.needs_sweep(@verdicts, now)
 }
 
-pub fn State.sweep(edit self, limit: Size) {
+pub fn State.sweep(edit self, limit: Size, now: Moment) {
   spec was = old self
 
   // It moves no member, and trims and forgets nothing more.
@@ -275,4 +277,5 @@ pub fn State.sweep(edit self, limit: Size) {
 
   @history.sweep(limit)
   @verdicts.sweep(limit)
+  @reservations.sweep(limit, @verdicts, now)
 }

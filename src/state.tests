@@ -21,7 +21,7 @@ test "history can't be trimmed until every member has acknowledged it" {
 }
 
 test "a commit or a verdict can't be dropped" {
-  expect is_allowed(state => state.sweep(9))
+  expect is_allowed(state => state.sweep(9, now))
   expect not is_allowed(state => { state.history = History() })
   expect not is_allowed(state => { state.verdicts = Verdicts() })
 }

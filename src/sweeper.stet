@@ -1,5 +1,6 @@
-// Frees the rows of trimmed history and forgotten verdicts. Trimming and forgetting only move a
-// mark, so they're quick however much they cover, and no reply depends on how far this has got.
+// Frees the rows of trimmed history, forgotten verdicts and ended reservations. Trimming,
+// forgetting and ending only move a mark, so they're quick however much they cover, and no reply
+// depends on how many rows this has freed.
 import tasks
 import server/rules
 import server/saved_state
@@ -20,10 +21,10 @@ pub fn run() {
 fn sweep_all() {
   claim before State.sweep { saved_state.Tx.allow_when_full called }
 
-  while database.state().has_rows_to_sweep() and not tasks.is_canceled() {
+  while database.state().needs_sweep(Clock.now()) and not tasks.is_canceled() {
     database.change(rules.no_caller(), (state, tx) => {
       tx.allow_when_full()
-      state.sweep(batch_size)
+      state.sweep(batch_size, Clock.now())
     })
   }
 }
