@@ -2,6 +2,7 @@
 // model keeps every commit in a list, has no index, and calls none of the certifier's code. It only
 // sends lines and reads replies, as a replica does, so main.tests can try the whole server with it.
 import random
+import tasks
 import ./protocol
 import ./state { State }
 import ./transaction { Origin }
@@ -19,6 +20,13 @@ data Submission {
   payload: Text?,
 }
 
+// Time passes in ticks. They're long, so the time that a scene's requests take makes no difference.
+const tick = 30s
+
+data Booking { replica: Text, id: Int, ticks: Int, keys: List<Text>, ranges: List<(Text, Text)> }
+
+data Held { booking: Booking, position: Int, until: Int }
+
 type Model {
   log: List<Submission> = [],
   lines: List<Text> = [],  // each commit, as it should be fetched
@@ -26,12 +34,30 @@ type Model {
   members: Map<Text, Int> = Map(),
   verdicts: Map<(Text, Int), Text> = Map(),
   forgotten: Map<Text, Int> = Map(),
+  held: List<Held> = [],  // the reservations that haven't ended
+  time: Int = 0,
 }
 
-fn Submission.has_read(self, key: Str) -> Bool {
-  @reads.has(key)
-    or @ranges.any(((start, end)) => (start == "*" or start <= key) and (end == "*" or key < end))
+fn is_in(ranges: [(Text, Text)], key: Str) -> Bool {
+  ranges.any(((start, end)) => (start == "*" or start <= key) and (end == "*" or key < end))
 }
+
+fn Submission.has_read(self, key: Str) -> Bool { @reads.has(key) or is_in(@ranges, key) }
+
+fn Booking.has(self, key: Str) -> Bool { @keys.has(key) or is_in(@ranges, key) }
+
+// Returns those that it has, of the keys that are used here and one from each gap around them.
+fn Booking.sample_keys(self) -> List<Text> {
+  (keys + [Text("!")] + keys.map(key => "{key}!")).filter(key => @has(key))
+}
+
+fn Held.is_for(self, replica: Str, id: Int) -> Bool {
+  @booking.replica == replica and @booking.id == id
+}
+
+fn Held.blocked_line(self) -> Text { "BLOCKED {@booking.replica} {@booking.id}" }
+
+fn one_of(right: [Text], reply: Str) -> Text { right[right.find_where(it => it == reply) else 0] }
 
 // There are several right verdicts if there are several conflicts.
 fn Model.right_verdicts(self, submission: Submission) -> List<Text> {
@@ -66,26 +92,57 @@ fn Model.commit(edit self, submission: Submission) {
 
 // The methods below return the reply that the request should get.
 
-// This one needs the real reply too, to learn which conflict was named.
+// These two need the real reply too, to learn which conflict or reservation was named.
 fn Model.submit(edit self, submission: Submission, reply: Str) -> Text {
-  if @has_forgotten(submission) { return "ERR forgotten" }
+  if @has_forgotten(submission.replica, submission.id) { return "ERR forgotten" }
   name = (submission.replica, submission.id)
   if @verdicts.get(name) is some(first_verdict) { return first_verdict }
   if not @members.has(submission.replica) { return "ERR not_joined" }
 
-  right = @right_verdicts(submission)
-  verdict = right[right.find_where(it => it == reply) else 0]
-  if verdict.starts_with("COMMITTED") { @commit(submission) }
+  verdict = one_of(@right_verdicts(submission), reply)
+  if verdict.starts_with("COMMITTED") {
+    blockers = @held.filter(it => {
+      not it.is_for(submission.replica, submission.id)
+        and submission.writes.any(key => it.booking.has(key))
+    })
+
+    if not blockers.is_empty() { return one_of(blockers.map(it => it.blocked_line()), reply) }
+    @commit(submission)
+  }
+
   @verdicts[name] = verdict
+  _ = @release(submission.replica, submission.id)
   verdict
 }
 
-fn Model.has_forgotten(self, submission: Submission) -> Bool {
-  submission.id <= (@forgotten.get(submission.replica) else 0)
+fn Model.reserve(edit self, booking: Booking, reply: Str) -> Text {
+  if @has_forgotten(booking.replica, booking.id) { return "ERR forgotten" }
+  if @verdicts.has((booking.replica, booking.id)) { return "ERR id_reused" }
+  wanted = booking.sample_keys()
+  if @held.first_where(it => it.is_for(booking.replica, booking.id)) is some(own) {
+    if own.booking.sample_keys() != wanted { return "ERR id_reused" }
+    return "RESERVED {own.position}"
+  }
+
+  if not @members.has(booking.replica) { return "ERR not_joined" }
+  blockers = @held.filter(it => wanted.any(key => it.booking.has(key)))
+  if not blockers.is_empty() { return one_of(blockers.map(it => it.blocked_line()), reply) }
+  @held.push(Held { booking, position: @log.size, until: @time + booking.ticks })
+  "RESERVED {@log.size}"
+}
+
+fn Model.release(edit self, replica: Str, id: Int) -> Text {
+  @held.retain(it => not it.is_for(replica, id))
+  "OK"
+}
+
+fn Model.has_forgotten(self, replica: Str, id: Int) -> Bool {
+  id <= (@forgotten.get(replica) else 0)
 }
 
 fn Model.forget(edit self, replica: Str, through: Int) -> Text {
   @forgotten[replica] = max(@forgotten.get(replica) else 0, through)
+  @held.retain(it => it.booking.replica != replica or it.booking.id > through)
   "OK"
 }
 
@@ -104,6 +161,7 @@ fn Model.acknowledge(edit self, replica: Str, position: Int) -> Text {
 
 fn Model.leave(edit self, replica: Str) -> Text {
   @members.swap_remove(replica)
+  @held.retain(it => it.booking.replica != replica)
   @trim()
   "OK"
 }
@@ -126,12 +184,19 @@ fn Model.status(self) -> Text {
   reply
 }
 
+fn Model.pass_tick(edit self) {
+  time = @time + 1
+  @time = time
+  @held.retain(it => it.until > time)
+}
+
 // ## Choosing requests
 
 pub type Run {
   replicas: List<Text>,
   model: Model = Model {},
   sent: List<Submission> = [],
+  booked: List<Booking> = [],
   rng: random.Rng,
 }
 
@@ -152,16 +217,27 @@ fn Run.pick_range(edit self) -> (Text, Text) {
 // It's usually near the head, and now and then just past it.
 fn Run.pick_position(edit self) -> Int { max(@model.log.size + 1 - @rng.below(8), 0) }
 
+// Each replica counts from 1, so that they use the same ids.
+fn Run.next_id(self, replica: Str) -> Int { @sent.count(it => it.replica == replica) + 1 }
+
+fn Run.pick_id(edit self, replica: Str) -> Int { max(@next_id(replica) - 1 + @rng.below(4), 1) }
+
 fn Run.pick_submission(edit self, replica: Str) -> Submission {
   Submission {
     replica,
-    id: @sent.count(it => it.replica == replica) + 1,  // so replicas use the same ids
+    id: @next_id(replica),
     snapshot: @pick_position(),
     reads: @pick_keys(),
     ranges: List.filled_by(@rng.below(4), _ => @pick_range()),
     writes: @pick_keys(),
     payload: if @rng.below(2) == 0 { none } else { @pick(keys) },
   }
+}
+
+fn Run.pick_booking(edit self, replica: Str) -> Booking {
+  ranges = List.filled_by(@rng.below(3), _ => @pick_range())
+  listed = List.filled_by(@rng.below(2) + if ranges.is_empty() { 1 } else { 0 }, _ => @pick(keys))
+  Booking { replica, id: @pick_id(replica), ticks: 1 + @rng.below(2), keys: listed, ranges }
 }
 
 // The clauses come in a new order each time.
@@ -176,11 +252,12 @@ fn Run.line_for(edit self, submission: Submission) -> Text {
 
 // ## Taking a step in both
 
-// Sends one request by `ask`, which is given a replica and a line, and returns the reply.
-pub fn Run.step(edit self, ask: fn(Str, Str) -> Text) {
+// Sends one request by `ask`, which is given a replica and a line, and returns the reply. Or else
+// it lets time pass by `wait`.
+pub fn Run.step(edit self, ask: fn(Str, Str) -> Text, wait: fn(Duration)) {
   replica = @pick(@replicas)
   position = @pick_position()
-  match @rng.below(20) {
+  match @rng.below(30) {
     0..=9 => {
       submission = @pick_submission(replica)
       @sent.push(submission)
@@ -191,8 +268,25 @@ pub fn Run.step(edit self, ask: fn(Str, Str) -> Text) {
     15..=16 => expect ask(replica, "ACK {position}") == @model.acknowledge(replica, position)
     17 => expect ask(replica, "LEAVE") == @model.leave(replica)
     18 => {
-      id = 1 + @rng.below(@sent.count(it => it.replica == replica) + 1)
+      id = 1 + @rng.below(@next_id(replica))
       expect ask(replica, "FORGET {id}") == @model.forget(replica, id)
+    }
+    19..=23 => {
+      booking = @pick_booking(replica)
+      @booked.push(booking)
+      @reserve(booking, ask)
+    }
+    24..=25 => if @rng.choice(@booked.last_items(3)) is some(earlier) {
+      @reserve(Booking { ..earlier, ticks: 1 + @rng.below(2) }, ask)
+    }
+    26 => {
+      id = @pick_id(replica)
+      expect ask(replica, "RELEASE {id}") == @model.release(replica, id)
+    }
+    27 => @finish_slow_job(ask)
+    28 => {
+      wait(tick)
+      @model.pass_tick()
     }
     else => expect ask(replica, "FETCH {position}") == @model.fetch(position)
   }
@@ -201,6 +295,37 @@ pub fn Run.step(edit self, ask: fn(Str, Str) -> Text) {
 fn Run.submit(edit self, submission: Submission, ask: fn(Str, Str) -> Text) {
   reply = ask(submission.replica, @line_for(submission))
   expect reply == @model.submit(submission, reply)
+}
+
+fn Run.reserve(edit self, booking: Booking, ask: fn(Str, Str) -> Text) {
+  var clauses = booking.keys.map(key => " KEY {key}")
+    + booking.ranges.map(((start, end)) => " RANGE {start} {end}")
+  @rng.shuffle(edit clauses)
+  ms = tick.ms() * booking.ticks
+  reply = ask(booking.replica, "RESERVE {booking.id} {ms}{clauses.join("")}")
+  expect reply == @model.reserve(booking, reply)
+}
+
+// A transaction that keeps to its reservation has to commit, whatever the model's rules say.
+fn Run.finish_slow_job(edit self, ask: fn(Str, Str) -> Text) {
+  Held { booking, position, .. } = @model.held.first_where(it => {
+    it.booking.id == @next_id(it.booking.replica) and it.position >= @model.floor
+  }) else return
+
+  submission = Submission {
+    replica: booking.replica,
+    id: booking.id,
+    snapshot: position,
+    reads: booking.keys,
+    ranges: booking.ranges,
+    writes: keys.filter(key => booking.has(key)),
+    payload: none,
+  }
+
+  head = @model.log.size
+  @sent.push(submission)
+  @submit(submission, ask)
+  expect @model.log.size == head + 1
 }
 
 // Compares the members and the retained commits.
@@ -270,8 +395,8 @@ fn answer(edit state: State, replica: Str, line: Str) -> Text {
 
 test "the certifier agrees with the model, and its hints keep replicas the same" (seed: u32) {
   var run = Run(["east", "eastern", "west"], seed), state = State()
-  for _ in 0..120 {
-    run.step((replica, line) => answer(edit state, replica, line))
+  for _ in 0..180 {
+    run.step((replica, line) => answer(edit state, replica, line), time => _ = tasks.sleep(time))
     if run.rng.below(10) == 0 { state.sweep(1 + run.rng.below(3), Clock.now()) }
     run.check_history((replica, line) => answer(edit state, replica, line))
   }
