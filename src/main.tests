@@ -1,8 +1,8 @@
 // These tests run the real main on a simulated network, disk and clock.
 import tasks
 import server/scenarios {
-  becomes_true, checkpoint, close, count_writes_containing, kill, power_loss, send_sigterm,
-  set_disk_fault, start, stored_rows, wait, write_bytes,
+  becomes_true, checkpoint, close, count_writes_containing, kill, move_clock, power_loss,
+  send_sigterm, set_disk_fault, start, stored_rows, wait, write_bytes, write_bytes_until,
 }
 import ./model
 
@@ -488,6 +488,155 @@ test "a slow job reserves its keys and commits, and reservations end in each of 
     }
 
     expect send("east", "RELEASE 0") == "ERR bad"
+  })
+}
+
+test "of replicas that reserve one key at once, one gets it and the others are told who" {
+  with_server(() => {
+    replies = simulate(only: [], () => {
+      tasks.map(replicas, replica => send(replica, "RESERVE 7 60000 KEY a"))
+    })
+
+    winner = replies.find("RESERVED 0") else panic("nobody got it")
+    expect replies.count(reply => reply == "BLOCKED {replicas[winner]} 7") == 2
+  })
+}
+
+test "a write that races a reservation is either blocked, or is at or before its position" {
+  with_server(() => {
+    replies = simulate(only: [], () => {
+      tasks.all(
+        () => send("east", "RESERVE 1 60000 KEY a"),
+        () => send("west", "CERTIFY 1 0 WRITE a"),
+      )
+    })
+
+    expect replies == ("RESERVED 0", "BLOCKED east 1") or replies == ("RESERVED 1", "COMMITTED 1")
+  })
+}
+
+test "nobody hears of a reservation, or of its end, until that's on disk" {
+  with_server(() => {
+    connect("retry", "east")
+    expect send("east", "RESERVE 2 60000 KEY b") == "RESERVED 0"
+    (request, question, answer) = each(
+      ("RESERVE 1 60000 KEY a", "RESERVE 1 60000 KEY a", "RESERVED 0"),
+      ("RESERVE 1 60000 KEY a", "RESERVE 1 60000 KEY c", "ERR id_reused"),
+      ("RESERVE 1 60000 KEY a", "RESERVE 3 60000 KEY a", "BLOCKED east 1"),
+      ("RESERVE 1 60000 KEY a", "CERTIFY 3 0 WRITE a", "BLOCKED east 1"),
+      ("RELEASE 2", "RELEASE 2", "OK"),
+    )
+    set_disk_fault(:slow(20s))
+    expect write_bytes("east", "{request}\n", 1s).bytes().is_empty()
+    expect write_bytes("retry", "{question}\n", 1s).bytes().is_empty()
+    expect write_bytes("retry", "", 1m).bytes() == "{answer}\n"
+  })
+}
+
+// `simulate` takes a minute to end a fault, and no reservation lasts that long. So this is called
+// inside it, where the fault may strike here instead and leave the request unanswered.
+fn ask_after_power_loss(replica: Str, request: Str) -> Text? {
+  power_loss()
+  start([])
+  lines = "HELLO {token_of(replica)}\n{request}\n"
+  received =
+    write_bytes_until("after", lines, 10s, it => it.bytes().count(byte => byte == '\n') == 2)
+  reply = try received.bytes().utf8_lossy().lines().get(1)
+
+  // A server that starts on a full disk turns every change away.
+  if reply is "ERR full" | "ERR unsure" { none } else { reply }
+}
+
+test "whatever fails, a reservation that was heard of stands" {
+  with_server(() => {
+    rivals = ["east", "west"]
+    simulate(() => {
+      replies = tasks.map(rivals, replica => send(replica, "RESERVE 1 60000 KEY a"))
+      outcome = ask_after_power_loss("north", "CERTIFY 1 0 WRITE a") else return
+      expect outcome is "COMMITTED 1" | "BLOCKED east 1" | "BLOCKED west 1"
+      for i, reply in replies {
+        expect match reply {
+          "RESERVED 0" => outcome == "BLOCKED {rivals[i]} 1"
+          "ERR full" => outcome != "BLOCKED {rivals[i]} 1"
+          "" | "ERR unsure" => true
+          else => reply == "BLOCKED {rivals[1 - i]} 1" and outcome == reply
+        }
+      }
+    })
+  })
+}
+
+test "whatever fails, a reservation whose end was heard of blocks nobody" {
+  set_time_limit(120s)
+  with_server(() => {
+    expect send("east", "RESERVE 1 60000 KEY a") == "RESERVED 0"
+    (request, ended) = each(("RELEASE 1", "RESERVED 0"), ("CERTIFY 1 0 WRITE a", "RESERVED 1"))
+    simulate(() => {
+      reply = send("east", request)
+      outcome = ask_after_power_loss("west", "RESERVE 1 60000 KEY a") else return
+      expect match reply {
+        "OK" | "COMMITTED 1" => outcome == ended
+        "ERR full" => outcome == "BLOCKED east 1"
+        else => reply is "" | "ERR unsure" and (outcome == ended or outcome == "BLOCKED east 1")
+      }
+    })
+  })
+}
+
+test "a reservation that can't be saved blocks nobody" {
+  with_server(() => {
+    set_disk_fault(:full)
+    expect send("east", "RESERVE 1 60000 KEY a") == "ERR full"
+    set_disk_fault(:ok)
+    expect send("west", "CERTIFY 1 0 WRITE a") == "COMMITTED 1"
+  })
+}
+
+test "a reservation's time runs while the server is down" {
+  with_server(() => {
+    expect send("east", "RESERVE 1 20000 KEY a") == "RESERVED 0"
+    expect send("east", "RESERVE 2 40000 KEY b") == "RESERVED 0"
+    power_loss()
+    wait(30s)
+    start([])
+    reconnect_all()
+    expect send("west", "CERTIFY 1 0 WRITE b") == "BLOCKED east 2"
+    expect send("west", "CERTIFY 2 0 WRITE a") == "COMMITTED 1"
+    wait(10s)
+    expect send("west", "CERTIFY 1 0 WRITE b") == "COMMITTED 2"
+  })
+}
+
+test "setting the clock forward ends a reservation, and setting it back doesn't revive it" {
+  with_server(() => {
+    expect send("east", "RESERVE 1 60000 KEY a KEY b") == "RESERVED 0"
+    move_clock(1h)
+    expect send("west", "CERTIFY 1 0 WRITE a") == "COMMITTED 1"
+    if each(true, false) { lose_power_and_restart() }
+    move_clock(-1h)
+    expect send("west", "CERTIFY 2 0 WRITE b") == "COMMITTED 2"
+  })
+}
+
+test "setting the clock back an hour doesn't add an hour to a reservation" {
+  with_server(() => {
+    expect send("east", "RESERVE 1 10000 KEY a") == "RESERVED 0"
+    move_clock(-1h)
+    wait(9s)
+    expect send("west", "CERTIFY 1 0 WRITE a") == "BLOCKED east 1"
+    wait(2s)
+    expect send("west", "CERTIFY 1 0 WRITE a") == "COMMITTED 1"
+  })
+}
+
+test "a large reservation that has just ended is in nobody's way" {
+  with_server(() => {
+    keys = List.filled_by(4_500, i => " KEY {i}").join("")
+    expect send("east", "RESERVE 1 60000{keys}") == "RESERVED 0"
+    expect send("east", "RELEASE 1\nRESERVE 2 60000 RANGE * *") == "OK\nRESERVED 0"
+    wait(2s)
+    expect reservation_row_counts() == [1, 1]
+    expect send("west", "CERTIFY 1 0 WRITE 999") == "BLOCKED east 2"
   })
 }
 

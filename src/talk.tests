@@ -1,6 +1,7 @@
 // These tests use the real store, on a disk that runs out of space. A scene's full disk won't do,
 // since it refuses every write, even to the room that the store keeps in reserve.
 import system { FakeDisk }
+import ./key
 import ./sweeper
 
 with Fs, Disk, FileInfo, FileControl = FakeDisk.new()
@@ -44,6 +45,25 @@ test "a full disk doesn't stop a repeat, or use up the id that it turned away" {
       Disk.free_bytes = 1 << 30
       _ = tasks.sleep(5s)
       expect submit(3) == :committed(3)
+    })
+  }
+}
+
+test "when the disk is full, a reservation can't be made, but can be repeated and released" {
+  with saved_state.Store = database.open_in("data") {
+    database.upkeep().run(() => {
+      (first, second) = (Origin { replica: "east", id: 8 }, Origin { replica: "east", id: 9 })
+      wanted = Wanted([key.range_of("b")], 1m)
+      _ = save_progress(state => state.join("east", 0))
+      expect reserve(first, wanted) == :reserved(0)
+
+      fill_disk()
+      expect reserve(first, wanted) == :reserved(0)
+      expect save_progress(state => state.release(first)) == "OK"
+      expect reserve(second, wanted) fails error.Error { status: 507, .. }
+
+      _ = tasks.within(2s, sweeper.run)
+      expect not database.state().needs_sweep(Clock.now())
     })
   }
 }
