@@ -10,6 +10,7 @@ import resource
 import signal
 import socket
 import subprocess
+import tarfile
 import threading
 import time
 from concurrent.futures import ThreadPoolExecutor
@@ -19,6 +20,7 @@ PORT = int(os.environ["PORT"])
 MAX_LINE = 1 << 20
 LEAST_MEMORY = str(192 << 20)  # as README.md gives it
 NAMES = [f"replica{i}" for i in range(8)]
+LONGEST_NAME = "n" * 255  # TOKENS can't hold a longer one.
 restarting = threading.Lock()  # Clients wait for this before they connect again.
 
 
@@ -31,7 +33,7 @@ class Server:
 
     def __init__(self, data, **settings):
         self.command = [os.environ["PROGRAM"], "--listen", f"127.0.0.1:{PORT}", "--data", data]
-        tokens = ",".join(f"{name}:{token_of(name)}" for name in NAMES)
+        tokens = ",".join(f"{name}:{token_of(name)}" for name in [*NAMES, LONGEST_NAME])
         self.environment = {**os.environ, "TOKENS": tokens, "BACKUP_SENT": "none", **settings}
 
     def __enter__(self):
@@ -143,6 +145,51 @@ def no_update_is_lost_or_repeated_through_kills():
             replica.catch_up()
             assert replica.counters == replicas[0].counters
         assert sum(replicas[0].counters.values()) == additions * len(NAMES)
+
+
+def a_slow_job_commits_beside_busy_writers_and_through_kills():
+    def write_until_done(name):
+        replica, blocks = Replica(name), 0
+        ready.wait()
+        while not done.is_set():
+            replica.last_id += 1
+            request = f"CERTIFY {replica.last_id} 0 WRITE acct/{random.randrange(1_000):03}"
+            reply = replica.retry(lambda client: client.ask(request))
+            assert reply.startswith(("COMMITTED", f"BLOCKED {NAMES[0]} ")), reply
+            blocks += reply.startswith("BLOCKED")
+        return blocks
+
+    ready, done = threading.Barrier(4), threading.Event()
+    with Server("slow") as server, ThreadPoolExecutor(3) as pool:
+        job = Replica(NAMES[0])
+        writers = [pool.submit(write_until_done, name) for name in NAMES[1:4]]
+        try:
+            ready.wait(60)
+            for id in range(1, 7):
+                position = job.client.ask(f"RESERVE {id} 60000 RANGE acct/ acct/5").split()[1]
+                time.sleep(0.2)
+                if id % 2 == 0:
+                    server.kill_and_restart()
+                    time.sleep(0.1)
+                request = f"CERTIFY {id} {position} RANGE acct/ acct/5 WRITE acct/001"
+                verdict = job.retry(lambda client: client.ask(request))
+                assert verdict.startswith("COMMITTED"), verdict
+        finally:
+            done.set()
+        assert sum(each.result() for each in writers) > 0
+
+
+def data_from_before_reservations_still_opens():
+    """The archive is the folder that an older build left, after JOIN 0 and these transactions."""
+    path = os.path.join(os.path.dirname(__file__), "data", "before-reservations.tar.gz")
+    with tarfile.open(path) as archive:
+        archive.extractall()
+    with Server("older"):
+        client = Client(NAMES[0])
+        client.expect("RESERVE 3 60000 KEY a", "RESERVED 1")
+        client.expect("CERTIFY 1 0 READ a RANGE c e WRITE a DATA x", "COMMITTED 1")
+        client.expect("CERTIFY 2 0 READ a", f"CONFLICT 1 {NAMES[0]} 1 a")
+        client.expect("CERTIFY 4 1 WRITE a", f"BLOCKED {NAMES[0]} 3")
 
 
 def other_users_cant_read_the_data():
@@ -270,6 +317,55 @@ def a_transaction_that_doesnt_fit_is_told_so():
             assert head >= 3 and len(client.fetch(0)) == head, name
 
 
+def the_largest_reservations_work():
+    def most_keys(id):
+        return fill_line(f"RESERVE {id} 60000", lambda i: f" KEY {short_key(i, 3)}")
+
+    with Server("reserved", STET_MEMORY=str(1 << 30)) as server:
+        client = Client(LONGEST_NAME)
+        client.expect("JOIN 0", "OK")
+        client.expect(most_keys(1), "RESERVED 0")
+
+        server.kill_and_restart()
+        client = Client(LONGEST_NAME)
+        client.expect(most_keys(1), "RESERVED 0")
+        client.expect(most_keys(2), f"BLOCKED {LONGEST_NAME} 1")
+        client.expect(f"CERTIFY 2 0{MOST_WRITES}", f"BLOCKED {LONGEST_NAME} 1")
+        client.expect("RELEASE 1", "OK")
+        client.expect(most_keys(2), "RESERVED 0")
+        client.expect(f"CERTIFY 2 0{MOST_WRITES}", "COMMITTED 1")
+        client.expect("RESERVE 3 60000 RANGE * *", "RESERVED 1")
+
+
+def a_server_full_of_reservations_recovers_when_they_end(data, name, count, clause):
+    def reserve(client, id):
+        clauses = "".join(clause(id * count + i) for i in range(count))
+        return client.ask(f"RESERVE {id} 60000{clauses}")
+
+    def fill(first_id):
+        client = Client(name)
+        for id in range(first_id, first_id + 1_000, 4):
+            if (reply := reserve(client, id)) != "RESERVED 1":
+                return reply
+
+    with Server(data, STET_MEMORY=LEAST_MEMORY), ThreadPoolExecutor(4) as pool:
+        client = Client(name)
+        client.expect("JOIN 0", "OK")
+        client.expect(f"CERTIFY 1 0{MOST_WRITES}", "COMMITTED 1")
+        assert reserve(client, 2) == "RESERVED 1"
+        replies = list(pool.map(fill, range(4, 8)))
+        assert replies == ["ERR full"] * 4, replies
+        assert len(client.fetch(0)) == 1
+        assert reserve(client, 2) == "RESERVED 1"
+
+        for request in ["RELEASE 2", "LEAVE", "JOIN 1"]:
+            client.expect(request, "OK")
+        deadline = time.monotonic() + 30
+        while (reply := reserve(client, 3)) == "ERR full" and time.monotonic() < deadline:
+            time.sleep(0.2)
+        assert reply == "RESERVED 1", reply
+
+
 PAYLOAD = " DATA " + "x" * 1_000_000
 
 
@@ -334,6 +430,8 @@ def strangers_cant_take_the_memory_for_fetching():
 
 
 no_update_is_lost_or_repeated_through_kills()
+a_slow_job_commits_beside_busy_writers_and_through_kills()
+data_from_before_reservations_still_opens()
 other_users_cant_read_the_data()
 the_largest_requests_work()
 a_full_server_recovers_when_its_replicas_catch_up("payloads", lambda _: "DATA " + "x" * 1_000_000)
@@ -342,6 +440,16 @@ a_full_server_recovers_when_its_replicas_catch_up(
 )
 a_client_that_has_finished_sending_gets_its_reply()
 a_transaction_that_doesnt_fit_is_told_so()
+the_largest_reservations_work()
+a_server_full_of_reservations_recovers_when_they_end(
+    "short-keys", NAMES[0], 116_000, lambda i: f" KEY {short_key(i, 4)}"
+)
+a_server_full_of_reservations_recovers_when_they_end(
+    "long-keys", NAMES[0], 1_000, lambda i: f" KEY {i:01024}"
+)
+a_server_full_of_reservations_recovers_when_they_end(
+    "long-name", LONGEST_NAME, 20_000, lambda i: f" KEY {short_key(i, 4)}"
+)
 transactions_that_arrive_together_leave_room_to_fetch()
 a_crowd_of_slow_readers_can_fetch_from_a_full_server()
 strangers_cant_take_the_memory_for_fetching()
