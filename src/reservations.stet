@@ -8,8 +8,9 @@ import ./steady_clock { Micros, SteadyClock }
 import ./transaction { Origin, Position }
 import ./verdicts { Verdicts }
 
-// One change clears about this many ended spans out of a request's way, and one for each range.
-const clearing_limit = 2_000
+// How many ended spans one change clears out of a request's way. A long request takes a while to
+// go through again, so it gets more, but few enough that a change can hold them if they're long.
+fn clearing_limit(range_count: Size) -> Size { 2_000 + range_count / 16 }
 
 // The keys that a replica asks to reserve, and for how long.
 pub type Wanted { pub readonly ranges: List<KeyRange>, pub readonly duration: Duration }
@@ -103,7 +104,7 @@ pub fn Reservations.reserve(
   verdicts: Verdicts,
   now: Moment,
 ) -> ReserveAnswer? {
-  limit = wanted.ranges.size + clearing_limit
+  limit = clearing_limit(wanted.ranges.size)
   var in_the_way = @spans.overlapping(wanted.ranges, limit)
   for start in in_the_way {
     if @holder_of(start, verdicts, now) is some(holder) { return :blocked(holder) }

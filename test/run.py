@@ -337,6 +337,21 @@ def the_largest_reservations_work():
         client.expect("RESERVE 3 60000 RANGE * *", "RESERVED 1")
 
 
+def the_largest_reservation_can_take_the_place_of_many_long_keys():
+    with Server("replaced", STET_MEMORY=str(512 << 20)):
+        holder, client = Client(NAMES[0]), Client(NAMES[1])
+        for each in (holder, client):
+            each.expect("JOIN 0", "OK")
+        for id in range(1, 81):
+            keys = "".join(f" KEY !{id * 1_000 + i:01023}" for i in range(1_000))
+            holder.expect(f"RESERVE {id} 60000{keys}", "RESERVED 0")
+
+        request = fill_line("RESERVE 1 60000 RANGE * #", lambda i: f" KEY {short_key(i, 3)}")
+        client.expect(request, f"BLOCKED {NAMES[0]} 1")
+        holder.expect("LEAVE", "OK")
+        client.expect(request, "RESERVED 0")
+
+
 def a_server_full_of_reservations_recovers_when_they_end(data, name, count, clause):
     def reserve(client, id):
         clauses = "".join(clause(id * count + i) for i in range(count))
@@ -441,6 +456,7 @@ a_full_server_recovers_when_its_replicas_catch_up(
 a_client_that_has_finished_sending_gets_its_reply()
 a_transaction_that_doesnt_fit_is_told_so()
 the_largest_reservations_work()
+the_largest_reservation_can_take_the_place_of_many_long_keys()
 a_server_full_of_reservations_recovers_when_they_end(
     "short-keys", NAMES[0], 116_000, lambda i: f" KEY {short_key(i, 4)}"
 )
