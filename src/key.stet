@@ -9,7 +9,30 @@ pub type Key = Text where 1 <= it.size <= max_key_size
 pub data KeyRange { start: Text = "", end: Text? = none }
 
 // The range that has this key and no other.
-pub fn range_of(key: Key) -> KeyRange { KeyRange { start: key, end: "{key}\u{0}" } }
+pub fn range_of(key: Key) -> KeyRange {
+  claim every other: Text { result.has(other) == (other == key) }
+
+  end: Text = "{key}\u{0}"
+  prove every other: Text { (key <= other and other < end) == (other == key) } by {
+    nothing_comes_between(key, end, other)
+  }
+
+  KeyRange { start: key, end }
+}
+
+proof fn nothing_comes_between(key: [u8], next: [u8], other: [u8]) {
+  require next == key + [0]
+  claim (not other.less(key) and other.less(next)) == (other == key)
+
+  size = min(key.size, other.size)
+  if key[..size] == other[..size] {
+    less_past(other, key, size)
+    less_past(other, next, size)
+  } else {
+    less_before(other, key, size)
+    less_before(other, next, size)
+  }
+}
 
 pub fn KeyRange.has(self, key: Str) -> Bool {
   claim result == not (key < @start or (@end is some(end) and end <= key))
