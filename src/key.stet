@@ -44,14 +44,28 @@ pub spec fn is_covered(ranges: [KeyRange], key: Key) -> Bool {
   any range in ranges { range.has(key) }
 }
 
+// Whether each of the ranges has something in it.
+pub spec fn are_filled(ranges: [KeyRange]) -> Bool {
+  every range in ranges { range.has(range.start) }
+}
+
+// Whether each range ends before the later ones start.
+pub spec fn are_apart(ranges: [KeyRange]) -> Bool {
+  every j in 0..ranges.size, i in 0..j { ranges[i].end is some(end) and end < ranges[j].start }
+}
+
 // Returns ranges that have the same keys, but are in order, and don't overlap or touch.
 pub fn merge(ranges: [KeyRange]) -> List<KeyRange> {
   claim every key: Key { is_covered(result, key) == is_covered(ranges, key) }
+  claim are_apart(result)
+  claim if are_filled(ranges) { are_filled(result) }
 
   var merged = List<KeyRange>()
   sorted = ranges.sorted_by(range => range.start[..])
   for done, range in sorted {
     invariant every key: Key { is_covered(merged, key) == is_covered(sorted[..done], key) }
+    invariant are_apart(merged)
+    invariant if are_filled(ranges) { are_filled(merged) }
     invariant if merged.last() is some(last) {
       every i in done..sorted.size { last.start <= sorted[i].start }
     }

@@ -1,7 +1,7 @@
 // Ranges of keys that don't overlap, and the transaction that each was reserved for. They're kept
 // in order, so finding a key's holder takes one lookup however many there are.
 import server/store
-import ./key { KeyRange }
+import ./key { are_apart, are_filled, KeyRange }
 import ./transaction { Origin }
 
 data Span { end: Text?, holder: Origin }
@@ -18,45 +18,172 @@ pub Spans is store.Tables
 
 pub fn Spans.new() -> Spans { Spans {} }
 
-pub fn Spans.holder_of(self, key: Str) -> Origin? { @by_start.get(try @start_around(key))?.holder }
+// Whether a span starts here, and has the key.
+pub spec fn Spans.has_at(self, start: Text, key: Text) -> Bool {
+  @by_start.row(start) is some(span)
+    and start <= key
+    and (if span.end is some(end) { key < end } else { true })
+}
+
+// The holder of the span that starts here, if one does.
+pub spec fn Spans.owner(self, start: Text) -> Origin? { @by_start.row(start)?.holder }
+
+pub spec fn Spans.holds(self, holder: Origin, key: Text) -> Bool {
+  any start: Text { @has_at(start, key) and @owner(start) == holder }
+}
+
+// No span is empty, and none starts inside another.
+pub spec fn Spans.is_valid(self) -> Bool {
+  every start: Text, other: Text {
+    if @owner(other) is not none { @has_at(start, other) == (start == other) }
+  }
+}
+
+pub proof fn a_key_has_one_span(spans: Spans) {
+  require spans.is_valid()
+  claim every start: Text, other: Text, key: Text {
+    if spans.has_at(start, key) and spans.has_at(other, key) { start == other }
+  }
+}
+
+// Whether a span starts here, and either it or the range has the other's start.
+pub spec fn Spans.meets(self, start: Text, range: KeyRange) -> Bool {
+  @has_at(start, range.start) or (@owner(start) is not none and range.has(start))
+}
+
+pub fn Spans.holder_of(self, key: Str) -> Origin? {
+  claim if @is_valid() {
+    every holder: Origin { @holds(holder, key) == (result == holder) }
+  }
+
+  @holder_at(try @start_around(key))
+}
+
+pub fn Spans.holder_at(self, start: Text) -> Origin? {
+  claim result == @owner(start)
+
+  @by_start.get(start)?.holder
+}
 
 // Returns the start of the span that has the key.
 fn Spans.start_around(self, key: Str) -> Text? {
+  claim if @is_valid() {
+    every start: Text { @has_at(start, key) == (result == start) }
+  }
+
   row = try @by_start.all().through(key).reversed().first()
   if row.value().end is some(end) and end <= key { none } else { row.key() }
 }
 
 // Returns the starts of up to `limit` spans that overlap the ranges, once for each range.
 pub fn Spans.overlapping(self, ranges: [KeyRange], limit: Size) -> List<Text> {
+  claim result.size <= limit
+  claim if @is_valid() {
+    every start in result {
+      any range in ranges { @meets(start, range) }
+    }
+  }
+
+  claim if @is_valid() and result.size < limit {
+    every range in ranges, start: Text {
+      if @meets(start, range) { result.has(start) }
+    }
+  }
+
   var starts = List<Text>()
-  for range in ranges {
+  for done, range in ranges {
+    invariant starts.size <= limit
+    invariant if @is_valid() {
+      every start in starts {
+        any it in ranges { @meets(start, it) }
+      }
+    }
+
+    invariant if @is_valid() and starts.size < limit {
+      every it in ranges[..done], start: Text {
+        if @meets(start, it) { starts.has(start) }
+      }
+    }
+
     if starts.size >= limit { break }
     if @start_around(range.start) is some(start) { starts.push(start) }
-    inside = @by_start.all().after(range.start).before(range.end)
-    starts.append(inside.limit(limit - starts.size).keys())
+    starts.append(@starts_inside(range, limit - starts.size))
   }
 
   starts
 }
 
+fn Spans.starts_inside(self, range: KeyRange, limit: Size) -> List<Text> {
+  claim result.size <= limit
+  claim every start in result { @owner(start) is not none and range.has(start) }
+  claim if result.size < limit {
+    every start: Text {
+      if @owner(start) is not none and range.has(start) and start != range.start {
+        result.has(start)
+      }
+    }
+  }
+
+  @by_start.all().after(range.start).before(range.end).limit(limit).keys()
+}
+
 // Returns the starts of up to `limit` of the holder's spans.
 pub fn Spans.held_by(self, holder: Origin, limit: Size) -> List<Text> {
+  claim result.size <= limit and every start in result { @owner(start) == holder }
+  claim if result.size < limit {
+    every start: Text {
+      if @owner(start) == holder { result.has(start) }
+    }
+  }
+
   @by_start.all_with_key(it => it.holder, holder).limit(limit).keys()
 }
 
 // Whether the holder's spans are just these ranges, which are in order.
 pub fn Spans.has_exactly(self, holder: Origin, ranges: [KeyRange]) -> Bool {
+  claim if result {
+    every key: Text {
+      @holds(holder, key) == any range in ranges { range.has(key) }
+    }
+  }
+
   @held_by(holder, ranges.size + 1) == ranges.map(range => range.start)
     and ranges.all(range => @by_start.get(range.start) == Span { end: range.end, holder })
 }
 
-// The ranges mustn't overlap each other, or any span.
+// Whether the ranges overlap neither each other, nor any span.
+pub spec fn Spans.has_room_for(self, ranges: [KeyRange]) -> Bool {
+  are_filled(ranges)
+    and are_apart(ranges)
+    and every range in ranges, start: Text { not @meets(start, range) }
+}
+
 pub fn Spans.add(edit self, holder: Origin, ranges: [KeyRange]) {
-  for range in ranges {
+  spec was = old self
+  claim if was.is_valid() and was.has_room_for(ranges) { @is_valid() }
+  claim every origin: Origin, key: Text {
+    @holds(origin, key)
+      == (was.holds(origin, key) or (origin == holder and any range in ranges { range.has(key) }))
+  }
+
+  for done, range in ranges {
+    invariant every it in ranges[..done] {
+      was.owner(it.start) is none and @by_start.row(it.start) == Span { end: it.end, holder }
+    }
+
+    invariant every start: Text {
+      @by_start.row(start) == was.by_start.row(start)
+        or any it in ranges[..done] { it.start == start }
+    }
+
     @by_start.insert(range.start, Span { end: range.end, holder })
   }
 }
 
 pub fn Spans.remove(edit self, starts: [Text]) {
+  claim every start: Text {
+    @by_start.row(start) == if starts.has(start) { none } else { (old @by_start).row(start) }
+  }
+
   for start in starts { @by_start.remove(start) }
 }
