@@ -14,12 +14,17 @@ fn clearing_limit(range_count: Size) -> Size { 2_000 + range_count / 16 }
 
 // The keys that a replica asks to reserve, and for how long.
 pub type Wanted { pub readonly ranges: List<KeyRange>, pub readonly duration: Duration }
+  claim key.are_filled(@ranges) and key.are_apart(@ranges)
 
 pub fn Wanted.new(ranges: [KeyRange], duration: Duration) -> Wanted {
+  require ranges.all(range => range.has(range.start))
+
   Wanted { ranges: key.merge(ranges), duration }
 }
 
-pub spec fn Wanted.has(self, it: Key) -> Bool { key.is_covered(@ranges, it) }
+pub spec fn Wanted.has(self, it: Text) -> Bool {
+  any range in @ranges { range.has(it) }
+}
 
 pub type ReserveAnswer = reserved(Position) | blocked(holder: Origin)
 
@@ -49,8 +54,73 @@ pub Reservations is store.Tables
 
 pub fn Reservations.new() -> Reservations { Reservations {} }
 
+// The microseconds that this id's reservation has left. That's 0 if it has ended, or there's none.
+pub spec fn Reservations.time_left(self, origin: Origin, verdicts: Verdicts, now: Moment) -> Int {
+  reservation = @granted.row(origin) else return 0
+  if @may_last(origin, verdicts) { max(reservation.deadline - @clock.reading(now), 0) } else { 0 }
+}
+
+// Whether the id's reservation hasn't ended for good, so it's the machine's clock that decides.
+pub spec fn Reservations.may_last(self, origin: Origin, verdicts: Verdicts) -> Bool {
+  @granted.row(origin) is some(reservation)
+    and @clock.time < reservation.deadline
+    and reservation.departures == (@departures.row(origin.replica) else 0)
+    and not verdicts.is_forgotten(origin)
+}
+
+// These two only mean something while the reservation lasts.
+pub spec fn Reservations.has(self, origin: Origin, key: Text) -> Bool { @spans.holds(origin, key) }
+
+pub spec fn Reservations.position(self, origin: Origin) -> Int {
+  @granted.row(origin)?.position else 0
+}
+
+// Whether the id has the keys and the position that it had.
+pub spec fn Reservations.has_same_terms(self, was: Reservations, origin: Origin) -> Bool {
+  @position(origin) == was.position(origin)
+    and every key: Text { @has(origin, key) == was.has(origin, key) }
+}
+
+// Whether the id's reservation is just as it was, or else it had none and still has none.
+spec fn Reservations.keeps(
+  self,
+  was: Reservations,
+  origin: Origin,
+  verdicts: Verdicts,
+  now: Moment,
+) -> Bool {
+  @time_left(origin, verdicts, now) == was.time_left(origin, verdicts, now)
+    and (@time_left(origin, verdicts, now) == 0 or @has_same_terms(was, origin))
+}
+
+// Whether all that have ended by now have ended for good.
+pub spec fn Reservations.is_settled(self, verdicts: Verdicts, now: Moment) -> Bool {
+  every origin: Origin {
+    @may_last(origin, verdicts) == (@time_left(origin, verdicts, now) > 0)
+  }
+}
+
+pub spec fn Reservations.is_valid(self) -> Bool {
+  @spans.is_valid() and every origin: Origin {
+    if @granted.row(origin) is some(reservation) {
+      reservation.departures <= (@departures.row(origin.replica) else 0)
+    }
+  }
+}
+
+pub proof fn a_key_has_one_holder(reservations: Reservations) {
+  require reservations.is_valid()
+  claim every first: Origin, second: Origin, key: Text {
+    if reservations.has(first, key) and reservations.has(second, key) { first == second }
+  }
+
+  spans.a_key_has_one_span(reservations.spans)
+}
+
 // Whether this id has a reservation that hasn't ended.
 fn Reservations.lasts(self, origin: Origin, verdicts: Verdicts, now: Moment) -> Bool {
+  claim result == (@time_left(origin, verdicts, now) > 0)
+
   @granted.get(origin) is some(reservation)
     and @clock.time_at(now) < reservation.deadline
     and reservation.departures == @departures_of(origin.replica)
@@ -72,6 +142,18 @@ pub fn Reservations.find_blocker(
   verdicts: Verdicts,
   now: Moment,
 ) -> Origin? {
+  claim if @is_valid() {
+    if result is some(holder) {
+      holder != writer
+        and @time_left(holder, verdicts, now) > 0
+        and any key in keys { @has(holder, key) }
+    } else {
+      every key in keys, holder: Origin {
+        if holder != writer and @has(holder, key) { @time_left(holder, verdicts, now) == 0 }
+      }
+    }
+  }
+
   for key in keys {
     if @holder_of(key, verdicts, now) is some(holder) and holder != writer { return holder }
   }
@@ -89,6 +171,14 @@ pub fn Reservations.recall(
   verdicts: Verdicts,
   now: Moment,
 ) -> Position? {
+  claim if @time_left(origin, verdicts, now) == 0 {
+    succeeds and result is none
+  } else if succeeds {
+    result == @position(origin) and every key: Text { @has(origin, key) == wanted.has(key) }
+  } else {
+    fails :id_reused
+  }
+
   if not @lasts(origin, verdicts, now) { return none }
   if not @spans.has_exactly(origin, wanted.ranges) { fail Rejection.id_reused }
   @granted.get(origin)?.position
@@ -104,10 +194,35 @@ pub fn Reservations.reserve(
   verdicts: Verdicts,
   now: Moment,
 ) -> ReserveAnswer? {
+  spec was = old self
+  spec is_new = was.is_valid()
+    and was.time_left(origin, verdicts, now) == 0
+    and not verdicts.is_forgotten(origin)
+  claim if is_new { @is_valid() }
+  claim if result is some(:blocked(_)) { identical(self, was) } else { @is_settled(verdicts, now) }
+  claim if is_new and result is some(:blocked(holder)) {
+    was.time_left(holder, verdicts, now) > 0
+      and any key: Text { wanted.has(key) and was.has(holder, key) }
+  }
+
+  claim if is_new and result is some(:reserved(position)) {
+    position == head
+      and @position(origin) == head
+      and @time_left(origin, verdicts, now) == max(wanted.duration.micros(), 0)
+      and every key: Text { @has(origin, key) == wanted.has(key) }
+  } else if is_new {
+    @time_left(origin, verdicts, now) == 0
+  }
+
+  claim if is_new {
+    every other: Origin { other == origin or @keeps(was, other, verdicts, now) }
+  }
+
   limit = clearing_limit(wanted.ranges.size)
   var in_the_way = @spans.overlapping(wanted.ranges, limit)
   for start in in_the_way {
-    if @holder_of(start, verdicts, now) is some(holder) { return :blocked(holder) }
+    holder = @spans.holder_at(start) else panic("a span starts there")
+    if @lasts(holder, verdicts, now) { return :blocked(holder) }
   }
 
   // What's left of this id's last reservation mustn't become part of the new one.
@@ -151,10 +266,23 @@ pub fn Reservations.needs_sweep(self, verdicts: Verdicts, now: Moment) -> Bool {
 
 // Removes up to `limit` ended spans, and each ended reservation that then has none.
 pub fn Reservations.sweep(edit self, limit: Size, verdicts: Verdicts, now: Moment) {
+  spec was = old self
+  claim if was.is_valid() {
+    @is_valid() and every origin: Origin { @keeps(was, origin, verdicts, now) }
+  }
+
+  claim @is_settled(verdicts, now)
+
   @end_expired(now)
 
   var left = limit
   for origin in @ended(limit, verdicts, now) {
+    invariant if was.is_valid() {
+      @is_valid() and every it: Origin { @keeps(was, it, verdicts, now) }
+    }
+
+    invariant @is_settled(verdicts, now)
+
     starts = @spans.held_by(origin, left)
     @spans.remove(starts)
     if starts.size == left { return }  // It may have more.
@@ -165,13 +293,19 @@ pub fn Reservations.sweep(edit self, limit: Size, verdicts: Verdicts, now: Momen
 
 // Returns up to `limit` reservations that have ended, once for each way in which they have.
 fn Reservations.ended(self, limit: Size, verdicts: Verdicts, now: Moment) -> List<Origin> {
+  claim every origin in result { @time_left(origin, verdicts, now) == 0 }
+
   var origins = @granted.all_by(it => it.deadline).through(@clock.time_at(now)).limit(limit).keys()
   for (replica, count) in @departures.all().to_list() {
+    invariant every origin in origins { @time_left(origin, verdicts, now) == 0 }
+
     rows = @granted.all_by(it => it.departures).under(replica).before((replica, count))
     origins.append(rows.limit(limit - origins.size).keys())
   }
 
   for (replica, through) in verdicts.forgotten.all().to_list() {
+    invariant every origin in origins { @time_left(origin, verdicts, now) == 0 }
+
     rows = @granted.all().from(Origin { replica, id: 1 }).through(Origin { replica, id: through })
     origins.append(rows.limit(limit - origins.size).keys())
   }

@@ -13,12 +13,20 @@ pub SteadyClock is store.Row
 
 pub fn SteadyClock.new() -> SteadyClock { SteadyClock {} }
 
+pub spec fn SteadyClock.reading(self, now: Moment) -> Int {
+  if now <= @noted_at { @time } else { @time + now.micros() - @noted_at.micros() }
+}
+
 pub fn SteadyClock.time_at(self, now: Moment) -> Micros {
+  claim result == @reading(now)
+
   @time + max(now.micros() - @noted_at.micros(), 0)
 }
 
 // From here on, the time is never less than it is now.
 pub fn SteadyClock.note(edit self, now: Moment) {
+  claim @time == (old self).reading(now) and @reading(now) == @time
+
   @time = @time_at(now)
   @noted_at = now
 }
