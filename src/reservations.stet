@@ -108,6 +108,18 @@ pub spec fn Reservations.is_valid(self) -> Bool {
   }
 }
 
+// However the machine's clock is set, an ending that was settled stands.
+pub proof fn none_comes_back(
+  it: Reservations,
+  origin: Origin,
+  verdicts: Verdicts,
+  now: Moment,
+  then: Moment,
+) {
+  require it.is_settled(verdicts, now) or then >= now
+  claim if it.time_left(origin, verdicts, now) == 0 { it.time_left(origin, verdicts, then) == 0 }
+}
+
 pub proof fn a_key_has_one_holder(reservations: Reservations) {
   require reservations.is_valid()
   claim every first: Origin, second: Origin, key: Text {

@@ -2,6 +2,7 @@
 import server/saved_state
 import server/store
 import ./history { History, Verdict }
+import ./key { Key }
 import ./rejection { Rejection }
 import ./reservations { Reservations, ReserveAnswer, Wanted }
 import ./transaction { Origin, Position, Transaction, TransactionId }
@@ -48,8 +49,27 @@ pub State is saved_state.Stored {
 }
 
 spec fn State.is_valid(self) -> Bool {
-  @history.is_valid() and every replica: Text {
-    if @members.row(replica) is some(position) { @history.floor <= position <= @history.head }
+  @history.is_valid()
+    and @reservations.is_valid()
+    and @honors_reservations()
+    and every replica: Text {
+      if @members.row(replica) is some(position) { @history.floor <= position <= @history.head }
+    }
+}
+
+// A reservation that lasts is a member's, its id is unused, and none of its keys has been written
+// since its position.
+spec fn State.honors_reservations(self) -> Bool {
+  every holder: Origin {
+    if @reservations.may_last(holder, @verdicts) {
+      @members.row(holder.replica) is not none
+        and @verdicts.given.row(holder) is none
+        and every number: Position, key: Key {
+          if @reservations.has(holder, key) and @history.wrote(number, key) {
+            number <= @reservations.position(holder)
+          }
+        }
+    }
   }
 }
 
@@ -79,6 +99,8 @@ pub fn State.certify(
   is_full: Bool = false,
 ) -> CertifyAnswer {
   spec was = old self
+
+  claim if was.is_valid() { @is_valid() }
 
   // A verdict is remembered, and asking again gets it back and changes nothing.
   claim if succeeds and result is :decided(verdict) {
@@ -128,9 +150,36 @@ pub fn State.certify(
   // An id that has been used or forgotten changes nothing, so no transaction commits twice.
   claim if not is_new { identical(self, was) }
 
-  // A rejected request leaves its id unused. No transaction uses or retires another id, or moves a
-  // member.
-  claim if fails { identical(self, was) }
+  // It commits no write to another's reserved key.
+  claim if is_new and succeeds and was.is_valid() and result is :decided(:committed(_)) {
+    every key in transaction.writes, holder: Origin {
+      holder == origin or not was.is_reserved(key, holder, now)
+    }
+  }
+
+  // It's blocked only if it would otherwise commit, and by a reservation that hasn't ended.
+  claim if succeeds and was.is_valid() and result is :blocked(holder) {
+    is_new
+      and was.history.is_right(:committed(0), transaction)
+      and holder != origin
+      and any key in transaction.writes { was.is_reserved(key, holder, now) }
+  }
+
+  // If it keeps to its own reservation, it commits.
+  claim if was.is_valid() and was.is_covered(origin, transaction, now) and not is_full {
+    succeeds and result is :decided(:committed(_))
+  }
+
+  // A new verdict ends its own reservation, and no other.
+  claim if is_new and succeeds and result is :decided(_) {
+    @time_left(origin, now) == 0
+      and @keeps_other_reservations(was, origin, now)
+      and @reservations.is_settled(@verdicts, now)
+  }
+
+  // A request that's rejected or blocked leaves its id unused. No transaction uses or retires
+  // another id, or moves a member.
+  claim if fails or result is :blocked(_) { identical(self, was) }
   claim @verdicts.given.differs_only_at(was.verdicts.given, origin)
   claim identical(@verdicts.forgotten, was.verdicts.forgotten) and identical(@members, was.members)
 
@@ -160,13 +209,65 @@ pub fn State.forget(edit self, replica: Str, through: TransactionId) {
       == (was.verdicts.is_forgotten(origin) or (origin.replica == replica and origin.id <= through))
   }
 
+  // It ends those ids' reservations, and no others.
+  claim every origin: Origin, now: Moment {
+    if @verdicts.is_forgotten(origin) {
+      @time_left(origin, now) == 0
+    } else {
+      @keeps_reservation(was, origin, now)
+    }
+  }
+
   claim identical(@verdicts.given, was.verdicts.given)
   claim identical(@history, was.history) and identical(@members, was.members)
+  claim if was.is_valid() { @is_valid() }
 
   @verdicts.forget(replica, through)
 }
 
 // ## Reservations
+
+// In microseconds. It's 0 if the id's reservation has ended, or it never had one.
+spec fn State.time_left(self, origin: Origin, now: Moment) -> Int {
+  @reservations.time_left(origin, @verdicts, now)
+}
+
+spec fn State.is_reserved(self, key: Text, holder: Origin, now: Moment) -> Bool {
+  @time_left(holder, now) > 0 and @reservations.has(holder, key)
+}
+
+spec fn State.keeps_reservation(self, was: State, origin: Origin, now: Moment) -> Bool {
+  @time_left(origin, now) == was.time_left(origin, now)
+    and (@time_left(origin, now) == 0 or @reservations.has_same_terms(was.reservations, origin))
+}
+
+spec fn State.keeps_other_reservations(self, was: State, origin: Origin, now: Moment) -> Bool {
+  every other: Origin { other == origin or @keeps_reservation(was, other, now) }
+}
+
+// Whether the id's reservation lasts, the transaction's snapshot is retained and is at or after its
+// position, and the transaction reads and writes only its keys.
+spec fn State.is_covered(self, origin: Origin, transaction: Transaction, now: Moment) -> Bool {
+  @time_left(origin, now) > 0
+    and @history.floor <= transaction.snapshot <= @history.head
+    and transaction.snapshot >= @reservations.position(origin)
+    and every key: Key {
+      if transaction.has_read(key) or transaction.writes.has(key) { @reservations.has(origin, key) }
+    }
+}
+
+pub proof fn no_key_is_reserved_twice(
+  state: State,
+  key: Text,
+  first: Origin,
+  second: Origin,
+  now: Moment,
+) {
+  require state.is_valid(), state.is_reserved(key, first, now), state.is_reserved(key, second, now)
+  claim first == second
+
+  reservations.a_key_has_one_holder(state.reservations)
+}
 
 // Returns none if it has to be called again, in another change.
 pub fn State.reserve(
@@ -176,6 +277,53 @@ pub fn State.reserve(
   now: Moment,
   is_full: Bool = false,
 ) -> ReserveAnswer? {
+  spec was = old self
+  claim if was.is_valid() { @is_valid() }
+
+  // It gets the first answer that fits. A repeat is for the same keys, and changes nothing.
+  spec is_new = was.time_left(origin, now) == 0
+  claim if was.verdicts.is_forgotten(origin) {
+    fails :forgotten
+  } else if was.verdicts.given.row(origin) is not none {
+    fails :id_reused
+  } else if not is_new {
+    fails :id_reused or (succeeds and result is some(:reserved(_)) and identical(self, was))
+  } else if was.members.row(origin.replica) is none {
+    fails :not_joined
+  } else if is_full {
+    fails :full
+  } else {
+    succeeds
+  }
+
+  claim if succeeds and was.is_valid() and result is some(:reserved(position)) {
+    @reservations.position(origin) == position
+      and every key: Text { @reservations.has(origin, key) == wanted.has(key) }
+  }
+
+  // A new one starts at the head, with all of its time. Any other answer reserves nothing.
+  claim if is_new and succeeds and was.is_valid() {
+    if result is some(:reserved(position)) {
+      position == @history.head and @time_left(origin, now) == max(wanted.duration.micros(), 0)
+    } else {
+      @time_left(origin, now) == 0
+    }
+  }
+
+  // It's blocked only by a reservation that hasn't ended, and that it overlaps.
+  claim if succeeds and was.is_valid() and result is some(:blocked(holder)) {
+    any key: Text { wanted.has(key) and was.is_reserved(key, holder, now) }
+  }
+
+  claim if fails or result is some(:blocked(_)) {
+    identical(self, was)
+  } else if is_new {
+    @reservations.is_settled(@verdicts, now)
+  }
+
+  claim if was.is_valid() { @keeps_other_reservations(was, origin, now) }
+  claim identical(self, State { ..was, reservations: @reservations })
+
   if @verdicts.is_forgotten(origin) { fail Rejection.forgotten }
   if @verdicts.given.has(origin) { fail Rejection.id_reused }
   if @reservations.recall(origin, wanted, @verdicts, now) is some(position) {
@@ -187,7 +335,17 @@ pub fn State.reserve(
   @reservations.reserve(origin, wanted, @history.head, @verdicts, now)
 }
 
-pub fn State.release(edit self, origin: Origin) { @reservations.end(origin) }
+pub fn State.release(edit self, origin: Origin) {
+  spec was = old self
+  claim every now: Moment {
+    @time_left(origin, now) == 0 and @keeps_other_reservations(was, origin, now)
+  }
+
+  claim identical(self, State { ..was, reservations: @reservations })
+  claim if was.is_valid() { @is_valid() }
+
+  @reservations.end(origin)
+}
 
 // ## Members
 
@@ -219,6 +377,8 @@ pub fn State.join(edit self, replica: Str, position: Position) {
     succeeds and @has_moved(was, replica, position)
   }
 
+  claim identical(@reservations, was.reservations)
+
   @history.check_retained(position)
   @members.put(replica, position)
   @trim()
@@ -239,13 +399,28 @@ pub fn State.acknowledge(edit self, replica: Str, position: Position) {
     fails :not_joined and identical(self, was)
   }
 
+  claim identical(@reservations, was.reservations)
+
   current = @members.get(replica) else fail Rejection.not_joined
   if position > current { @join(replica, position) }
 }
 
 // Its verdicts stay, or it could join again and commit a transaction for a second time.
 pub fn State.leave(edit self, replica: Str) {
-  claim @has_moved(old self, replica, none)
+  spec was = old self
+  claim @has_moved(was, replica, none)
+  claim if was.is_valid() { @is_valid() }
+
+  // It ends this replica's reservations, and no others.
+  claim if was.is_valid() {
+    every origin: Origin, now: Moment {
+      if origin.replica == replica {
+        @time_left(origin, now) == 0
+      } else {
+        @keeps_reservation(was, origin, now)
+      }
+    }
+  }
 
   if @members.has(replica) { @reservations.end_all_of(replica) }
   @members.remove(replica)
@@ -271,7 +446,14 @@ pub fn State.needs_sweep(self, now: Moment) -> Bool {
 pub fn State.sweep(edit self, limit: Size, now: Moment) {
   spec was = old self
 
-  // It moves no member, and trims and forgets nothing more.
+  claim if was.is_valid() { @is_valid() }
+
+  // It moves no member, and trims, forgets and ends nothing more.
+  claim if was.is_valid() {
+    every origin: Origin { @keeps_reservation(was, origin, now) }
+  }
+
+  claim @reservations.is_settled(@verdicts, now)
   claim identical(@members, was.members) and identical(@verdicts.forgotten, was.verdicts.forgotten)
   claim @history.floor == was.history.floor and @history.head == was.history.head
 
