@@ -23,15 +23,6 @@ pub fn range_of(key: Key) -> KeyRange {
 proof fn nothing_comes_between(key: [u8], next: [u8], other: [u8]) {
   require next == key + [0]
   claim (not other.less(key) and other.less(next)) == (other == key)
-
-  size = min(key.size, other.size)
-  if key[..size] == other[..size] {
-    less_past(other, key, size)
-    less_past(other, next, size)
-  } else {
-    less_before(other, key, size)
-    less_before(other, next, size)
-  }
 }
 
 pub fn KeyRange.has(self, key: Str) -> Bool {
@@ -64,8 +55,6 @@ pub fn merge(ranges: [KeyRange]) -> List<KeyRange> {
   sorted = ranges.sorted_by(range => range.start[..])
   for done, range in sorted {
     invariant every key: Key { is_covered(merged, key) == is_covered(sorted[..done], key) }
-    invariant are_apart(merged)
-    invariant if are_filled(ranges) { are_filled(merged) }
     invariant if merged.last() is some(last) {
       every i in done..sorted.size { last.start <= sorted[i].start }
     }

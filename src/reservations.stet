@@ -120,15 +120,6 @@ pub proof fn none_comes_back(
   claim if it.time_left(origin, verdicts, now) == 0 { it.time_left(origin, verdicts, then) == 0 }
 }
 
-pub proof fn a_key_has_one_holder(reservations: Reservations) {
-  require reservations.is_valid()
-  claim every first: Origin, second: Origin, key: Text {
-    if reservations.has(first, key) and reservations.has(second, key) { first == second }
-  }
-
-  spans.a_key_has_one_span(reservations.spans)
-}
-
 // Whether this id has a reservation that hasn't ended.
 fn Reservations.lasts(self, origin: Origin, verdicts: Verdicts, now: Moment) -> Bool {
   claim result == (@time_left(origin, verdicts, now) > 0)

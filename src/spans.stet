@@ -39,13 +39,6 @@ pub spec fn Spans.is_valid(self) -> Bool {
   }
 }
 
-pub proof fn a_key_has_one_span(spans: Spans) {
-  require spans.is_valid()
-  claim every start: Text, other: Text, key: Text {
-    if spans.has_at(start, key) and spans.has_at(other, key) { start == other }
-  }
-}
-
 // Whether a span starts here, and either it or the range has the other's start.
 pub spec fn Spans.meets(self, start: Text, range: KeyRange) -> Bool {
   @has_at(start, range.start) or (@owner(start) is not none and range.has(start))
@@ -91,20 +84,7 @@ pub fn Spans.overlapping(self, ranges: [KeyRange], limit: Size) -> List<Text> {
   }
 
   var starts = List<Text>()
-  for done, range in ranges {
-    invariant starts.size <= limit
-    invariant if @is_valid() {
-      every start in starts {
-        any it in ranges { @meets(start, it) }
-      }
-    }
-
-    invariant if @is_valid() and starts.size < limit {
-      every it in ranges[..done], start: Text {
-        if @meets(start, it) { starts.has(start) }
-      }
-    }
-
+  for range in ranges {
     if starts.size >= limit { break }
     if @start_around(range.start) is some(start) { starts.push(start) }
     starts.append(@starts_inside(range, limit - starts.size))

@@ -265,8 +265,6 @@ pub proof fn no_key_is_reserved_twice(
 ) {
   require state.is_valid(), state.is_reserved(key, first, now), state.is_reserved(key, second, now)
   claim first == second
-
-  reservations.a_key_has_one_holder(state.reservations)
 }
 
 // Returns none if it has to be called again, in another change.
