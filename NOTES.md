@@ -3,6 +3,7 @@
 ## Open questions
 - **Is a `RESERVE` a repeat if it names the same keys by other clauses?** The ticket only covers the same clauses, and other keys. It counts as a repeat if the clauses merge into the same ranges, as when one is split in two, or a key inside it is listed too.
 - **Should a full disk come before `BLOCKED`?** The ticket puts `ERR full` first, and for memory it is. But the server only finds that the disk is full by writing to it, and a blocked request writes nothing, so it gets `BLOCKED`.
+- **May setting the clock back revive a reservation that has only just run out?** The ticket says that time runs by the server's clock, and that an ended reservation never comes back. The server can't tell that the clock passed a deadline unless it looked, which it does each second, and with each new verdict or reservation. So one that it hasn't seen run out, as while it's down, still lasts. No other transaction can have written its keys in between.
 
 ## Rules that must always hold
 1. My transaction never commits if a commit after my snapshot wrote anything that I read, even a new key inside a range. It's rejected for a conflict only if there is one, and I'm told which.

@@ -41,7 +41,9 @@ Commits are numbered from 1. A *position* or *snapshot* n means every commit up 
 |-|-|-|
 | `HELLO token` | `OK name` | Every connection begins with this. |
 | `JOIN position` | `OK` | Makes the replica a member, so that it can certify, and the commits after that position are kept for it. It can be sent again after a restart. |
-| `CERTIFY id snapshot clause…` | a verdict | The replica numbers its own transactions, from 1 up. |
+| `CERTIFY id snapshot clause…` | a verdict, or `BLOCKED replica id` | The replica numbers its own transactions, from 1 up. |
+| `RESERVE id ms clause…` | `RESERVED position`, or `BLOCKED replica id` | Keeps others from writing some keys, for 1 to 60,000 ms, so that the transaction with that id can commit. See Reservations, below. |
+| `RELEASE id` | `OK` | Ends the replica's reservation for that id, if it has one. |
 | `FETCH position [WAIT ms]` | `COMMITS count head`, and a line for each | Gets the commits after the position, at most 1,000 or about 256 KB at a time. If there are none, `WAIT` waits up to 60,000 ms for one. |
 | `ACK position` | `OK` | The replica has applied this far, and has no open transaction with an older snapshot. History is trimmed up to the slowest member. |
 | `FORGET id` | `OK` | The replica won't ask again about its ids up to this one. Verdicts take memory until then. |
@@ -68,18 +70,58 @@ A verdict is final. To run a rejected transaction again, give it a new snapshot 
 | `bad` | An argument is malformed or out of range, or a range is empty. |
 | `not_joined` | Only a member can do that. |
 | `too_old`, `too_new` | The position is before the floor, or past the head. |
-| `id_reused`, `forgotten` | The id belongs to a different transaction, or has been forgotten. |
+| `id_reused`, `forgotten` | The id belongs to a different transaction or reservation, or has been forgotten. |
 | `full` | There's no room in memory or on disk. Try again later. If there was none for the connection or its reply, it's closed. |
 | `denied`, `unknown`, `too_long` | The token is wrong, there's no such command, or the line is too long. The connection is closed. |
 
+## Reservations
+On a busy cluster, a slow transaction would always find that something it read had been written. So it reserves all that it may read or write, by one or more clauses `KEY key` and `RANGE start end`. It then fetches as far as the position in the reply, which was the head, does its work, and certifies as usual under the same id. Here east adds interest to every account, while west keeps on writing.
+
+    west> CERTIFY 1 0 WRITE acct/1 DATA 100
+          COMMITTED 1
+    east> RESERVE 1 5000 RANGE acct/ acct0 KEY rate
+          RESERVED 1
+    east> FETCH 0
+          COMMITS 1 1
+          1 west 1 AFTER 0 WRITE acct/1 DATA 100
+    west> CERTIFY 2 1 WRITE acct/9 DATA 50
+          BLOCKED east 1
+    west> CERTIFY 3 1 READ rate WRITE seat/4 DATA cy
+          COMMITTED 2
+    east> CERTIFY 1 1 READ rate RANGE acct/ acct0 WRITE acct/1 DATA 105
+          COMMITTED 3
+    west> CERTIFY 2 1 WRITE acct/9 DATA 50
+          COMMITTED 4
+
+**A transaction is blocked** if it would otherwise commit, but writes a key in a reservation other than its own, even one of the same replica's. `BLOCKED` names one such reservation, and isn't a verdict. It changes nothing, so send the request again later, under the same id if you like. Reading a reserved key blocks nothing, and a reservation excuses its own transaction from no check.
+
+**No two reservations share a key.** A well-formed `RESERVE` gets the first of these that fits:
+1. `ERR forgotten` if its id is forgotten.
+2. `ERR id_reused` if its id has a verdict, or a reservation of other keys.
+3. The same `RESERVED position` as before, if its id has a reservation with these clauses, in any order. The time left doesn't change.
+4. `ERR not_joined` or `ERR full`, as a new transaction would.
+5. `BLOCKED replica id` if it overlaps that reservation. Nothing is reserved.
+6. `RESERVED position`, once it's on disk.
+
+**A reservation ends** when its transaction gets any verdict, when its ms have passed, or when its replica leaves, forgets that id or releases it. A closed connection or a crash doesn't end it. Its id can then be reserved afresh, if it's still unused.
+
+**Its time runs by the server's clock,** even while the server is down.
+- Setting that clock forward takes as much off every reservation. One that ends early protects nothing more, so its transaction may get a conflict.
+- Setting it back can lengthen a reservation, but however far back it goes, none then has more than its whole ms to run again, counted from within a second of the change, or of the next start if the server is down.
+- Setting it back revives no reservation whose end was saved. Running out is saved within about a second, and with any new verdict or reservation, so before anyone can take its keys. If the clock is set back before that, as while the server is down, the reservation counts as not having run out.
+
 ## What's proved
 These hold for any series of requests from an empty store.
-- A line is taken as a request exactly when it has one of the forms above. Its transaction has every read, range and write that the line lists, byte for byte, and no others. src/grammar.stet says what a line means.
-- A request does what its line asks, for the replica that signed in on that connection. Nothing but requests and the sweeper, which removes what's trimmed or forgotten, reads or changes the saved data.
-- If there's room for it, a member's new transaction commits exactly when its snapshot is retained, and no later commit wrote a key that it read or any key inside one of its ranges. Otherwise it's refused as too old or too new if its snapshot is, or else told of a commit that really conflicts.
+- A line is taken as a request exactly when it has one of the forms above. Its transaction has every read, range and write that the line lists, byte for byte, and no others, and a reservation has just the keys that its line names. src/grammar.stet says what a line means.
+- A request does what its line asks, for the replica that signed in on that connection. Nothing but requests and the sweeper, which removes what's trimmed, forgotten or ended, reads or changes the saved data.
+- If there's room for it, a member's new transaction commits exactly when its snapshot is retained, no later commit wrote a key that it read or any key inside one of its ranges, and it writes no key that's reserved for another. Otherwise it's refused as too old or too new if its snapshot is, or else told of a commit that really conflicts, or else blocked, which changes nothing.
+- While a reservation lasts, no other transaction commits a write to any key in it, and no other reservation has one of its keys.
+- If there's room, a transaction commits when its reservation lasts, its snapshot is retained and is at or after the position, and it reads and writes only the reserved keys.
+- `BLOCKED` names a reservation that hasn't ended, and that has a key which the transaction writes, or overlaps what a `RESERVE` asks for.
+- A reservation starts at the head, with all of its ms, and a repeat changes nothing. A verdict, `RELEASE`, `FORGET` and `LEAVE` end the reservations that they should, and no request or sweep changes any other's keys, position or time left. One whose end was saved stays ended, however the clock is set.
 - A transaction that's asked about again gets the same verdict and changes nothing, until its id is forgotten. An id never commits twice, even after that. `FORGET` retires just that replica's ids up to the one that it names.
 - Commits are numbered without gaps, and none is changed, or removed before it's trimmed. A fetch returns the next ones in order.
-- A verdict's line says what was decided, and a fetched line has its commit's origin, hint, writes and payload. A verdict, or the `OK` for a change, is sent only after the store has reported success.
+- A verdict's line, `RESERVED` and `BLOCKED` say what was decided, and a fetched line has its commit's origin, hint, writes and payload. A verdict, `RESERVED`, `BLOCKED` or the `OK` for a change is sent only after the store has reported success.
 - Of two retained commits that write the same key, the later is marked to wait for the earlier. None waits for more than the last commit that wrote one of its keys, or the floor.
 - `JOIN`, `ACK` and `LEAVE` record what they're told, and move no other member. History is trimmed to exactly the slowest member, so every commit after a member's position is still there.
 
@@ -91,17 +133,20 @@ Three of the proved rules are also checked on every change, which isn't saved if
 ## What's only tested
 - That every request gets a reply, the wording of `OK` and `STATUS`, which error is sent, and reading the token from `HELLO`. So is that tokens are never logged, saved or sent back.
 - That a different transaction has a different fingerprint, and a reordered one has the same. It's only proved that the text for the hash leaves nothing out.
-- That applying commits in any order that the hints allow gives the same data, and that trimmed history and forgotten verdicts are in fact removed.
-- That verdicts, commits and memberships survive crashes, power failures and disk faults, that nobody hears of one before it's on disk, and that replicas which race get consistent answers. These are simulated.
-- When the server counts as full, and that replicas can still fetch and report their progress then. It's only proved that those changes and the sweeper's ask for the store's reserve, that a fetch asks for memory first, and that transactions, and nothing else, take turns. The amounts of memory come from measurements.
+- That applying commits in any order that the hints allow gives the same data, and that trimmed history, forgotten verdicts and ended reservations are in fact removed.
+- That a repeated `RESERVE` is recognized, and that one whose keys are free is granted in the end, however many ended ones have to be cleared first. So is that reservations are given the machine's time, and how much setting its clock adds.
+- That verdicts, commits, reservations and memberships survive crashes, power failures and disk faults, that nobody hears of one before it's on disk, and that replicas which race get consistent answers. These are simulated.
+- When the server counts as full, and that replicas can still fetch and report their progress then. It's only proved that those changes and the sweeper's ask for the store's reserve, that a fetch asks for memory first, and that transactions and reservations, and nothing else, take turns. The amounts of memory come from measurements.
 - `WAIT`, the timeouts, and the limits on lines and pages.
 
-The whole server is also compared with a plain model, line by line, in src/model.tests. test/run.py kills the real server under load, sends it the largest requests, fills its memory, and crowds it with writers, slow readers and strangers.
+The whole server is also compared with a plain model, line by line, in src/model.tests. test/run.py kills the real server under load, opens data from before there were reservations, sends it the largest requests, fills its memory, and crowds it with writers, slow readers and strangers.
 
 ## Limits
 - There's one certifier, with no standby. If its folder is lost or restored from a backup, the replicas have to be brought back in line by hand.
 - Nothing is encrypted, including tokens, so keep it on a private network or behind a TLS tunnel.
-- The retained history and the verdicts are held in memory. `STET_MEMORY` sets the limit, which should be 192 MB or more. Let replicas catch up before you lower it, since a server that starts with about 70% of it in use answers large fetches with `ERR full`, and a fuller one may not take any request. Raising the limit again cures that.
+- The retained history, the verdicts and the reservations are held in memory. `STET_MEMORY` sets the limit, which should be 192 MB or more. Let replicas catch up before you lower it, since a server that starts with about 70% of it in use answers large fetches with `ERR full`, and a fuller one may not take any request. Raising the limit again cures that.
 - A long line takes memory while it waits its turn. If more arrive at once than fit, which is about 35 of 1 MiB on a full server with 192 MB, the rest lose their connections and have to be sent again.
 - Checking a range holds up other changes. It's slow only if the range has many retained keys, and many others have been written since the snapshot: two million of each take about a second.
+- Reserve a range in place of many keys where you can. The longest `RESERVE`, of 130,000 keys, holds up other changes for half a second to a second, and needs 75 MB free, or 335 MB if its replica has the longest name.
+- Reservations have no queue. A blocked request has to be sent again, and a replica that keeps reserving the same keys can keep others from them.
 - There can be two connections for each MB of that limit. Beyond that, a new one takes the place of one that hasn't signed in, or gets `ERR full`.
