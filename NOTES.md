@@ -35,6 +35,6 @@
 - When memory is short, a large `FETCH` waits for it, for up to a minute before `ERR full`. A client that then stops reading its reply for 2 seconds may be disconnected.
 - When the disk is full, `JOIN`, `ACK`, `LEAVE`, `FORGET` and `RELEASE` still work, for as long as the store's small reserve lasts.
 - Transactions of 16 KB or more are saved up to 1 MiB at a time, and shorter ones up to 256 KB at a time. Each waits its turn behind its own kind, and gets `ERR full` after 30 seconds, even if it's a repeat.
-- A `RESERVE` takes its turn with the transactions, and like them needs more room if it names many keys.
+- A `RESERVE` takes its turn with the transactions, and like them needs more room if it names many keys. It counts as 1.3 to 6.3 times its length, by how long its replica's name is.
 - A reservation's ms count from when it's granted, which is before it's saved and the reply is sent. A transaction is checked against the reservations when its turn comes, and not when it arrives.
 - Ranges that overlap count as sharing a key. That includes `RANGE * !`, though no key comes before `!`.

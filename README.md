@@ -139,7 +139,7 @@ Three of the proved rules are also checked on every change, which isn't saved if
 - When the server counts as full, and that replicas can still fetch and report their progress then. It's only proved that those changes and the sweeper's ask for the store's reserve, that a fetch asks for memory first, and that transactions and reservations, and nothing else, take turns. The amounts of memory come from measurements.
 - `WAIT`, the timeouts, and the limits on lines and pages.
 
-The whole server is also compared with a plain model, line by line, in src/model.tests. test/run.py kills the real server under load, opens data from before there were reservations, sends it the largest requests, fills its memory, and crowds it with writers, slow readers and strangers.
+The whole server is also compared with a plain model, line by line, in src/model.tests. test/run.py kills the real server under load, sends it the largest requests, fills its memory, and crowds it with writers, slow readers and strangers. test/reservations.py runs a slow job beside busy writers, tries the largest reservations, fills the memory with them, and opens data from before they existed.
 
 ## Limits
 - There's one certifier, with no standby. If its folder is lost or restored from a backup, the replicas have to be brought back in line by hand.

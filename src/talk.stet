@@ -28,9 +28,8 @@ const memory_for_fetching = 32 << 20
 // While a transaction is being saved, the store takes up to this much for each key that it writes.
 const memory_per_write = 512
 
-// The same for each range of a reservation. Each of those has copies of its replica's name too.
-const memory_per_range = 512
-const names_per_range = 8
+// The same for each range of a reservation, which has copies of its replica's name too.
+fn memory_per_range(replica: Str) -> Int { 512 + 8 * replica.size }
 
 // A page and its reply take up to this much, for each commit and each byte of keys and payloads.
 const memory_per_fetched_commit = 1_024
@@ -114,15 +113,23 @@ fn respond_in_turn(edit connection: listener.Connection, replica: Str, line: [u8
   claim before slots.run_when_free_by_size { grammar.has_clauses(line) }
 
   if not protocol.has_clauses(line) { return respond(edit connection, replica, line) }
-  queue: Queue = if line.size < long_line_size { :short } else { :long }
+  size = turn_size(replica, line)
+  queue: Queue = if size < long_line_size { :short } else { :long }
   reply = slots.run_when_free_by_size(
     queue.name,
-    line.size,
+    size,
     queue.max_bytes_at_once,
     30s,
     () => respond(edit connection, replica, line),
   )
   reply else fail Rejection.full
+}
+
+// A reservation counts as the transaction whose line could take as much memory.
+fn turn_size(replica: Str, line: [u8]) -> Size {
+  if not line.starts_with("RESERVE") { return line.size }
+  most_memory = line.size / " KEY abc".size * memory_per_range(replica)
+  most_memory / memory_per_write * " WRITE abc".size
 }
 
 fn respond(edit connection: listener.Connection, replica: Str, line: [u8]) -> Text {
@@ -221,9 +228,8 @@ fn certify(origin: Origin, transaction: Transaction) -> CertifyAnswer {
 }
 
 fn reserve(origin: Origin, wanted: Wanted) -> ReserveAnswer {
-  per_range = memory_per_range + names_per_range * origin.replica.size
   loop {
-    is_full = not has_room(per_range * wanted.ranges.size)
+    is_full = not has_room(memory_per_range(origin.replica) * wanted.ranges.size)
     return database.change(
       rules.no_caller(),
       (state, _) => state.reserve(origin, wanted, Clock.now(), is_full),

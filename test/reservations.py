@@ -1,0 +1,136 @@
+#!/usr/bin/env python3
+"""Tries reservations on the built server. It's started as run.py is, and runs beside it."""
+import os
+import random
+import tarfile
+import threading
+import time
+from concurrent.futures import ThreadPoolExecutor
+
+from harness import (
+    LEAST_MEMORY, LONGEST_NAME, MOST_WRITES, NAMES, Client, Replica, Server, fill_line, short_key,
+)
+
+
+def a_slow_job_commits_beside_busy_writers_and_through_kills():
+    def write_until_done(name):
+        replica, blocks = Replica(name), 0
+        ready.wait()
+        while not done.is_set():
+            replica.last_id += 1
+            request = f"CERTIFY {replica.last_id} 0 WRITE acct/{random.randrange(1_000):03}"
+            reply = replica.retry(lambda client: client.ask(request))
+            assert reply.startswith(("COMMITTED", f"BLOCKED {NAMES[0]} ")), reply
+            blocks += reply.startswith("BLOCKED")
+        return blocks
+
+    ready, done = threading.Barrier(4), threading.Event()
+    with Server("slow") as server, ThreadPoolExecutor(3) as pool:
+        job = Replica(NAMES[0])
+        writers = [pool.submit(write_until_done, name) for name in NAMES[1:4]]
+        try:
+            ready.wait(60)
+            for id in range(1, 7):
+                position = job.client.ask(f"RESERVE {id} 60000 RANGE acct/ acct/5").split()[1]
+                time.sleep(0.2)
+                if id % 2 == 0:
+                    server.kill_and_restart()
+                    time.sleep(0.1)
+                request = f"CERTIFY {id} {position} RANGE acct/ acct/5 WRITE acct/001"
+                verdict = job.retry(lambda client: client.ask(request))
+                assert verdict.startswith("COMMITTED"), verdict
+        finally:
+            done.set()
+        assert sum(each.result() for each in writers) > 0
+
+
+def data_from_before_reservations_still_opens():
+    """The archive is the folder that an older build left, after JOIN 0 and these transactions."""
+    path = os.path.join(os.path.dirname(__file__), "data", "before-reservations.tar.gz")
+    with tarfile.open(path) as archive:
+        archive.extractall()
+    with Server("older"):
+        client = Client(NAMES[0])
+        client.expect("RESERVE 3 60000 KEY a", "RESERVED 1")
+        client.expect("CERTIFY 1 0 READ a RANGE c e WRITE a DATA x", "COMMITTED 1")
+        client.expect("CERTIFY 2 0 READ a", f"CONFLICT 1 {NAMES[0]} 1 a")
+        client.expect("CERTIFY 4 1 WRITE a", f"BLOCKED {NAMES[0]} 3")
+
+
+def the_largest_reservations_work():
+    def most_keys(id):
+        return fill_line(f"RESERVE {id} 60000", lambda i: f" KEY {short_key(i, 3)}")
+
+    with Server("reserved", STET_MEMORY=str(1 << 30)) as server:
+        client = Client(LONGEST_NAME)
+        client.expect("JOIN 0", "OK")
+        client.expect(most_keys(1), "RESERVED 0")
+
+        server.kill_and_restart()
+        client = Client(LONGEST_NAME)
+        client.expect(most_keys(1), "RESERVED 0")
+        client.expect(most_keys(2), f"BLOCKED {LONGEST_NAME} 1")
+        client.expect(f"CERTIFY 2 0{MOST_WRITES}", f"BLOCKED {LONGEST_NAME} 1")
+        client.expect("RELEASE 1", "OK")
+        client.expect(most_keys(2), "RESERVED 0")
+        client.expect(f"CERTIFY 2 0{MOST_WRITES}", "COMMITTED 1")
+        client.expect("RESERVE 3 60000 RANGE * *", "RESERVED 1")
+
+
+def the_largest_reservation_can_take_the_place_of_many_long_keys():
+    with Server("replaced", STET_MEMORY=str(512 << 20)):
+        holder, client = Client(NAMES[0]), Client(NAMES[1])
+        for each in (holder, client):
+            each.expect("JOIN 0", "OK")
+        for id in range(1, 81):
+            keys = "".join(f" KEY !{id * 1_000 + i:01023}" for i in range(1_000))
+            holder.expect(f"RESERVE {id} 60000{keys}", "RESERVED 0")
+
+        request = fill_line("RESERVE 1 60000 RANGE * #", lambda i: f" KEY {short_key(i, 3)}")
+        client.expect(request, f"BLOCKED {NAMES[0]} 1")
+        holder.expect("LEAVE", "OK")
+        client.expect(request, "RESERVED 0")
+
+
+def a_server_full_of_reservations_recovers_when_they_end(data, name, count, clause):
+    def reserve(client, id):
+        clauses = "".join(clause(id * count + i) for i in range(count))
+        return client.ask(f"RESERVE {id} 60000{clauses}")
+
+    def fill(first_id):
+        client = Client(name)
+        for id in range(first_id, first_id + 1_000, 4):
+            if (reply := reserve(client, id)) != "RESERVED 1":
+                return reply
+
+    with Server(data, STET_MEMORY=LEAST_MEMORY), ThreadPoolExecutor(4) as pool:
+        client = Client(name)
+        client.expect("JOIN 0", "OK")
+        client.expect(f"CERTIFY 1 0{MOST_WRITES}", "COMMITTED 1")
+        assert reserve(client, 2) == "RESERVED 1"
+        replies = list(pool.map(fill, range(4, 8)))
+        assert replies == ["ERR full"] * 4, replies
+        assert len(client.fetch(0)) == 1
+        assert reserve(client, 2) == "RESERVED 1"
+
+        for request in ["RELEASE 2", "LEAVE", "JOIN 1"]:
+            client.expect(request, "OK")
+        deadline = time.monotonic() + 30
+        while (reply := reserve(client, 3)) == "ERR full" and time.monotonic() < deadline:
+            time.sleep(0.2)
+        assert reply == "RESERVED 1", reply
+
+
+a_slow_job_commits_beside_busy_writers_and_through_kills()
+data_from_before_reservations_still_opens()
+the_largest_reservations_work()
+the_largest_reservation_can_take_the_place_of_many_long_keys()
+a_server_full_of_reservations_recovers_when_they_end(
+    "short-keys", NAMES[0], 116_000, lambda i: f" KEY {short_key(i, 4)}"
+)
+a_server_full_of_reservations_recovers_when_they_end(
+    "long-keys", NAMES[0], 1_000, lambda i: f" KEY {i:01024}"
+)
+a_server_full_of_reservations_recovers_when_they_end(
+    "long-name", LONGEST_NAME, 20_000, lambda i: f" KEY {short_key(i, 4)}"
+)
