@@ -1,9 +1,7 @@
 # Notes
 
 ## Open questions
-- **Is a `RESERVE` a repeat if it names the same keys by other clauses?** The ticket only covers the same clauses, and other keys. It counts as a repeat if the clauses merge into the same ranges, as when one is split in two, or a key inside it is listed too.
-- **Should a full disk come before `BLOCKED`?** The ticket puts `ERR full` first, and for memory it is. But the server only finds that the disk is full by writing to it, and a blocked request writes nothing, so it gets `BLOCKED`.
-- **May setting the clock back revive a reservation that has only just run out?** The ticket says that time runs by the server's clock, and that an ended reservation never comes back. The server can't tell that the clock passed a deadline unless it looked, which it does each second, and with each new verdict or reservation. So one that it hasn't seen run out, as while it's down, still lasts. No other transaction can have written its keys in between.
+- **What should `EXTEND` answer if an added key has been written since the reservation's position?** The ticket says that the position doesn't follow the head. But if it stayed put, a job that read that key from there would break rule 1 by committing, or rule 8 by not committing. So in just that case, the position moves up to the last retained commit that wrote an added key, and no further. The job has to fetch that far before it reads the key. What it has read of its other reserved keys is still good.
 
 ## Rules that must always hold
 1. My transaction never commits if a commit after my snapshot wrote anything that I read, even a new key inside a range. It's rejected for a conflict only if there is one, and I'm told which.
@@ -16,6 +14,8 @@
 8. If I certify while it lasts, from a retained snapshot at or after its position, and read and write only its keys, I commit, provided there's room.
 9. Once it has ended, it blocks nobody, and never comes back.
 10. No two reservations share a key.
+11. Once I've added a key, no other transaction commits a write to it while my reservation lasts, even after a crash.
+12. An `EXTEND` that's turned down adds nothing, and I keep what I had.
 
 ## Other rules
 - Two writes of one key don't conflict if neither transaction read it. Both commit, and the later is marked to be applied after the earlier. A replica that wants the first writer to win lists the key as read too.
@@ -35,6 +35,9 @@
 - When memory is short, a large `FETCH` waits for it, for up to a minute before `ERR full`. A client that then stops reading its reply for 2 seconds may be disconnected.
 - When the disk is full, `JOIN`, `ACK`, `LEAVE`, `FORGET` and `RELEASE` still work, for as long as the store's small reserve lasts.
 - Transactions of 16 KB or more are saved up to 1 MiB at a time, and shorter ones up to 256 KB at a time. Each waits its turn behind its own kind, and gets `ERR full` after 30 seconds, even if it's a repeat.
-- A `RESERVE` takes its turn with the transactions, and like them needs more room if it names many keys. It counts as 1.3 to 6.3 times its length, by how long its replica's name is.
+- A `RESERVE` or an `EXTEND` takes its turn with the transactions, and like them needs more room if it names many keys. It counts as 1.3 to 6.3 times its length, by how long its replica's name is.
 - A reservation's ms count from when it's granted, which is before it's saved and the reply is sent. A transaction is checked against the reservations when its turn comes, and not when it arrives.
+- A `RESERVE` is a repeat if its clauses merge into the ranges that the reservation now has, as when one is split in two, or a key inside it is listed too. An `EXTEND` is one if they lie inside those ranges. Either gets the position as it is now.
+- The server only finds that the disk is full by writing to it, so a blocked request then gets `BLOCKED`. With full memory, `ERR full` comes first.
+- Setting the clock back revives a reservation whose running out hasn't been saved yet, even if an `EXTEND` has just got `ERR not_reserved`. No other transaction can have written its keys in between.
 - Ranges that overlap count as sharing a key. That includes `RANGE * !`, though no key comes before `!`.
