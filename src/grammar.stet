@@ -1,7 +1,7 @@
 // What README.md says that a line means, for the claims in protocol.stet and talk.stet. None of it
 // runs. It shares no constant or helper with the parser, so that one slip can't change both.
 import ./history { Commit, Page, Verdict }
-import ./key { Key }
+import ./key { Key, KeySet }
 import ./protocol { Request }
 import ./reservations { ReserveAnswer, Wanted }
 import ./state { CertifyAnswer }
@@ -104,9 +104,13 @@ pub spec fn reserves(words: [[u8]], key: [u8]) -> Bool {
   }
 }
 
-// Whether what's wanted is all the keys that the clauses name and no others, for that long.
+// Whether these are all the keys that the clauses name, and no others.
+pub spec fn describe_keys(words: [[u8]], keys: KeySet) -> Bool {
+  every key: Key { keys.has(key) == reserves(words, key) }
+}
+
 pub spec fn describe_wanted(ms: [u8], words: [[u8]], wanted: Wanted) -> Bool {
-  number(ms) == wanted.duration.ms() and every key: Key { wanted.has(key) == reserves(words, key) }
+  number(ms) == wanted.duration.ms() and describe_keys(words, wanted.keys)
 }
 
 // ## Requests

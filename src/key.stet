@@ -45,6 +45,20 @@ pub spec fn are_apart(ranges: [KeyRange]) -> Bool {
   every j in 0..ranges.size, i in 0..j { ranges[i].end is some(end) and end < ranges[j].start }
 }
 
+// The keys that a replica asks to reserve.
+pub type KeySet { pub readonly ranges: List<KeyRange> }
+  claim are_filled(@ranges) and are_apart(@ranges)
+
+pub fn KeySet.new(ranges: [KeyRange]) -> KeySet {
+  require ranges.all(range => range.has(range.start))
+
+  KeySet { ranges: merge(ranges) }
+}
+
+pub spec fn KeySet.has(self, key: Text) -> Bool {
+  any range in @ranges { range.has(key) }
+}
+
 // Returns ranges that have the same keys, but are in order, and don't overlap or touch.
 pub fn merge(ranges: [KeyRange]) -> List<KeyRange> {
   claim every key: Key { is_covered(result, key) == is_covered(ranges, key) }

@@ -1,7 +1,7 @@
 // Parses requests and writes replies. README.md describes the protocol.
 import ./grammar
 import ./history { Conflict, Page, Verdict }
-import ./key { is_covered, Key, KeyRange, range_of }
+import ./key { is_covered, Key, KeyRange, KeySet, range_of }
 import ./rejection { Rejection }
 import ./reservations { ReserveAnswer, Wanted }
 import ./state { CertifyAnswer, State }
@@ -117,6 +117,12 @@ fn parse_wanted(ms_word: Str, clauses: [Str]) -> Wanted {
 
   ms = parse_number(ms_word)
   if not (1 <= ms <= max_reservation_ms) { fail Rejection.bad }
+  Wanted { keys: parse_keys(clauses), duration: Duration.from_ms(ms) }
+}
+
+fn parse_keys(clauses: [Str]) -> KeySet {
+  claim if grammar.are_reserving_clauses(clauses) { succeeds } else { fails :bad }
+  claim if succeeds { grammar.describe_keys(clauses, result) }
 
   var ranges = List<KeyRange>(), rest = clauses
   while not rest.is_empty() {
@@ -138,7 +144,7 @@ fn parse_wanted(ms_word: Str, clauses: [Str]) -> Wanted {
     }
   }
 
-  Wanted(ranges, Duration.from_ms(ms))
+  KeySet(ranges)
 }
 
 fn parse_number(word: Str) -> Int { word.parse_digits(10) else fail Rejection.bad }

@@ -61,7 +61,7 @@ test "every clause reaches the reservation, even if its keys are named like clau
   line = "RESERVE 7 60000 RANGE x * KEY RANGE KEY y KEY KEY"
   :reserve(id, wanted) = parse(line) else panic("it's a reservation")
   expect id == 7 and wanted.duration == 1m
-  expect wanted.ranges == [range_of("KEY"), range_of("RANGE"), KeyRange { start: "x" }]
+  expect wanted.keys.ranges == [range_of("KEY"), range_of("RANGE"), KeyRange { start: "x" }]
 }
 
 test "a key keeps its bytes" {

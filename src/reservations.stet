@@ -1,7 +1,7 @@
 // The keys that slow transactions have reserved. Ending a reservation only moves a mark, so it's
 // quick however many keys it has. Its rows stay, and block nobody, until they are swept.
 import server/store
-import ./key { Key, KeyRange }
+import ./key { Key, KeySet }
 import ./rejection { Rejection }
 import ./spans { Spans }
 import ./steady_clock { Micros, SteadyClock }
@@ -13,18 +13,7 @@ import ./verdicts { Verdicts }
 fn clearing_limit(range_count: Size) -> Size { 2_000 + range_count / 16 }
 
 // The keys that a replica asks to reserve, and for how long.
-pub type Wanted { pub readonly ranges: List<KeyRange>, pub readonly duration: Duration }
-  claim key.are_filled(@ranges) and key.are_apart(@ranges)
-
-pub fn Wanted.new(ranges: [KeyRange], duration: Duration) -> Wanted {
-  require ranges.all(range => range.has(range.start))
-
-  Wanted { ranges: key.merge(ranges), duration }
-}
-
-pub spec fn Wanted.has(self, it: Text) -> Bool {
-  any range in @ranges { range.has(it) }
-}
+pub data Wanted { keys: KeySet, duration: Duration }
 
 pub type ReserveAnswer = reserved(Position) | blocked(holder: Origin)
 
@@ -177,13 +166,13 @@ pub fn Reservations.recall(
   claim if @time_left(origin, verdicts, now) == 0 {
     succeeds and result is none
   } else if succeeds {
-    result == @position(origin) and every key: Text { @has(origin, key) == wanted.has(key) }
+    result == @position(origin) and every key: Text { @has(origin, key) == wanted.keys.has(key) }
   } else {
     fails :id_reused
   }
 
   if not @lasts(origin, verdicts, now) { return none }
-  if not @spans.has_exactly(origin, wanted.ranges) { fail Rejection.id_reused }
+  if not @spans.has_exactly(origin, wanted.keys.ranges) { fail Rejection.id_reused }
   @granted.get(origin)?.position
 }
 
@@ -205,14 +194,14 @@ pub fn Reservations.reserve(
   claim if result is some(:blocked(_)) { identical(self, was) } else { @is_settled(verdicts, now) }
   claim if is_new and result is some(:blocked(holder)) {
     was.time_left(holder, verdicts, now) > 0
-      and any key: Text { wanted.has(key) and was.has(holder, key) }
+      and any key: Text { wanted.keys.has(key) and was.has(holder, key) }
   }
 
   claim if is_new and result is some(:reserved(position)) {
     position == head
       and @position(origin) == head
       and @time_left(origin, verdicts, now) == max(wanted.duration.micros(), 0)
-      and every key: Text { @has(origin, key) == wanted.has(key) }
+      and every key: Text { @has(origin, key) == wanted.keys.has(key) }
   } else if is_new {
     @time_left(origin, verdicts, now) == 0
   }
@@ -221,8 +210,8 @@ pub fn Reservations.reserve(
     every other: Origin { other == origin or @keeps(was, other, verdicts, now) }
   }
 
-  limit = clearing_limit(wanted.ranges.size)
-  var in_the_way = @spans.overlapping(wanted.ranges, limit)
+  limit = clearing_limit(wanted.keys.ranges.size)
+  var in_the_way = @spans.overlapping(wanted.keys.ranges, limit)
   for start in in_the_way {
     holder = @spans.holder_at(start) else panic("a span starts there")
     if @lasts(holder, verdicts, now) { return :blocked(holder) }
@@ -234,7 +223,7 @@ pub fn Reservations.reserve(
   @spans.remove(in_the_way)
   if in_the_way.size == limit { return none }
 
-  @spans.add(origin, wanted.ranges)
+  @spans.add(origin, wanted.keys.ranges)
   @granted.put(origin, Reservation {
     position: head,
     deadline: @clock.time + wanted.duration.micros(),

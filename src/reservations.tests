@@ -1,3 +1,5 @@
+import ./key { KeyRange }
+
 const east = Origin { replica: "east", id: 1 }
 const west = Origin { replica: "west", id: 1 }
 
@@ -5,7 +7,13 @@ fn at(seconds: Int) -> Moment { Moment.from_seconds(1_000_000 + seconds) }
 
 // Asks for the keys for ten seconds, when the head is 7.
 fn Reservations.ask(edit self, origin: Origin, keys: [Key], now: Moment) -> ReserveAnswer? {
-  @reserve(origin, Wanted(keys.map(key.range_of), 10s), 7, Verdicts(), now)
+  @reserve(
+    origin,
+    Wanted { keys: KeySet(keys.map(key.range_of)), duration: 10s },
+    7,
+    Verdicts(),
+    now,
+  )
 }
 
 fn Reservations.holder_at(self, key: Str, now: Moment) -> Origin? {
@@ -59,7 +67,7 @@ test "a large reservation that has ended is cleared out of the way in batches" {
     (north, KeyRange {}, ReserveAnswer.blocked(west)),
     (east, KeyRange { end: "b" }, ReserveAnswer.reserved(7)),
   )
-  wanted = Wanted([range], 10s)
+  wanted = Wanted { keys: KeySet([range]), duration: 10s }
   for _ in 0..2 {
     expect reservations.reserve(origin, wanted, 7, Verdicts(), at(10)) is none
   }

@@ -296,7 +296,7 @@ pub fn State.reserve(
 
   claim if succeeds and was.is_valid() and result is some(:reserved(position)) {
     @reservations.position(origin) == position
-      and every key: Text { @reservations.has(origin, key) == wanted.has(key) }
+      and every key: Text { @reservations.has(origin, key) == wanted.keys.has(key) }
   }
 
   // A new one starts at the head, with all of its time. Any other answer reserves nothing.
@@ -310,7 +310,7 @@ pub fn State.reserve(
 
   // It's blocked only by a reservation that hasn't ended, and that it overlaps.
   claim if succeeds and was.is_valid() and result is some(:blocked(holder)) {
-    any key: Text { wanted.has(key) and was.is_reserved(key, holder, now) }
+    any key: Text { wanted.keys.has(key) and was.is_reserved(key, holder, now) }
   }
 
   claim if fails or result is some(:blocked(_)) {

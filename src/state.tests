@@ -36,7 +36,9 @@ test "a repeat gets its verdict when there's no room, and a new id is left unuse
   expect state.certify(second, Transaction(1), now) == :decided(:committed(2))
 }
 
-fn wanting(it: key.Key) -> Wanted { Wanted([key.range_of(it)], 1s) }
+fn wanting(it: key.Key) -> Wanted {
+  Wanted { keys: key.KeySet([key.range_of(it)]), duration: 1s }
+}
 
 test "with no room, a reservation still repeats, and what would be blocked is told that it's full" {
   var state = State()

@@ -229,7 +229,7 @@ fn certify(origin: Origin, transaction: Transaction) -> CertifyAnswer {
 
 fn reserve(origin: Origin, wanted: Wanted) -> ReserveAnswer {
   loop {
-    is_full = not has_room(memory_per_range(origin.replica) * wanted.ranges.size)
+    is_full = not has_room(memory_per_range(origin.replica) * wanted.keys.ranges.size)
     return database.change(
       rules.no_caller(),
       (state, _) => state.reserve(origin, wanted, Clock.now(), is_full),

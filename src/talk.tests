@@ -53,7 +53,7 @@ test "when the disk is full, a reservation can't be made, but can be repeated an
   with saved_state.Store = database.open_in("data") {
     database.upkeep().run(() => {
       (first, second) = (Origin { replica: "east", id: 8 }, Origin { replica: "east", id: 9 })
-      wanted = Wanted([key.range_of("b")], 1m)
+      wanted = Wanted { keys: key.KeySet([key.range_of("b")]), duration: 1m }
       _ = save_progress(state => state.join("east", 0))
       expect reserve(first, wanted) == :reserved(0)
 
