@@ -83,7 +83,12 @@ pub fn merge(ranges: [KeyRange]) -> List<KeyRange> {
   merged
 }
 
-fn KeyRange.reaches(self, start: Str) -> Bool {
+// Whether all of the other range is inside this one.
+pub fn KeyRange.includes(self, other: KeyRange) -> Bool {
+  @start <= other.start and (@end is none or (other.end is some(end) and @reaches(end)))
+}
+
+pub fn KeyRange.reaches(self, start: Str) -> Bool {
   if @end is some(end) { start <= end } else { true }
 }
 

@@ -68,43 +68,75 @@ fn Spans.start_around(self, key: Str) -> Text? {
   if row.value().end is some(end) and end <= key { none } else { row.key() }
 }
 
-// Returns the starts of up to `limit` spans that overlap the ranges, once for each range.
-pub fn Spans.overlapping(self, ranges: [KeyRange], limit: Size) -> List<Text> {
+// Returns the span that starts here, if it's the holder's.
+fn Spans.range_at(self, start: Text, holder: Origin) -> KeyRange? {
+  span = try @by_start.get(start)
+  if span.holder == holder { KeyRange { start, end: span.end } } else { none }
+}
+
+// Returns the span that has the key, if it's the holder's.
+fn Spans.range_around(self, key: Str, holder: Origin) -> KeyRange? {
+  @range_at(try @start_around(key), holder)
+}
+
+// Returns the starts of up to `limit` spans that overlap the ranges, once for each range. It passes
+// over those that `ignored` holds.
+pub fn Spans.overlapping(
+  self,
+  ranges: [KeyRange],
+  limit: Size,
+  ignored: Origin? = none,
+) -> List<Text> {
   claim result.size <= limit
   claim if @is_valid() {
     every start in result {
-      any range in ranges { @meets(start, range) }
+      @owner(start) != ignored and any range in ranges { @meets(start, range) }
     }
   }
 
   claim if @is_valid() and result.size < limit {
     every range in ranges, start: Text {
-      if @meets(start, range) { result.has(start) }
+      if @meets(start, range) and @owner(start) != ignored { result.has(start) }
     }
   }
 
   var starts = List<Text>()
   for range in ranges {
     if starts.size >= limit { break }
-    if @start_around(range.start) is some(start) { starts.push(start) }
-    starts.append(@starts_inside(range, limit - starts.size))
+    if @start_around(range.start) is some(start) and @holder_at(start) != ignored {
+      starts.push(start)
+    }
+
+    starts.append(@starts_inside(range, limit - starts.size, ignored))
   }
 
   starts
 }
 
-fn Spans.starts_inside(self, range: KeyRange, limit: Size) -> List<Text> {
+fn Spans.starts_inside(self, range: KeyRange, limit: Size, ignored: Origin?) -> List<Text> {
   claim result.size <= limit
-  claim every start in result { @owner(start) is not none and range.has(start) }
+  claim every start in result {
+    @owner(start) is not none and @owner(start) != ignored and range.has(start)
+  }
+
   claim if result.size < limit {
     every start: Text {
-      if @owner(start) is not none and range.has(start) and start != range.start {
+      if @owner(start) is not none
+          and @owner(start) != ignored
+          and range.has(start)
+          and start != range.start {
         result.has(start)
       }
     }
   }
 
-  @by_start.all().after(range.start).before(range.end).limit(limit).keys()
+  var starts = List<Text>()
+  for row in @by_start.all().after(range.start).before(range.end) {
+    if starts.size >= limit { break }
+    if row.value().holder != ignored { starts.push(row.key()) }
+  }
+
+  starts
 }
 
 // Returns the starts of up to `limit` of the holder's spans.
@@ -129,6 +161,11 @@ pub fn Spans.has_exactly(self, holder: Origin, ranges: [KeyRange]) -> Bool {
 
   @held_by(holder, ranges.size + 1) == ranges.map(range => range.start)
     and ranges.all(range => @by_start.get(range.start) == Span { end: range.end, holder })
+}
+
+// Whether the holder has all of the range. Its spans never touch, so one of them has to include it.
+pub fn Spans.has_all(self, holder: Origin, range: KeyRange) -> Bool {
+  @range_around(range.start, holder) is some(held) and held.includes(range)
 }
 
 // Whether the ranges overlap neither each other, nor any span.
@@ -158,6 +195,33 @@ pub fn Spans.add(edit self, holder: Origin, ranges: [KeyRange]) {
 
     @by_start.insert(range.start, Span { end: range.end, holder })
   }
+}
+
+// Gives the holder these ranges too, which may overlap its own spans but no others. Each is joined
+// with those that it overlaps or touches, so the spans are the same in whatever order they came.
+pub fn Spans.extend(edit self, holder: Origin, ranges: [KeyRange]) {
+  for range in ranges {
+    if not @has_all(holder, range) { @replace(holder, @joined(holder, range)) }
+  }
+}
+
+// Returns the range, stretched over any of the holder's spans that meet its ends.
+fn Spans.joined(self, holder: Origin, range: KeyRange) -> KeyRange {
+  var joined = range
+  if @by_start.all().before(range.start).reversed().first() is some(row)
+      and @range_at(row.key(), holder) is some(earlier)
+      and earlier.reaches(range.start) {
+    joined.start = earlier.start
+  }
+
+  if range.end is some(end) and @range_around(end, holder) is some(later) { joined.end = later.end }
+  joined
+}
+
+// Puts one span in the place of all that start in the range.
+fn Spans.replace(edit self, holder: Origin, range: KeyRange) {
+  @remove(@by_start.all().after(range.start).before(range.end).keys())
+  @by_start.put(range.start, Span { end: range.end, holder })
 }
 
 pub fn Spans.remove(edit self, starts: [Text]) {

@@ -39,3 +39,50 @@ test "removing one holder's spans leaves the others" {
   spans.remove(spans.held_by(east, 9))
   expect spans.overlapping([KeyRange {}], 9) == ["f", "x"]
 }
+
+test "a holder's own spans can be passed over, and then don't count toward the limit" {
+  spans = sample()
+  expect spans.overlapping([range("a", "z")], 1, ignored: east) == ["f"]
+  expect spans.overlapping([range("a", "f")], 9, ignored: east).is_empty()
+}
+
+test "a holder has all of a range only if none of it is free, or another's" {
+  spans = sample()
+  expect [range("", "b"), range("d", "e"), range("e", "f")].all(it => spans.has_all(east, it))
+  expect not [range("a", "e"), range("c", "e"), range("e", "g")].any(it => spans.has_all(east, it))
+  expect spans.has_all(west, KeyRange { start: "y" })
+  expect not spans.has_all(east, KeyRange { start: "y" })
+  expect not spans.has_all(west, KeyRange { start: "f" })
+}
+
+test "an added range joins the holder's spans that it overlaps or touches, and no other's" {
+  var spans = sample()
+  spans.extend(east, [range("b", "c"), range("cc", "e"), range("m", "n"), range("p", "x")])
+  expect spans.has_exactly(east, [
+    range("", "c"),
+    range("cc", "f"),
+    range("m", "n"),
+    range("p", "x"),
+  ])
+
+  spans.extend(east, [range("a", "cc"), range("k", "q")])
+  expect spans.has_exactly(east, [range("", "f"), range("k", "x")])
+  expect spans.has_exactly(west, [key.range_of("f"), KeyRange { start: "x" }])
+}
+
+type Bound = Int where 0 <= it <= 8
+
+test "ranges that are added one by one make the same spans as if they came together" (
+  bounds: List<(Bound, Bound)>,
+) {
+  ranges = bounds.map(((a, b)) => KeyRange {
+    start: if min(a, b) == 0 { "" } else { "{min(a, b)}" },
+    end: if max(a, b) == 8 { none } else { "{max(a, b) + 1}" },
+  })
+
+  var spans = Spans()
+  for done, added in ranges {
+    spans.extend(east, [added])
+    expect spans.has_exactly(east, key.merge(ranges[..done + 1]))
+  }
+}
