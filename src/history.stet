@@ -196,9 +196,7 @@ fn History.find_write_in(self, range: KeyRange, snapshot: Position) -> Key? {
     every key: Key { not (range.has(key) and @is_written_since(key, snapshot)) }
   }
 
-  in_range = @last_writes.all().from(range.start).before(range.end).count()
-  written_since = @last_writes.all_by(it => it.number).after(snapshot).count()
-  if in_range <= written_since {
+  if @is_quicker_by_key(range, snapshot) {
     for row in @last_writes.all().from(range.start).before(range.end) {
       if row.value() > snapshot { return row.key() }
     }
@@ -215,6 +213,12 @@ fn History.find_write_in(self, range: KeyRange, snapshot: Position) -> Key? {
   }
 
   none
+}
+
+// Whether the range has no more keys than have been written since the snapshot.
+fn History.is_quicker_by_key(self, range: KeyRange, snapshot: Position) -> Bool {
+  in_range = @last_writes.all().from(range.start).before(range.end).count()
+  in_range <= @last_writes.all_by(it => it.number).after(snapshot).count()
 }
 
 fn History.conflict_at(self, key: Key) -> Conflict {
@@ -282,6 +286,32 @@ fn History.last_write_of(self, keys: [Key]) -> Position {
   var latest = @floor
   for key in keys {
     if @last_writes.get(key) is some(number) { latest = max(latest, number) }
+  }
+
+  latest
+}
+
+// Returns the first position, from this one on, after which no retained commit wrote in the ranges.
+pub fn History.quiet_from(self, position: Position, ranges: [KeyRange]) -> Position {
+  // Trimmed writes mustn't count, or a sweep would change the answer.
+  start = max(position, @floor)
+  var latest = start
+  for range in ranges { latest = @last_write_in(range, latest) }
+
+  if latest > start { latest } else { position }
+}
+
+// Returns the latest commit that wrote a key in the range, or the snapshot if that's later.
+fn History.last_write_in(self, range: KeyRange, snapshot: Position) -> Position {
+  var latest = snapshot
+  if @is_quicker_by_key(range, snapshot) {
+    for row in @last_writes.all().from(range.start).before(range.end) {
+      latest = max(latest, row.value())
+    }
+  } else {
+    for row in @last_writes.all_by(it => it.number).after(snapshot) {
+      if range.has(row.key()) { latest = max(latest, row.value()) }
+    }
   }
 
   latest

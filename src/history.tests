@@ -128,3 +128,27 @@ test "a commit can't be changed, or removed until it's trimmed" {
   expect not is_allowed(it => { it.head = 1 })
   expect not is_allowed(it => { it.floor = 0 })
 }
+
+test "ranges are quiet from their last write, whatever else has been written since" {
+  // Many older keys in the range make the search go by age, and many newer ones outside it by key.
+  (older, newer) = each((9, 0), (0, 9))
+  var history = History()
+  _ = history.submit(Transaction(0, writes: List.filled_by(older, i => Key("b{i}"))))
+  for key in ["bz", "b", "x"] { _ = history.submit(Transaction(0, writes: [key])) }
+
+  _ = history.submit(Transaction(0, writes: List.filled_by(newer, i => Key("a{i}")) + [Key("c")]))
+
+  range = KeyRange { start: "b", end: "c" }
+  expect history.quiet_from(1, [range]) == 3
+  expect history.quiet_from(4, [range]) == 4
+  expect history.quiet_from(1, [range, KeyRange { start: "x" }]) == 4
+  expect history.quiet_from(1, [KeyRange { start: "d", end: "x" }]) == 1
+}
+
+test "a write that's trimmed doesn't count against a range, whether or not it has been swept" {
+  var history = history_of(["a", "b", "c"])
+  history.trim(2)
+  history.sweep(each(0, 9))
+  expect history.quiet_from(0, [KeyRange { end: "c" }]) == 0
+  expect history.quiet_from(0, [KeyRange {}]) == 3
+}
