@@ -18,7 +18,7 @@ pub data Wanted { keys: KeySet, duration: Duration }
 pub type ReserveAnswer = reserved(Position) | blocked(holder: Origin)
 
 pub data Reservation {
-  position: Position,  // the head when it was granted
+  position: Position,  // None of its keys has been written since, by a commit that's retained.
   deadline: Micros,
   departures: Int,  // how many times its replica had left by then
 }
@@ -212,10 +212,7 @@ pub fn Reservations.reserve(
 
   limit = clearing_limit(wanted.keys.ranges.size)
   var in_the_way = @spans.overlapping(wanted.keys.ranges, limit)
-  for start in in_the_way {
-    holder = @spans.holder_at(start) else panic("a span starts there")
-    if @lasts(holder, verdicts, now) { return :blocked(holder) }
-  }
+  if @lasting_holder(in_the_way, verdicts, now) is some(holder) { return :blocked(holder) }
 
   // What's left of this id's last reservation mustn't become part of the new one.
   in_the_way.append(@spans.held_by(origin, limit - in_the_way.size))
@@ -231,6 +228,55 @@ pub fn Reservations.reserve(
   })
 
   :reserved(head)
+}
+
+// Returns a reservation that hasn't ended, and has one of the spans that start at these keys.
+fn Reservations.lasting_holder(self, starts: [Text], verdicts: Verdicts, now: Moment) -> Origin? {
+  for start in starts {
+    holder = @spans.holder_at(start) else panic("a span starts there")
+    if @lasts(holder, verdicts, now) { return holder }
+  }
+
+  none
+}
+
+// ## Adding keys
+
+// Returns none if the id has no reservation that lasts.
+pub fn Reservations.position_of(
+  self,
+  origin: Origin,
+  verdicts: Verdicts,
+  now: Moment,
+) -> Position? {
+  if @lasts(origin, verdicts, now) { @granted.get(origin)?.position } else { none }
+}
+
+pub fn Reservations.has_all(self, origin: Origin, keys: KeySet) -> Bool {
+  keys.ranges.all(range => @spans.has_all(origin, range))
+}
+
+// Adds the keys to a reservation that lasts, and gives it this position. Like `reserve`, it returns
+// none if it has only cleared some of the way.
+pub fn Reservations.extend(
+  edit self,
+  origin: Origin,
+  keys: KeySet,
+  position: Position,
+  verdicts: Verdicts,
+  now: Moment,
+) -> ReserveAnswer? {
+  limit = clearing_limit(keys.ranges.size)
+  in_the_way = @spans.overlapping(keys.ranges, limit, ignored: origin)
+  if @lasting_holder(in_the_way, verdicts, now) is some(holder) { return :blocked(holder) }
+
+  @clock.note(now)
+  @spans.remove(in_the_way)
+  if in_the_way.size == limit { return none }
+
+  @spans.extend(origin, keys.ranges)
+  _ = @granted.update(origin, reservation => { reservation.position = position })
+  :reserved(position)
 }
 
 // ## Ending

@@ -89,3 +89,39 @@ test "sweeping goes in batches, and spares the keys that have been reserved agai
   expect reservations.granted.all().keys() == [west]
   expect not reservations.needs_sweep(Verdicts(), at(10))
 }
+
+fn Reservations.add(edit self, origin: Origin, range: KeyRange, now: Moment) -> ReserveAnswer? {
+  @extend(origin, KeySet([range]), 7, Verdicts(), now)
+}
+
+test "added keys end with the first ones" {
+  var reservations = east_holding(["a"])
+  expect reservations.add(east, key.range_of("b"), at(9)) == :reserved(7)
+  expect ["a", "b"].all(it => reservations.holder_at(it, at(10) - 1us) == east)
+  expect ["a", "b"].all(it => reservations.holder_at(it, at(10)) is none)
+}
+
+test "a reservation whose keys were added to another doesn't come back if the clock is set back" {
+  var reservations = east_holding(["a", "b"])
+  expect reservations.ask(west, ["z"], at(5)) == :reserved(7)
+  expect reservations.add(west, key.range_of("a"), at(10)) == :reserved(7)
+  expect reservations.holder_at("a", at(6)) == west and reservations.holder_at("b", at(6)) is none
+}
+
+test "no key is added until the ended spans are all out of the way, and no other holder is found" {
+  var reservations = east_holding(List.filled_by(5_000, i => Key("k{i}")))
+  north = Origin { replica: "north", id: 1 }
+  expect reservations.ask(west, ["z"], at(5)) == :reserved(7)
+  expect reservations.ask(north, List.filled_by(3_000, i => Key("b{i}")), at(5)) == :reserved(7)
+
+  (range, is_free) = each((KeyRange { end: "z" }, true), (KeyRange {}, false))
+  for _ in 0..2 {
+    expect reservations.add(north, range, at(10)) is none
+    expect reservations.holder_at("a", at(10)) is none
+  }
+
+  expect reservations.add(north, range, at(10))
+    == if is_free { :reserved(7) } else { :blocked(west) }
+  expect ["a", "k999"].all(it => (reservations.holder_at(it, at(10)) == north) == is_free)
+  expect reservations.holder_at("b999", at(10)) == north
+}

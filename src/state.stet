@@ -2,7 +2,7 @@
 import server/saved_state
 import server/store
 import ./history { History, Verdict }
-import ./key { Key }
+import ./key { Key, KeySet }
 import ./rejection { Rejection }
 import ./reservations { Reservations, ReserveAnswer, Wanted }
 import ./transaction { Origin, Position, Transaction, TransactionId }
@@ -331,6 +331,23 @@ pub fn State.reserve(
   if not @members.has(origin.replica) { fail Rejection.not_joined }
   if is_full { fail Rejection.full }
   @reservations.reserve(origin, wanted, @history.head, @verdicts, now)
+}
+
+// Adds keys to a reservation. Returns none if it has to be called again, in another change.
+pub fn State.extend(
+  edit self,
+  origin: Origin,
+  keys: KeySet,
+  now: Moment,
+  is_full: Bool = false,
+) -> ReserveAnswer? {
+  position = @reservations.position_of(origin, @verdicts, now) else fail Rejection.not_reserved
+  if @reservations.has_all(origin, keys) { return :reserved(position) }
+  if is_full { fail Rejection.full }
+
+  // A job that read an added key from before its last write couldn't commit.
+  new_position = @history.quiet_from(position, keys.ranges)
+  @reservations.extend(origin, keys, new_position, @verdicts, now)
 }
 
 pub fn State.release(edit self, origin: Origin) {

@@ -36,9 +36,9 @@ test "a repeat gets its verdict when there's no room, and a new id is left unuse
   expect state.certify(second, Transaction(1), now) == :decided(:committed(2))
 }
 
-fn wanting(it: key.Key) -> Wanted {
-  Wanted { keys: key.KeySet([key.range_of(it)]), duration: 1s }
-}
+fn just(it: Key) -> KeySet { KeySet([key.range_of(it)]) }
+
+fn wanting(it: key.Key) -> Wanted { Wanted { keys: just(it), duration: 1s } }
 
 test "with no room, a reservation still repeats, and what would be blocked is told that it's full" {
   var state = State()
@@ -73,4 +73,40 @@ test "a reservation excuses its transaction from no check, and any verdict ends 
   )
   expect state.certify(slow, Transaction(snapshot, reads: ["a"]), now) == :decided(verdict)
   expect state.certify(next, Transaction(2, writes: ["a"]), now) is :decided(:committed(_))
+}
+
+test "with no room, only keys that a reservation already has can be added to it" {
+  var state = State()
+  state.join("east", 0)
+  (first, second) = (Origin { replica: "east", id: 1 }, Origin { replica: "east", id: 2 })
+  expect state.extend(first, just("a"), now, is_full: true) fails :not_reserved
+  expect state.reserve(first, wanting("a"), now) == :reserved(0)
+  expect state.reserve(second, wanting("z"), now) == :reserved(0)
+
+  expect state.extend(first, just("a"), now, is_full: true) == :reserved(0)
+  expect state.extend(first, just("b"), now, is_full: true) fails :full
+  expect state.extend(first, just("z"), now, is_full: true) fails :full
+  expect state.extend(first, just("z"), now) == :blocked(second)
+  expect state.extend(second, just("b"), now) == :reserved(0)
+}
+
+test "the position moves only as far as an added key's last write, and the job commits from there" {
+  var state = State()
+  state.join("east", 0)
+  job = Origin { replica: "east", id: 9 }
+  expect state.reserve(job, wanting("a"), now) == :reserved(0)
+  for i, written in ["b", "b", "c"] {
+    _ = state.certify(Origin { replica: "east", id: i + 1 }, Transaction(0, writes: [written]), now)
+  }
+
+  expect state.extend(job, just("d"), now) == :reserved(0)
+  for added in ["b", "b", "d", "e"] { expect state.extend(job, just(added), now) == :reserved(2) }
+
+  transaction = Transaction(each(1, 2), reads: ["a", "b"], writes: ["b"])
+  answer = state.certify(job, transaction, now)
+  expect if transaction.snapshot == 2 {
+    answer == :decided(:committed(4))
+  } else {
+    answer is :decided(:conflict(_))
+  }
 }
