@@ -120,7 +120,7 @@ pub spec fn is_command(line: [u8], name: [u8]) -> Bool {
 }
 
 pub spec fn has_clauses(line: [u8]) -> Bool {
-  is_command(line, "CERTIFY") or is_command(line, "RESERVE")
+  is_command(line, "CERTIFY") or is_command(line, "RESERVE") or is_command(line, "EXTEND")
 }
 
 pub spec fn is_request(line: [u8]) -> Bool {
@@ -129,6 +129,7 @@ pub spec fn is_request(line: [u8]) -> Bool {
     ["CERTIFY", id, snapshot, ..] => is_id(id) and is_position(snapshot) and are_clauses(words[3..])
     ["RESERVE", id, ms, _, ..] =>
       is_id(id) and is_lifetime(ms) and are_reserving_clauses(words[3..])
+    ["EXTEND", id, _, ..] => is_id(id) and are_reserving_clauses(words[2..])
     ["RELEASE" | "FORGET", id] => is_id(id)
     ["FETCH" | "JOIN" | "ACK", position] => is_position(position)
     ["FETCH", position, "WAIT", ms] => is_position(position) and is_wait(ms)
@@ -148,6 +149,8 @@ pub spec fn asks(line: [u8], request: Request) -> Bool {
     :reserve(id, wanted) => words is ["RESERVE", id_word, ms, ..]
       and number(id_word) == id
       and describe_wanted(ms, words[3..], wanted)
+    :extend(id, keys) =>
+      words is ["EXTEND", id_word, ..] and number(id_word) == id and describe_keys(words[2..], keys)
     :release(id) => words is ["RELEASE", word] and number(word) == id
     :forget(through) => words is ["FORGET", id] and number(id) == through
     :fetch(after, wait) => match words {

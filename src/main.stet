@@ -26,6 +26,7 @@ claim never uses saved_state.Database.state except [talk.respond, sweeper.sweep_
 claim never uses saved_state.Database.change except [talk.respond, sweeper.sweep_all]
 claim never uses State.certify except [talk.respond]
 claim never uses State.reserve except [talk.respond]
+claim never uses State.extend except [talk.respond]
 claim never uses State.release except [talk.respond]
 claim never uses State.forget except [talk.respond]
 claim never uses State.join except [talk.respond]

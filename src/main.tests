@@ -661,6 +661,88 @@ test "however a reservation ends, its rows are removed, and no other's are" {
   })
 }
 
+// ## Adding keys to a reservation
+
+test "a job adds keys to its reservation as it learns of them, and commits" {
+  with_server(() => {
+    // Added keys are reserved beside the first.
+    expect_replies([
+      ("west", "CERTIFY 1 0 WRITE stock/7", "COMMITTED 1"),
+      ("east", "RESERVE 1 60000 KEY order/1", "RESERVED 1"),
+      ("west", "CERTIFY 2 1 WRITE seat/4", "COMMITTED 2"),
+      ("east", "EXTEND 1 KEY stock/7 RANGE line/a line/f", "RESERVED 1"),
+      ("west", "CERTIFY 3 2 WRITE stock/7", "BLOCKED east 1"),
+      ("west", "CERTIFY 3 2 WRITE line/b", "BLOCKED east 1"),
+      ("west", "CERTIFY 3 2 WRITE order/1", "BLOCKED east 1"),
+    ])
+
+    // It's all or nothing.
+    expect_replies([
+      ("west", "RESERVE 4 60000 KEY stock/9", "RESERVED 2"),
+      ("east", "EXTEND 1 KEY stock/8 KEY stock/9", "BLOCKED west 4"),
+      ("west", "CERTIFY 3 2 WRITE stock/8", "COMMITTED 3"),
+      ("west", "EXTEND 4 RANGE order/ order0", "BLOCKED east 1"),
+    ])
+
+    // It may overlap its own keys.
+    expect send("east", "EXTEND 1 RANGE line/c line/m KEY order/1") == "RESERVED 1"
+    expect send("west", "CERTIFY 5 3 WRITE line/k") == "BLOCKED east 1"
+
+    // The keys outlast a crash, and a repeated RESERVE is compared with all of them.
+    kill()
+    start([])
+    reconnect_all()
+    expect_replies([
+      ("west", "CERTIFY 5 3 WRITE line/k", "BLOCKED east 1"),
+      ("east", "EXTEND 1 KEY stock/7 RANGE line/a line/f", "RESERVED 1"),
+      ("east", "RESERVE 1 60000 KEY order/1", "ERR id_reused"),
+      ("east", "RESERVE 1 60000 KEY order/1 KEY stock/7 RANGE line/a line/m", "RESERVED 1"),
+    ])
+
+    // The job commits, which frees all of its keys.
+    expect_replies([
+      ("east", "CERTIFY 1 1 READ order/1 READ stock/7 WRITE stock/7", "COMMITTED 4"),
+      ("west", "CERTIFY 5 3 WRITE line/k", "COMMITTED 5"),
+      ("east", "EXTEND 1 KEY x", "ERR not_reserved"),
+    ])
+
+    // It adds no time.
+    expect send("east", "RESERVE 2 2000 KEY a") == "RESERVED 5"
+    wait(1.2s)
+    expect send("east", "EXTEND 2 KEY b") == "RESERVED 5"
+    wait(1.2s)
+    expect send("east", "EXTEND 2 KEY c") == "ERR not_reserved"
+    expect send("west", "CERTIFY 6 5 WRITE a WRITE b WRITE c") == "COMMITTED 6"
+
+    // Another's id, bad requests and a forgotten id.
+    expect send("east", "EXTEND 4 KEY x") == "ERR not_reserved"
+    for rest in ["4", "0 KEY x", "4 100 KEY x", "4 WRITE x", "4 RANGE k k"] {
+      expect send("west", "EXTEND {rest}") == "ERR bad"
+    }
+
+    expect send("west", "FORGET 4") == "OK"
+    expect send("west", "EXTEND 4 KEY x") == "ERR not_reserved"
+  })
+}
+
+test "a job that adds a key which has been written since is told where it can commit from" {
+  with_server(() => {
+    expect_replies([
+      ("east", "RESERVE 1 60000 KEY order/1", "RESERVED 0"),
+      ("west", "CERTIFY 1 0 WRITE stock/7", "COMMITTED 1"),
+      ("west", "CERTIFY 2 1 WRITE seat/4", "COMMITTED 2"),
+      ("east", "EXTEND 1 KEY stock/7", "RESERVED 1"),
+    ])
+
+    lose_power_and_restart()
+    expect_replies([
+      ("east", "EXTEND 1 KEY stock/7", "RESERVED 1"),
+      ("east", "RESERVE 1 60000 KEY order/1 KEY stock/7", "RESERVED 1"),
+      ("east", "CERTIFY 1 1 READ order/1 READ stock/7 WRITE stock/7", "COMMITTED 3"),
+    ])
+  })
+}
+
 // ## Everything together
 
 test "the server agrees with the model, through sweeps and power failures" (seed: u32) {

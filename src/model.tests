@@ -378,6 +378,10 @@ fn answer(edit state: State, replica: Str, line: Str) -> Text {
         outcome = state.reserve(Origin { replica, id }, wanted, Clock.now()) else continue
         return protocol.reserve_reply(outcome)
       }
+      :extend(id, added) => loop {
+        outcome = state.extend(Origin { replica, id }, added, Clock.now()) else continue
+        return protocol.reserve_reply(outcome)
+      }
       :release(id) => state.release(Origin { replica, id })
       :fetch(after, _) => return protocol.page_reply(state.history.page_after(after))
       :status => return protocol.status_reply(state)

@@ -14,6 +14,7 @@ const max_reservation_ms = 60_000
 pub type Request =
   | certify(id: TransactionId, transaction: Transaction)
   | reserve(id: TransactionId, wanted: Wanted)
+  | extend(id: TransactionId, keys: KeySet)
   | release(id: TransactionId)
   | forget(through: TransactionId)
   | fetch(after: Position, wait: Duration)
@@ -31,7 +32,7 @@ pub fn parse_hello(line: [u8]) -> Str? { (try line.utf8()).strip_prefix("HELLO "
 pub fn has_clauses(line: [u8]) -> Bool {
   claim result == grammar.has_clauses(line)
 
-  line.cut(' ').0 is "CERTIFY" | "RESERVE"
+  line.cut(' ').0 is "CERTIFY" | "RESERVE" | "EXTEND"
 }
 
 pub fn parse(line: [u8]) -> Request {
@@ -46,6 +47,7 @@ pub fn parse(line: [u8]) -> Request {
     ["CERTIFY", id, snapshot, ..] =>
       :certify(parse_id(id), parse_transaction(parse_position(snapshot), words[3..]))
     ["RESERVE", id, ms, _, ..] => :reserve(parse_id(id), parse_wanted(ms, words[3..]))
+    ["EXTEND", id, _, ..] => :extend(parse_id(id), parse_keys(words[2..]))
     ["RELEASE", id] => :release(parse_id(id))
     ["FORGET", through] => :forget(parse_id(through))
     ["FETCH", after] => :fetch(parse_position(after), 0s)
@@ -54,7 +56,7 @@ pub fn parse(line: [u8]) -> Request {
     ["ACK", position] => :acknowledge(parse_position(position))
     ["LEAVE"] => :leave
     ["STATUS"] => :status
-    ["CERTIFY" | "RESERVE" | "RELEASE" | "FORGET" | "FETCH", ..] => fail Rejection.bad
+    ["CERTIFY" | "RESERVE" | "EXTEND" | "RELEASE" | "FORGET" | "FETCH", ..] => fail Rejection.bad
     ["JOIN" | "ACK" | "LEAVE" | "STATUS", ..] => fail Rejection.bad
     else => fail Rejection.unknown
   }

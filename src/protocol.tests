@@ -50,6 +50,12 @@ test "a malformed reservation is refused whole" {
     "RESERVE 1 100 KEY a DATA x",
     "RESERVE 1 100 KEY a RANGE b",
     "RESERVE 1 100 RANGE b a",
+    "EXTEND",
+    "EXTEND 1 ",
+    "EXTEND KEY a",
+    "EXTEND 1 KEY",
+    "EXTEND 1 KEY a DATA x",
+    "EXTEND 1 KEY a RANGE b a",
     "RELEASE",
     "RELEASE 1 2",
     "CERTIFY 1 0 KEY a",

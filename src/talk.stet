@@ -12,6 +12,7 @@ import server/slots
 import server/store
 import ./grammar
 import ./history { History, PageLimits }
+import ./key { KeySet }
 import ./protocol
 import ./rejection { Rejection }
 import ./reservations { ReserveAnswer, Wanted }
@@ -127,7 +128,7 @@ fn respond_in_turn(edit connection: listener.Connection, replica: Str, line: [u8
 
 // A reservation counts as the transaction whose line could take as much memory.
 fn turn_size(replica: Str, line: [u8]) -> Size {
-  if not line.starts_with("RESERVE") { return line.size }
+  if line.starts_with("CERTIFY") { return line.size }
   most_memory = line.size / " KEY abc".size * memory_per_range(replica)
   most_memory / memory_per_write * " WRITE abc".size
 }
@@ -140,6 +141,10 @@ fn respond(edit connection: listener.Connection, replica: Str, line: [u8]) -> Te
 
   claim before State.reserve(_, origin, wanted, _, _) {
     origin.replica == replica and grammar.asks(line, :reserve(origin.id, wanted))
+  }
+
+  claim before State.extend(_, origin, keys, _, _) {
+    origin.replica == replica and grammar.asks(line, :extend(origin.id, keys))
   }
 
   claim before State.release(_, origin) {
@@ -183,6 +188,10 @@ fn respond(edit connection: listener.Connection, replica: Str, line: [u8]) -> Te
     any State.reserve returned some(answer) { result == grammar.reserve_line(answer) }
   }
 
+  claim if succeeds and grammar.is_command(line, "EXTEND") {
+    any State.extend returned some(answer) { result == grammar.reserve_line(answer) }
+  }
+
   claim if succeeds and grammar.is_command(line, "FETCH") {
     any History.page_after returned page { result == grammar.page_lines(page) }
   }
@@ -205,6 +214,7 @@ fn respond(edit connection: listener.Connection, replica: Str, line: [u8]) -> Te
     :certify(id, transaction) =>
       protocol.certify_reply(certify(Origin { replica, id }, transaction))
     :reserve(id, wanted) => protocol.reserve_reply(reserve(Origin { replica, id }, wanted))
+    :extend(id, keys) => protocol.reserve_reply(extend(Origin { replica, id }, keys))
     :release(id) => save_progress(state => state.release(Origin { replica, id }))
     :forget(through) => save_progress(state => state.forget(replica, through))
     :join(position) => save_progress(state => state.join(replica, position))
@@ -233,6 +243,16 @@ fn reserve(origin: Origin, wanted: Wanted) -> ReserveAnswer {
     return database.change(
       rules.no_caller(),
       (state, _) => state.reserve(origin, wanted, Clock.now(), is_full),
+    ) else continue
+  }
+}
+
+fn extend(origin: Origin, keys: KeySet) -> ReserveAnswer {
+  loop {
+    is_full = not has_room(memory_per_range(origin.replica) * keys.ranges.size)
+    return database.change(
+      rules.no_caller(),
+      (state, _) => state.extend(origin, keys, Clock.now(), is_full),
     ) else continue
   }
 }
