@@ -751,7 +751,7 @@ test "the server agrees with the model, through sweeps and power failures" (seed
 
     var run = model.Run(replicas, seed)
     for _ in 0..3 {
-      for _ in 0..30 { run.step(send, time => wait(time)) }
+      for _ in 0..35 { run.step(send, time => wait(time)) }
 
       run.check_history(send)
       lose_power_and_restart()

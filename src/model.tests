@@ -131,6 +131,23 @@ fn Model.reserve(edit self, booking: Booking, reply: Str) -> Text {
   "RESERVED {@log.size}"
 }
 
+// `added` has the keys to add. Its ticks are ignored.
+fn Model.extend(edit self, added: Booking, reply: Str) -> Text {
+  at = @held.find_where(it => it.is_for(added.replica, added.id)) else return "ERR not_reserved"
+  wanted = added.sample_keys()
+  blockers = @held.filter(it => {
+    not it.is_for(added.replica, added.id) and wanted.any(key => it.booking.has(key))
+  })
+
+  if not blockers.is_empty() { return one_of(blockers.map(it => it.blocked_line()), reply) }
+  last_write = @log.find_last_where(commit => commit.writes.any(key => added.has(key)))
+  edit own = @held[at]
+  own.booking.keys += added.keys
+  own.booking.ranges += added.ranges
+  if last_write is some(index) and index >= @floor { own.position = max(own.position, index + 1) }
+  "RESERVED {own.position}"
+}
+
 fn Model.release(edit self, replica: Str, id: Int) -> Text {
   @held.retain(it => not it.is_for(replica, id))
   "OK"
@@ -257,7 +274,7 @@ fn Run.line_for(edit self, submission: Submission) -> Text {
 pub fn Run.step(edit self, ask: fn(Str, Str) -> Text, wait: fn(Duration)) {
   replica = @pick(@replicas)
   position = @pick_position()
-  match @rng.below(30) {
+  match @rng.below(35) {
     0..=9 => {
       submission = @pick_submission(replica)
       @sent.push(submission)
@@ -288,6 +305,14 @@ pub fn Run.step(edit self, ask: fn(Str, Str) -> Text, wait: fn(Duration)) {
       wait(tick)
       @model.pass_tick()
     }
+    29 => @extend(@pick_booking(replica), ask)
+    30..=32 => if @rng.choice(@model.held)?.booking is some(own) {
+      @extend(Booking { ..@pick_booking(own.replica), id: own.id }, ask)
+    }
+    33 => if @rng.choice(@model.held)?.booking is some(own) {
+      @reserve(own, ask)
+      @finish_slow_job(ask)
+    }
     else => expect ask(replica, "FETCH {position}") == @model.fetch(position)
   }
 }
@@ -297,13 +322,22 @@ fn Run.submit(edit self, submission: Submission, ask: fn(Str, Str) -> Text) {
   expect reply == @model.submit(submission, reply)
 }
 
-fn Run.reserve(edit self, booking: Booking, ask: fn(Str, Str) -> Text) {
+fn Run.clauses_for(edit self, booking: Booking) -> Text {
   var clauses = booking.keys.map(key => " KEY {key}")
     + booking.ranges.map(((start, end)) => " RANGE {start} {end}")
   @rng.shuffle(edit clauses)
+  clauses.join("")
+}
+
+fn Run.reserve(edit self, booking: Booking, ask: fn(Str, Str) -> Text) {
   ms = tick.ms() * booking.ticks
-  reply = ask(booking.replica, "RESERVE {booking.id} {ms}{clauses.join("")}")
+  reply = ask(booking.replica, "RESERVE {booking.id} {ms}{@clauses_for(booking)}")
   expect reply == @model.reserve(booking, reply)
+}
+
+fn Run.extend(edit self, added: Booking, ask: fn(Str, Str) -> Text) {
+  reply = ask(added.replica, "EXTEND {added.id}{@clauses_for(added)}")
+  expect reply == @model.extend(added, reply)
 }
 
 // A transaction that keeps to its reservation has to commit, whatever the model's rules say.
@@ -399,7 +433,7 @@ fn answer(edit state: State, replica: Str, line: Str) -> Text {
 
 test "the certifier agrees with the model, and its hints keep replicas the same" (seed: u32) {
   var run = Run(["east", "eastern", "west"], seed), state = State()
-  for _ in 0..180 {
+  for _ in 0..210 {
     run.step((replica, line) => answer(edit state, replica, line), time => _ = tasks.sleep(time))
     if run.rng.below(10) == 0 { state.sweep(1 + run.rng.below(3), Clock.now()) }
     run.check_history((replica, line) => answer(edit state, replica, line))
