@@ -524,6 +524,9 @@ test "nobody hears of a reservation, or of its end, until that's on disk" {
       ("RESERVE 1 60000 KEY a", "RESERVE 1 60000 KEY c", "ERR id_reused"),
       ("RESERVE 1 60000 KEY a", "RESERVE 3 60000 KEY a", "BLOCKED east 1"),
       ("RESERVE 1 60000 KEY a", "CERTIFY 3 0 WRITE a", "BLOCKED east 1"),
+      ("EXTEND 2 KEY a", "EXTEND 2 KEY a", "RESERVED 0"),
+      ("EXTEND 2 KEY a", "CERTIFY 3 0 WRITE a", "BLOCKED east 2"),
+      ("RELEASE 2", "EXTEND 2 KEY a", "ERR not_reserved"),
       ("RELEASE 2", "RELEASE 2", "OK"),
     )
     set_disk_fault(:slow(20s))
@@ -650,12 +653,15 @@ test "however a reservation ends, its rows are removed, and no other's are" {
     expect send("east", "RESERVE 1 10000 KEY a RANGE c e") == "RESERVED 0"
     wait(2s)
     expect reservation_row_counts() == [2, 3]
+    expect send("east", "EXTEND 1 KEY b RANGE d f") == "RESERVED 0"
+    expect reservation_row_counts() == [2, 4]
 
     match each("CERTIFY 1 0", "CERTIFY 1 9", "RELEASE 1", "FORGET 1", "LEAVE", "") {
       "" => wait(8s)
       request => _ = send("east", request)
     }
 
+    expect send("east", "EXTEND 1 KEY a") == "ERR not_reserved"
     expect becomes_true(1.5s, () => reservation_row_counts() == [1, 1])
     expect send("north", "CERTIFY 1 0 WRITE a WRITE w") == "BLOCKED west 1"
   })
@@ -740,6 +746,71 @@ test "a job that adds a key which has been written since is told where it can co
       ("east", "RESERVE 1 60000 KEY order/1 KEY stock/7", "RESERVED 1"),
       ("east", "CERTIFY 1 1 READ order/1 READ stock/7 WRITE stock/7", "COMMITTED 3"),
     ])
+  })
+}
+
+test "of jobs that add one key at once, one gets it and the others add nothing" {
+  with_server(() => {
+    for replica in replicas {
+      expect send(replica, "RESERVE 7 60000 KEY {replica}") == "RESERVED 0"
+    }
+
+    replies = simulate(only: [], () => {
+      tasks.map(replicas, replica => send(replica, "EXTEND 7 KEY {replica}/2 KEY z"))
+    })
+
+    winner = replies.find("RESERVED 0") else panic("nobody got it")
+    expect replies.count(reply => reply == "BLOCKED {replicas[winner]} 7") == 2
+    for i, replica in replicas {
+      keys = if i == winner { "KEY {replica} KEY {replica}/2 KEY z" } else { "KEY {replica}" }
+      expect send(replica, "RESERVE 7 60000 {keys}") == "RESERVED 0"
+    }
+  })
+}
+
+test "a write that races the adding of its key is either blocked, or is at or before the position" {
+  with_server(() => {
+    expect send("east", "RESERVE 1 60000 KEY a") == "RESERVED 0"
+    replies = simulate(only: [], () => {
+      tasks.all(() => send("east", "EXTEND 1 KEY b"), () => send("west", "CERTIFY 1 0 WRITE b"))
+    })
+
+    expect replies == ("RESERVED 0", "BLOCKED east 1") or replies == ("RESERVED 1", "COMMITTED 1")
+  })
+}
+
+test "whatever fails, keys that were heard of stay added, and those turned away aren't" {
+  with_server(() => {
+    expect send("east", "RESERVE 1 60000 RANGE b d") == "RESERVED 0"
+    expect send("west", "CERTIFY 1 0 WRITE e") == "COMMITTED 1"
+    simulate(() => {
+      reply = send("east", "EXTEND 1 RANGE a c KEY e")
+
+      // The reservation either has all of the keys at the new position, or is just as it was.
+      (question, if_added, if_not) = each(
+        ("RESERVE 1 60000 RANGE a d KEY e", "RESERVED 1", "ERR id_reused"),
+        ("RESERVE 1 60000 RANGE b d", "ERR id_reused", "RESERVED 0"),
+        ("CERTIFY 2 1 WRITE e", "BLOCKED east 1", "COMMITTED 2"),
+      )
+      outcome = ask_after_power_loss("east", question) else return
+      expect match reply {
+        "RESERVED 1" => outcome == if_added
+        "ERR full" => outcome == if_not
+        else => reply is "" | "ERR unsure" and (outcome == if_added or outcome == if_not)
+      }
+    })
+  })
+}
+
+test "a large reservation that has just ended isn't in the way of added keys" {
+  with_server(() => {
+    keys = List.filled_by(4_500, i => " KEY {i}").join("")
+    expect send("east", "RESERVE 1 60000{keys}") == "RESERVED 0"
+    expect send("east", "RESERVE 2 60000 KEY a") == "RESERVED 0"
+    expect send("east", "RELEASE 1\nEXTEND 2 RANGE * *") == "OK\nRESERVED 0"
+    wait(2s)
+    expect reservation_row_counts() == [1, 1]
+    expect send("west", "CERTIFY 1 0 WRITE 999") == "BLOCKED east 2"
   })
 }
 

@@ -49,7 +49,7 @@ test "a full disk doesn't stop a repeat, or use up the id that it turned away" {
   }
 }
 
-test "when the disk is full, a reservation can't be made, but can be repeated and released" {
+test "when the disk is full, a reservation can't be made or grow, but can be repeated and released" {
   with saved_state.Store = database.open_in("data") {
     database.upkeep().run(() => {
       (first, second) = (Origin { replica: "east", id: 8 }, Origin { replica: "east", id: 9 })
@@ -58,6 +58,9 @@ test "when the disk is full, a reservation can't be made, but can be repeated an
       expect reserve(first, wanted) == :reserved(0)
 
       fill_disk()
+      expect reserve(first, wanted) == :reserved(0)
+      expect extend(first, wanted.keys) == :reserved(0)
+      expect extend(first, KeySet([key.range_of("c")])) fails error.Error { status: 507, .. }
       expect reserve(first, wanted) == :reserved(0)
       expect save_progress(state => state.release(first)) == "OK"
       expect reserve(second, wanted) fails error.Error { status: 507, .. }
