@@ -2,6 +2,7 @@
 
 ## Open questions
 - **What should `EXTEND` answer if an added key has been written since the reservation's position?** The ticket says that the position doesn't follow the head. But if it stayed put, a job that read that key from there would break rule 1 by committing, or rule 8 by not committing. So in just that case, the position moves up to the last retained commit that wrote an added key, and no further. The job has to fetch that far before it reads the key. What it has read of its other reserved keys is still good.
+- **May an `EXTEND` need more room than a `RESERVE` of the same clauses?** The ticket gives `ERR full` where a new `RESERVE` would get it. But a range that takes in many of the reservation's own keys replaces them all in one change, and without memory for that the connection would be lost. So it gets `ERR full` then too. Each range that it replaces counts as one more that it names, plus six times the length of its start.
 
 ## Rules that must always hold
 1. My transaction never commits if a commit after my snapshot wrote anything that I read, even a new key inside a range. It's rejected for a conflict only if there is one, and I'm told which.
@@ -36,6 +37,7 @@
 - When the disk is full, `JOIN`, `ACK`, `LEAVE`, `FORGET` and `RELEASE` still work, for as long as the store's small reserve lasts.
 - Transactions of 16 KB or more are saved up to 1 MiB at a time, and shorter ones up to 256 KB at a time. Each waits its turn behind its own kind, and gets `ERR full` after 30 seconds, even if it's a repeat.
 - A `RESERVE` or an `EXTEND` takes its turn with the transactions, and like them needs more room if it names many keys. It counts as 1.3 to 6.3 times its length, by how long its replica's name is.
+- `EXTEND`s also take turns by the memory for what they replace, 8 MB at a time, and may wait another 30 seconds for that.
 - A reservation's ms count from when it's granted, which is before it's saved and the reply is sent. A transaction is checked against the reservations when its turn comes, and not when it arrives.
 - A `RESERVE` is a repeat if its clauses merge into the ranges that the reservation now has, as when one is split in two, or a key inside it is listed too. An `EXTEND` is one if they lie inside those ranges. Either gets the position as it is now.
 - The server only finds that the disk is full by writing to it, so a blocked request then gets `BLOCKED`. With full memory, `ERR full` comes first.

@@ -66,7 +66,10 @@ fn main() {
   options = cli.read<Options>("certifier")
   tokens = read_tokens()
   data: Path = options.data?.path() else "data"
-  with saved_state.Store = database.open_in(data) {
+
+  // An EXTEND is saved in one change however many ranges it replaces, if there's memory for that.
+  store_options = saved_state.Options { max_change_bytes: system.no_limit }
+  with saved_state.Store = database.open_in(data, store_options) {
     database.upkeep().run(() => serve(options.listen, tokens))
   }
 }

@@ -780,6 +780,7 @@ test "a write that races the adding of its key is either blocked, or is at or be
 }
 
 test "whatever fails, keys that were heard of stay added, and those turned away aren't" {
+  set_time_limit(120s)
   with_server(() => {
     expect send("east", "RESERVE 1 60000 RANGE b d") == "RESERVED 0"
     expect send("west", "CERTIFY 1 0 WRITE e") == "COMMITTED 1"

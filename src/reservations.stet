@@ -3,7 +3,7 @@
 import server/store
 import ./key { Key, KeySet }
 import ./rejection { Rejection }
-import ./spans { Spans }
+import ./spans { Spans, SpansSize }
 import ./steady_clock { Micros, SteadyClock }
 import ./transaction { Origin, Position }
 import ./verdicts { Verdicts }
@@ -254,6 +254,10 @@ pub fn Reservations.position_of(
 
 pub fn Reservations.has_all(self, origin: Origin, keys: KeySet) -> Bool {
   keys.ranges.all(range => @spans.has_all(origin, range))
+}
+
+pub fn Reservations.measure_replaced(self, origin: Origin, keys: KeySet) -> SpansSize {
+  @spans.measure_replaced(origin, keys.ranges)
 }
 
 // Adds the keys to a reservation that lasts, and gives it this position. Like `reserve`, it returns

@@ -205,6 +205,26 @@ pub fn Spans.extend(edit self, holder: Origin, ranges: [KeyRange]) {
   }
 }
 
+// How many spans, and how many bytes of their bounds.
+pub data SpansSize { count: Int, bytes: Int }
+
+// Measures the holder's spans that `extend` would replace. One short range can take in any number.
+pub fn Spans.measure_replaced(self, holder: Origin, ranges: [KeyRange]) -> SpansSize {
+  var count = 0, bytes = 0
+  for range in ranges {
+    if @has_all(holder, range) { continue }
+    KeyRange { start, end } = @joined(holder, range)
+    for row in @by_start.all_with_key(it => it.holder, holder).from(start).before(end) {
+      count += 1
+      bytes += row.key().size
+    }
+
+    if end != range.end { bytes += end?.size else 0 }
+  }
+
+  SpansSize { count, bytes }
+}
+
 // Returns the range, stretched over any of the holder's spans that meet its ends.
 fn Spans.joined(self, holder: Origin, range: KeyRange) -> KeyRange {
   var joined = range

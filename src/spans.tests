@@ -86,3 +86,10 @@ test "ranges that are added one by one make the same spans as if they came toget
     expect spans.has_exactly(east, key.merge(ranges[..done + 1]))
   }
 }
+
+test "what an added range would replace is measured, and that's only the holder's own spans" {
+  spans = sample()
+  expect spans.measure_replaced(east, [range("c", "cc"), range("d", "e")]).count == 0
+  expect spans.measure_replaced(east, [range("b", "d")]) == SpansSize { count: 2, bytes: 2 }
+  expect spans.measure_replaced(west, [KeyRange {}]) == SpansSize { count: 2, bytes: 2 }
+}

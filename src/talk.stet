@@ -32,6 +32,12 @@ const memory_per_write = 512
 // The same for each range of a reservation, which has copies of its replica's name too.
 fn memory_per_range(replica: Str) -> Int { 512 + 8 * replica.size }
 
+// A range that an EXTEND replaces takes as much again, and this for each byte of its bounds.
+const memory_per_replaced_byte = 6
+
+// A line's size doesn't show what it replaces, so EXTENDs also take turns by that memory.
+const max_replacing_memory_at_once = 8 << 20
+
 // A page and its reply take up to this much, for each commit and each byte of keys and payloads.
 const memory_per_fetched_commit = 1_024
 const memory_per_fetched_byte = 12
@@ -45,6 +51,7 @@ table Queue | max_bytes_at_once: Size {
 }
 
 const long_line_size = 16 << 10
+const max_wait_for_turn = 30s
 
 pub const options: listener.Options = listener.Options {
   idle_timeout: 5m,
@@ -120,7 +127,7 @@ fn respond_in_turn(edit connection: listener.Connection, replica: Str, line: [u8
     queue.name,
     size,
     queue.max_bytes_at_once,
-    30s,
+    max_wait_for_turn,
     () => respond(edit connection, replica, line),
   )
   reply else fail Rejection.full
@@ -248,8 +255,23 @@ fn reserve(origin: Origin, wanted: Wanted) -> ReserveAnswer {
 }
 
 fn extend(origin: Origin, keys: KeySet) -> ReserveAnswer {
+  replaced = database.state().reservations.measure_replaced(origin, keys)
+  memory =
+    memory_per_range(origin.replica) * replaced.count + memory_per_replaced_byte * replaced.bytes
+  answer = slots.run_when_free_by_size(
+    "replacing",
+    memory,
+    max_replacing_memory_at_once,
+    max_wait_for_turn,
+    () => extend_in_turn(origin, keys, memory),
+  )
+  answer else fail Rejection.full
+}
+
+fn extend_in_turn(origin: Origin, keys: KeySet, memory_for_replacing: Int) -> ReserveAnswer {
   loop {
-    is_full = not has_room(memory_per_range(origin.replica) * keys.ranges.size)
+    is_full =
+      not has_room(memory_per_range(origin.replica) * keys.ranges.size + memory_for_replacing)
     return database.change(
       rules.no_caller(),
       (state, _) => state.extend(origin, keys, Clock.now(), is_full),

@@ -1,0 +1,47 @@
+#!/usr/bin/env python3
+"""Tries EXTEND on the built server. It's started as run.py is, and runs beside it."""
+from concurrent.futures import ThreadPoolExecutor
+
+from harness import LEAST_MEMORY, NAMES, Client, Server, short_key
+
+
+def reserve_many(client, id, lines, keys_per_line, key):
+    client.expect("JOIN 0", "OK")
+    client.expect(f"RESERVE {id} 60000 KEY {key(0)}", "RESERVED 0")
+    for line in range(lines):
+        keys = "".join(f" KEY {key(line * keys_per_line + i)}" for i in range(keys_per_line))
+        client.expect(f"EXTEND {id}{keys}", "RESERVED 0")
+
+
+def one_range_can_replace_more_than_64_mib_of_keys():
+    with Server("replaced", STET_MEMORY=str(2 << 30)) as server:
+        client = Client(NAMES[0])
+        reserve_many(client, 1, 70, 1_000, lambda i: f"{i:01024}")
+        client.expect("EXTEND 1 RANGE * *", "RESERVED 0")
+
+        server.kill_and_restart()
+        Client(NAMES[0]).expect("RESERVE 1 60000 RANGE * *", "RESERVED 0")
+
+
+def a_range_with_no_room_to_replace_its_keys_is_turned_down():
+    with Server("no-room", STET_MEMORY=LEAST_MEMORY):
+        client = Client(NAMES[0])
+        reserve_many(client, 1, 30, 1_000, lambda i: f"{i:01024}")
+        client.expect("EXTEND 1 RANGE * *", "ERR full")
+        client.expect(f"CERTIFY 2 0 WRITE {29_999:01024}", f"BLOCKED {NAMES[0]} 1")
+        client.expect("CERTIFY 2 0 WRITE a", "COMMITTED 1")
+        client.expect("EXTEND 1 KEY a", "RESERVED 1")
+
+
+def ranges_that_each_replace_many_keys_take_turns():
+    with Server("turns", STET_MEMORY=LEAST_MEMORY), ThreadPoolExecutor(4) as pool:
+        clients = [Client(name) for name in NAMES[:4]]
+        for at, client in enumerate(clients):
+            reserve_many(client, 1, 5, 18_000, lambda i: f"{at}{short_key(i, 3)}")
+        replies = pool.map(lambda at: clients[at].ask(f"EXTEND 1 RANGE {at} {at + 1}"), range(4))
+        assert list(replies) == ["RESERVED 0"] * 4
+
+
+one_range_can_replace_more_than_64_mib_of_keys()
+a_range_with_no_room_to_replace_its_keys_is_turned_down()
+ranges_that_each_replace_many_keys_take_turns()
