@@ -1,8 +1,66 @@
 #!/usr/bin/env python3
 """Tries EXTEND on the built server. It's started as run.py is, and runs beside it."""
+import random
+import threading
+import time
 from concurrent.futures import ThreadPoolExecutor
 
-from harness import LEAST_MEMORY, NAMES, Client, Server, short_key
+from harness import (
+    LEAST_MEMORY, LONGEST_NAME, MOST_WRITES, NAMES, Client, Replica, Server, fill_line, short_key,
+)
+
+
+def a_job_that_adds_busy_keys_commits_every_time_and_through_kills():
+    def write_until_done(name):
+        replica = Replica(name)
+        ready.wait()
+        while not done.is_set():
+            replica.last_id += 1
+            request = f"CERTIFY {replica.last_id} 0 WRITE stock/{random.randrange(10)}"
+            reply = replica.retry(lambda client: client.ask(request))
+            assert reply.startswith(("COMMITTED", f"BLOCKED {NAMES[0]} ")), reply
+
+    def ask(request, expected):
+        word, number = job.retry(lambda client: client.ask(request)).split(" ", 1)
+        assert word == expected, (request, word, number)
+        return int(number)
+
+    ready, done, moves = threading.Barrier(3), threading.Event(), 0
+    with Server("busy") as server, ThreadPoolExecutor(2) as pool:
+        job = Replica(NAMES[0])
+        writers = [pool.submit(write_until_done, name) for name in NAMES[1:3]]
+        try:
+            ready.wait(60)
+            for id in range(1, 11):
+                first = ask(f"RESERVE {id} 60000 KEY order/{id}", "RESERVED")
+                time.sleep(0.1)
+                position = ask(f"EXTEND {id} KEY stock/7 RANGE stock/1 stock/4", "RESERVED")
+                moves += position > first
+                if id % 5 == 0:
+                    server.kill_and_restart()
+                time.sleep(0.1)
+                reads = f"READ order/{id} READ stock/7 RANGE stock/1 stock/4"
+                ask(f"CERTIFY {id} {position} {reads} WRITE stock/7", "COMMITTED")
+        finally:
+            done.set()
+        for each in writers:
+            each.result()
+        assert moves > 0
+
+
+def the_most_keys_can_be_added():
+    request = fill_line("EXTEND 1", lambda i: f" KEY {short_key(i, 3)}")
+    with Server("most", STET_MEMORY=str(1 << 30)) as server:
+        client = Client(LONGEST_NAME)
+        client.expect("JOIN 0", "OK")
+        client.expect("RESERVE 1 60000 KEY ~", "RESERVED 0")
+        client.expect(f"CERTIFY 2 0{MOST_WRITES}", "COMMITTED 1")
+        client.expect(request, "RESERVED 1")
+
+        server.kill_and_restart()
+        client = Client(LONGEST_NAME)
+        client.expect(request, "RESERVED 1")
+        client.expect(f"CERTIFY 3 1 WRITE {request[-3:]}", f"BLOCKED {LONGEST_NAME} 1")
 
 
 def reserve_many(client, id, lines, keys_per_line, key):
@@ -42,6 +100,8 @@ def ranges_that_each_replace_many_keys_take_turns():
         assert list(replies) == ["RESERVED 0"] * 4
 
 
+a_job_that_adds_busy_keys_commits_every_time_and_through_kills()
+the_most_keys_can_be_added()
 one_range_can_replace_more_than_64_mib_of_keys()
 a_range_with_no_room_to_replace_its_keys_is_turned_down()
 ranges_that_each_replace_many_keys_take_turns()
