@@ -200,9 +200,29 @@ pub fn Spans.add(edit self, holder: Origin, ranges: [KeyRange]) {
 // Gives the holder these ranges too, which may overlap its own spans but no others. Each is joined
 // with those that it overlaps or touches, so the spans are the same in whatever order they came.
 pub fn Spans.extend(edit self, holder: Origin, ranges: [KeyRange]) {
+  // All of the looking comes first, since it's far slower in a table that has many unsaved edits.
+  joined = @join_all(holder, ranges)
+  @remove(@starts_in(joined))
+  @add(holder, joined)
+}
+
+// Returns the spans that the holder needs in order to have these ranges, apart from those it has.
+fn Spans.join_all(self, holder: Origin, ranges: [KeyRange]) -> List<KeyRange> {
+  var joined = List<KeyRange>()
   for range in ranges {
-    if not @has_all(holder, range) { @replace(holder, @joined(holder, range)) }
+    if not @has_all(holder, range) { joined.push(@joined(holder, range)) }
   }
+
+  key.merge(joined)
+}
+
+fn Spans.starts_in(self, ranges: [KeyRange]) -> List<Text> {
+  var starts = List<Text>()
+  for range in ranges {
+    starts.append(@by_start.all().from(range.start).before(range.end).keys())
+  }
+
+  starts
 }
 
 // How many spans, and how many bytes of their bounds.
@@ -236,12 +256,6 @@ fn Spans.joined(self, holder: Origin, range: KeyRange) -> KeyRange {
 
   if range.end is some(end) and @range_around(end, holder) is some(later) { joined.end = later.end }
   joined
-}
-
-// Puts one span in the place of all that start in the range.
-fn Spans.replace(edit self, holder: Origin, range: KeyRange) {
-  @remove(@by_start.all().after(range.start).before(range.end).keys())
-  @by_start.put(range.start, Span { end: range.end, holder })
 }
 
 pub fn Spans.remove(edit self, starts: [Text]) {
