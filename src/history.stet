@@ -1,6 +1,6 @@
 // The commits in their one order, and the decision whether a transaction may join them.
 import server/store
-import ./key { Key, KeyRange }
+import ./key { is_covered, Key, KeyRange }
 import ./rejection { Rejection }
 import ./transaction { Origin, Position, Transaction }
 
@@ -293,6 +293,17 @@ fn History.last_write_of(self, keys: [Key]) -> Position {
 
 // Returns the first position, from this one on, after which no retained commit wrote in the ranges.
 pub fn History.quiet_from(self, position: Position, ranges: [KeyRange]) -> Position {
+  claim result >= position
+  claim if @is_valid() {
+    every number: Position, key: Key {
+      if @wrote(number, key) and is_covered(ranges, key) { number <= result }
+    }
+  }
+
+  claim if @is_valid() and result != position {
+    any key: Key { @wrote(result, key) and is_covered(ranges, key) }
+  }
+
   // Trimmed writes mustn't count, or a sweep would change the answer.
   start = max(position, @floor)
   var latest = start
@@ -303,13 +314,35 @@ pub fn History.quiet_from(self, position: Position, ranges: [KeyRange]) -> Posit
 
 // Returns the latest commit that wrote a key in the range, or the snapshot if that's later.
 fn History.last_write_in(self, range: KeyRange, snapshot: Position) -> Position {
+  claim result >= snapshot
+  claim every key: Key { not (range.has(key) and @is_written_since(key, result)) }
+  claim result == snapshot or any key: Key { range.has(key) and @last_writes.row(key) == result }
+
   var latest = snapshot
   if @is_quicker_by_key(range, snapshot) {
     for row in @last_writes.all().from(range.start).before(range.end) {
+      invariant latest >= snapshot
+      invariant latest == snapshot
+        or any key: Key { range.has(key) and @last_writes.row(key) == latest }
+      invariant every key: Key {
+        if range.has(key) and @is_written_since(key, latest) {
+          _rest.rows_left().get(key) is not none
+        }
+      }
+
       latest = max(latest, row.value())
     }
   } else {
     for row in @last_writes.all_by(it => it.number).after(snapshot) {
+      invariant latest >= snapshot
+      invariant latest == snapshot
+        or any key: Key { range.has(key) and @last_writes.row(key) == latest }
+      invariant every key: Key {
+        if range.has(key) and @is_written_since(key, latest) {
+          _rest.rows_left().get(key) is not none
+        }
+      }
+
       if range.has(row.key()) { latest = max(latest, row.value()) }
     }
   }

@@ -31,7 +31,7 @@ pub fn KeyRange.has(self, key: Str) -> Bool {
   @start <= key and (if @end is some(end) { key < end } else { true })
 }
 
-pub spec fn is_covered(ranges: [KeyRange], key: Key) -> Bool {
+pub spec fn is_covered(ranges: [KeyRange], key: Text) -> Bool {
   any range in ranges { range.has(key) }
 }
 
@@ -61,14 +61,14 @@ pub spec fn KeySet.has(self, key: Text) -> Bool {
 
 // Returns ranges that have the same keys, but are in order, and don't overlap or touch.
 pub fn merge(ranges: [KeyRange]) -> List<KeyRange> {
-  claim every key: Key { is_covered(result, key) == is_covered(ranges, key) }
+  claim every key: Text { is_covered(result, key) == is_covered(ranges, key) }
   claim are_apart(result)
   claim if are_filled(ranges) { are_filled(result) }
 
   var merged = List<KeyRange>()
   sorted = ranges.sorted_by(range => range.start[..])
   for done, range in sorted {
-    invariant every key: Key { is_covered(merged, key) == is_covered(sorted[..done], key) }
+    invariant every key: Text { is_covered(merged, key) == is_covered(sorted[..done], key) }
     invariant if merged.last() is some(last) {
       every i in done..sorted.size { last.start <= sorted[i].start }
     }

@@ -232,6 +232,14 @@ pub fn Reservations.reserve(
 
 // Returns a reservation that hasn't ended, and has one of the spans that start at these keys.
 fn Reservations.lasting_holder(self, starts: [Text], verdicts: Verdicts, now: Moment) -> Origin? {
+  claim if result is some(holder) {
+    @time_left(holder, verdicts, now) > 0 and any start in starts { @spans.owner(start) == holder }
+  } else {
+    every start in starts {
+      @spans.owner(start) is some(holder) and @time_left(holder, verdicts, now) == 0
+    }
+  }
+
   for start in starts {
     holder = @spans.holder_at(start) else panic("a span starts there")
     if @lasts(holder, verdicts, now) { return holder }
@@ -249,10 +257,22 @@ pub fn Reservations.position_of(
   verdicts: Verdicts,
   now: Moment,
 ) -> Position? {
+  claim if @time_left(origin, verdicts, now) > 0 {
+    result == @position(origin)
+  } else {
+    result is none
+  }
+
   if @lasts(origin, verdicts, now) { @granted.get(origin)?.position } else { none }
 }
 
 pub fn Reservations.has_all(self, origin: Origin, keys: KeySet) -> Bool {
+  claim if @is_valid() and result {
+    every key: Text {
+      if keys.has(key) { @has(origin, key) }
+    }
+  }
+
   keys.ranges.all(range => @spans.has_all(origin, range))
 }
 
@@ -270,13 +290,44 @@ pub fn Reservations.extend(
   verdicts: Verdicts,
   now: Moment,
 ) -> ReserveAnswer? {
+  spec was = old self
+  spec lasts = was.is_valid() and was.time_left(origin, verdicts, now) > 0
+  claim if lasts { @is_valid() }
+  claim if result is some(:blocked(_)) { identical(self, was) } else { @is_settled(verdicts, now) }
+  claim if lasts and result is some(:blocked(holder)) {
+    holder != origin
+      and was.time_left(holder, verdicts, now) > 0
+      and any key: Text { keys.has(key) and was.has(holder, key) }
+  }
+
+  claim if lasts and result is some(:reserved(given)) {
+    given == position
+      and @position(origin) == position
+      and @time_left(origin, verdicts, now) == was.time_left(origin, verdicts, now)
+      and every key: Text { @has(origin, key) == (was.has(origin, key) or keys.has(key)) }
+  } else if lasts {
+    @keeps(was, origin, verdicts, now)
+  }
+
+  claim if lasts {
+    every other: Origin { other == origin or @keeps(was, other, verdicts, now) }
+  }
+
   limit = clearing_limit(keys.ranges.size)
   in_the_way = @spans.overlapping(keys.ranges, limit, ignored: origin)
   if @lasting_holder(in_the_way, verdicts, now) is some(holder) { return :blocked(holder) }
 
   @clock.note(now)
   @spans.remove(in_the_way)
+  prove if lasts {
+    @is_valid() and every it: Origin { @keeps(was, it, verdicts, now) }
+  }
+
   if in_the_way.size == limit { return none }
+
+  prove if lasts {
+    every range in keys.ranges { @spans.is_free_for(origin, range) }
+  }
 
   @spans.extend(origin, keys.ranges)
   _ = @granted.update(origin, reservation => { reservation.position = position })

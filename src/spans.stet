@@ -1,7 +1,7 @@
 // Ranges of keys that don't overlap, and the transaction that each was reserved for. They're kept
 // in order, so finding a key's holder takes one lookup however many there are.
 import server/store
-import ./key { are_apart, are_filled, KeyRange }
+import ./key { are_apart, are_filled, is_covered, KeyRange }
 import ./transaction { Origin }
 
 data Span { end: Text?, holder: Origin }
@@ -132,6 +132,15 @@ fn Spans.starts_inside(self, range: KeyRange, limit: Size, ignored: Origin?) -> 
 
   var starts = List<Text>()
   for row in @by_start.all().after(range.start).before(range.end) {
+    invariant every start: Text {
+      if @owner(start) is not none
+          and @owner(start) != ignored
+          and range.has(start)
+          and start != range.start {
+        starts.has(start) or _rest.rows_left().get(start) is not none
+      }
+    }
+
     if starts.size >= limit { break }
     if row.value().holder != ignored { starts.push(row.key()) }
   }
@@ -165,6 +174,12 @@ pub fn Spans.has_exactly(self, holder: Origin, ranges: [KeyRange]) -> Bool {
 
 // Whether the holder has all of the range. Its spans never touch, so one of them has to include it.
 pub fn Spans.has_all(self, holder: Origin, range: KeyRange) -> Bool {
+  claim if @is_valid() and result {
+    every key: Text {
+      if range.has(key) { @holds(holder, key) }
+    }
+  }
+
   @range_around(range.start, holder) is some(held) and held.includes(range)
 }
 
@@ -197,9 +212,35 @@ pub fn Spans.add(edit self, holder: Origin, ranges: [KeyRange]) {
   }
 }
 
+// Whether the only spans that overlap the range are the holder's.
+pub spec fn Spans.is_free_for(self, holder: Origin, range: KeyRange) -> Bool {
+  every start: Text {
+    if @meets(start, range) { @owner(start) == holder }
+  }
+}
+
+// Whether each span that shares a key with the ranges is the holder's, and is wholly inside them.
+spec fn Spans.is_replaceable_by(self, holder: Origin, ranges: [KeyRange]) -> Bool {
+  every start: Text, key: Text, other: Text {
+    if @has_at(start, key) and is_covered(ranges, key) and @has_at(start, other) {
+      @owner(start) == holder and is_covered(ranges, other)
+    }
+  }
+}
+
 // Gives the holder these ranges too, which may overlap its own spans but no others. Each is joined
 // with those that it overlaps or touches, so the spans are the same in whatever order they came.
 pub fn Spans.extend(edit self, holder: Origin, ranges: [KeyRange]) {
+  spec was = old self
+  claim if was.is_valid()
+      and are_filled(ranges)
+      and every range in ranges { was.is_free_for(holder, range) } {
+    @is_valid() and every origin: Origin, key: Text {
+      @holds(origin, key)
+        == (was.holds(origin, key) or (origin == holder and is_covered(ranges, key)))
+    }
+  }
+
   // All of the looking comes first, since it's far slower in a table that has many unsaved edits.
   joined = @join_all(holder, ranges)
   @remove(@starts_in(joined))
@@ -208,8 +249,28 @@ pub fn Spans.extend(edit self, holder: Origin, ranges: [KeyRange]) {
 
 // Returns the spans that the holder needs in order to have these ranges, apart from those it has.
 fn Spans.join_all(self, holder: Origin, ranges: [KeyRange]) -> List<KeyRange> {
+  spec is_free = @is_valid()
+    and are_filled(ranges)
+    and every range in ranges { @is_free_for(holder, range) }
+  claim if is_free {
+    are_filled(result) and are_apart(result) and @is_replaceable_by(holder, result)
+  }
+
+  claim if is_free {
+    every key: Text {
+      @holds(holder, key) or is_covered(result, key) == is_covered(ranges, key)
+    }
+  }
+
   var joined = List<KeyRange>()
-  for range in ranges {
+  for done, range in ranges {
+    invariant if is_free { are_filled(joined) and @is_replaceable_by(holder, joined) }
+    invariant if is_free {
+      every key: Text {
+        @holds(holder, key) or is_covered(joined, key) == is_covered(ranges[..done], key)
+      }
+    }
+
     if not @has_all(holder, range) { joined.push(@joined(holder, range)) }
   }
 
@@ -217,6 +278,10 @@ fn Spans.join_all(self, holder: Origin, ranges: [KeyRange]) -> List<KeyRange> {
 }
 
 fn Spans.starts_in(self, ranges: [KeyRange]) -> List<Text> {
+  claim every start: Text {
+    result.has(start) == (@owner(start) is not none and is_covered(ranges, start))
+  }
+
   var starts = List<Text>()
   for range in ranges {
     starts.append(@by_start.all().from(range.start).before(range.end).keys())
@@ -247,6 +312,22 @@ pub fn Spans.measure_replaced(self, holder: Origin, ranges: [KeyRange]) -> Spans
 
 // Returns the range, stretched over any of the holder's spans that meet its ends.
 fn Spans.joined(self, holder: Origin, range: KeyRange) -> KeyRange {
+  spec is_free = @is_valid() and range.has(range.start) and @is_free_for(holder, range)
+  claim if is_free { result.has(result.start) }
+  claim if is_free {
+    every key: Text {
+      if range.has(key) { result.has(key) } else if result.has(key) { @holds(holder, key) }
+    }
+  }
+
+  claim if is_free {
+    every start: Text, key: Text, other: Text {
+      if @has_at(start, key) and result.has(key) and @has_at(start, other) {
+        @owner(start) == holder and result.has(other)
+      }
+    }
+  }
+
   var joined = range
   if @by_start.all().before(range.start).reversed().first() is some(row)
       and @range_at(row.key(), holder) is some(earlier)

@@ -341,6 +341,47 @@ pub fn State.extend(
   now: Moment,
   is_full: Bool = false,
 ) -> ReserveAnswer? {
+  spec was = old self
+  claim if was.is_valid() { @is_valid() }
+
+  // It needs a reservation that lasts, and room unless it changes nothing.
+  claim if was.time_left(origin, now) == 0 {
+    fails :not_reserved
+  } else if is_full {
+    fails :full or (succeeds and result is some(:reserved(_)) and identical(self, was))
+  } else {
+    succeeds
+  }
+
+  // The reservation gets just these keys beside its own, and no more time. After any other answer,
+  // it has what it had.
+  claim if succeeds and was.is_valid() and result is some(:reserved(position)) {
+    @reservations.position(origin) == position
+      and @time_left(origin, now) == was.time_left(origin, now)
+      and every key: Text {
+        @is_reserved(key, origin, now) == (was.is_reserved(key, origin, now) or keys.has(key))
+      }
+  } else if was.is_valid() {
+    @keeps_reservation(was, origin, now)
+  }
+
+  // The position only moves forward, to a commit that wrote an added key.
+  claim if succeeds and was.is_valid() and result is some(:reserved(position)) {
+    position == was.reservations.position(origin)
+      or (position > was.reservations.position(origin)
+        and any key: Key { keys.has(key) and was.history.wrote(position, key) })
+  }
+
+  // It's blocked only by another reservation that hasn't ended, and that it overlaps.
+  claim if succeeds and was.is_valid() and result is some(:blocked(holder)) {
+    holder != origin and any key: Text { keys.has(key) and was.is_reserved(key, holder, now) }
+  }
+
+  claim if fails or result is some(:blocked(_)) { identical(self, was) }
+  claim identical(self, was) or @reservations.is_settled(@verdicts, now)
+  claim if was.is_valid() { @keeps_other_reservations(was, origin, now) }
+  claim identical(self, State { ..was, reservations: @reservations })
+
   position = @reservations.position_of(origin, @verdicts, now) else fail Rejection.not_reserved
   if @reservations.has_all(origin, keys) { return :reserved(position) }
   if is_full { fail Rejection.full }
