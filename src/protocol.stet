@@ -128,7 +128,6 @@ fn parse_keys(clauses: [Str]) -> KeySet {
 
   var ranges = List<KeyRange>(), rest = clauses
   while not rest.is_empty() {
-    invariant grammar.are_reserving_clauses(clauses) == grammar.are_reserving_clauses(rest)
     invariant every key: Key {
       grammar.reserves(clauses, key) == (is_covered(ranges, key) or grammar.reserves(rest, key))
     }
