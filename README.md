@@ -43,6 +43,7 @@ Commits are numbered from 1. A *position* or *snapshot* n means every commit up 
 | `JOIN position` | `OK` | Makes the replica a member, so that it can certify, and the commits after that position are kept for it. It can be sent again after a restart. |
 | `CERTIFY id snapshot clause…` | a verdict, or `BLOCKED replica id` | The replica numbers its own transactions, from 1 up. |
 | `RESERVE id ms clause…` | `RESERVED position`, or `BLOCKED replica id` | Keeps others from writing some keys, for 1 to 60,000 ms, so that the transaction with that id can commit. See Reservations, below. |
+| `EXTEND id clause…` | `RESERVED position`, or `BLOCKED replica id` | Adds keys to the replica's reservation for that id. See Adding keys, below. |
 | `RELEASE id` | `OK` | Ends the replica's reservation for that id, if it has one. |
 | `FETCH position [WAIT ms]` | `COMMITS count head`, and a line for each | Gets the commits after the position, at most 1,000 or about 256 KB at a time. If there are none, `WAIT` waits up to 60,000 ms for one. |
 | `ACK position` | `OK` | The replica has applied this far, and has no open transaction with an older snapshot. History is trimmed up to the slowest member. |
@@ -69,6 +70,7 @@ A verdict is final. To run a rejected transaction again, give it a new snapshot 
 |-|-|
 | `bad` | An argument is malformed or out of range, or a range is empty. |
 | `not_joined` | Only a member can do that. |
+| `not_reserved` | The id has no reservation that lasts. |
 | `too_old`, `too_new` | The position is before the floor, or past the head. |
 | `id_reused`, `forgotten` | The id belongs to a different transaction or reservation, or has been forgotten. |
 | `full` | There's no room in memory or on disk. Try again later. If there was none for the connection or its reply, it's closed. |
@@ -98,7 +100,7 @@ On a busy cluster, a slow transaction would always find that something it read h
 **No two reservations share a key.** A well-formed `RESERVE` gets the first of these that fits:
 1. `ERR forgotten` if its id is forgotten.
 2. `ERR id_reused` if its id has a verdict, or a reservation of other keys.
-3. The same `RESERVED position` as before, if its id has a reservation with these clauses, in any order. The time left doesn't change.
+3. `RESERVED position`, changing nothing, if its id has a reservation of just these keys, counting any that were added. The clauses may come in any order.
 4. `ERR not_joined` or `ERR full`, as a new transaction would.
 5. `BLOCKED replica id` if it overlaps that reservation. Nothing is reserved.
 6. `RESERVED position`, once it's on disk.
@@ -110,15 +112,47 @@ On a busy cluster, a slow transaction would always find that something it read h
 - Setting it back can lengthen a reservation, but however far back it goes, none then has more than its whole ms to run again, counted from within a second of the change, or of the next start if the server is down.
 - Setting it back revives no reservation whose end was saved. Running out is saved within about a second, and with any new verdict or reservation, so before anyone can take its keys. If the clock is set back before that, as while the server is down, the reservation counts as not having run out.
 
+### Adding keys
+A job that learns which keys it needs as it goes adds them by `EXTEND`, with one or more clauses as in `RESERVE`. They may overlap what it has. Here east reads an order, and then that order's stock rows.
+
+    east> RESERVE 1 5000 KEY order/1
+          RESERVED 0
+    west> CERTIFY 1 0 WRITE stock/7 DATA 12
+          COMMITTED 1
+    west> CERTIFY 2 1 WRITE seat/4 DATA cy
+          COMMITTED 2
+    east> EXTEND 1 KEY stock/3 RANGE line/a line/f
+          RESERVED 0
+    east> EXTEND 1 KEY stock/7
+          RESERVED 1
+    west> CERTIFY 3 2 WRITE stock/7 DATA 11
+          BLOCKED east 1
+    east> FETCH 0
+          COMMITS 2 2
+          1 west 1 AFTER 0 WRITE stock/7 DATA 12
+          2 west 2 AFTER 0 WRITE seat/4 DATA cy
+    east> CERTIFY 1 1 READ order/1 READ stock/3 READ stock/7 WRITE stock/7 DATA 9
+          COMMITTED 3
+
+**Use the position in the latest reply.** It doesn't follow the head. But if a retained commit after it wrote an added key, it moves up to the last such commit, as it does for stock/7 above. Then fetch that far before you read the added keys, and certify from there. Nobody has written the keys that were already reserved, so the work done on them stands.
+
+Added keys are reserved like the first ones, and end with them. The time left doesn't change. A well-formed `EXTEND` gets the first of these that fits, and adds nothing unless it's the last:
+1. `ERR not_reserved` if its id has no reservation that lasts, for whatever reason.
+2. `RESERVED position` if the reservation already has all of those keys, so it's safe to send again.
+3. `ERR full`, as a new `RESERVE` would, or if there's no room to replace the keys that its ranges take in (see Limits).
+4. `BLOCKED replica id` if it overlaps that other reservation.
+5. `RESERVED position`, once the keys are on disk.
+
 ## What's proved
 These hold for any series of requests from an empty store.
-- A line is taken as a request exactly when it has one of the forms above. Its transaction has every read, range and write that the line lists, byte for byte, and no others, and a reservation has just the keys that its line names. src/grammar.stet says what a line means.
+- A line is taken as a request exactly when it has one of the forms above. Its transaction has every read, range and write that the line lists, byte for byte, and no others, and a reservation has just the keys that its `RESERVE` and the `EXTEND`s that it was granted name. src/grammar.stet says what a line means.
 - A request does what its line asks, for the replica that signed in on that connection. Nothing but requests and the sweeper, which removes what's trimmed, forgotten or ended, reads or changes the saved data.
 - If there's room for it, a member's new transaction commits exactly when its snapshot is retained, no later commit wrote a key that it read or any key inside one of its ranges, and it writes no key that's reserved for another. Otherwise it's refused as too old or too new if its snapshot is, or else told of a commit that really conflicts, or else blocked, which changes nothing.
 - While a reservation lasts, no other transaction commits a write to any key in it, and no other reservation has one of its keys.
 - If there's room, a transaction commits when its reservation lasts, its snapshot is retained and is at or after the position, and it reads and writes only the reserved keys.
-- `BLOCKED` names a reservation that hasn't ended, and that has a key which the transaction writes, or overlaps what a `RESERVE` asks for.
-- A reservation starts at the head, with all of its ms, and a repeat changes nothing. A verdict, `RELEASE`, `FORGET` and `LEAVE` end the reservations that they should, and no request or sweep changes any other's keys, position or time left. One whose end was saved stays ended, however the clock is set.
+- `BLOCKED` names a reservation that hasn't ended, and that has a key which the transaction writes, or overlaps what a `RESERVE` or an `EXTEND` asks for. A reservation never blocks its own `EXTEND`.
+- A reservation starts at the head, with all of its ms, and a repeated `RESERVE` changes nothing. A verdict, `RELEASE`, `FORGET` and `LEAVE` end the reservations that they should, and no request or sweep changes any other's keys, position or time left. One whose end was saved stays ended, however the clock is set.
+- An `EXTEND` is turned away as not reserved exactly when its id has no reservation that lasts. One that's granted adds all of its keys and no time, and moves the position only forward, to a commit that wrote one of them. One that's rejected or blocked leaves every reservation as it was.
 - A transaction that's asked about again gets the same verdict and changes nothing, until its id is forgotten. An id never commits twice, even after that. `FORGET` retires just that replica's ids up to the one that it names.
 - Commits are numbered without gaps, and none is changed, or removed before it's trimmed. A fetch returns the next ones in order.
 - A verdict's line, `RESERVED` and `BLOCKED` say what was decided, and a fetched line has its commit's origin, hint, writes and payload. A verdict, `RESERVED`, `BLOCKED` or the `OK` for a change is sent only after the store has reported success.
@@ -134,12 +168,12 @@ Three of the proved rules are also checked on every change, which isn't saved if
 - That every request gets a reply, the wording of `OK` and `STATUS`, which error is sent, and reading the token from `HELLO`. So is that tokens are never logged, saved or sent back.
 - That a different transaction has a different fingerprint, and a reordered one has the same. It's only proved that the text for the hash leaves nothing out.
 - That applying commits in any order that the hints allow gives the same data, and that trimmed history, forgotten verdicts and ended reservations are in fact removed.
-- That a repeated `RESERVE` is recognized, and that one whose keys are free is granted in the end, however many ended ones have to be cleared first. So is that reservations are given the machine's time, and how much setting its clock adds.
+- That a repeated `RESERVE` or `EXTEND` is recognized, and that one whose keys are free is granted in the end, however many ended ones have to be cleared first. So is that reservations are given the machine's time, and how much setting its clock adds.
 - That verdicts, commits, reservations and memberships survive crashes, power failures and disk faults, that nobody hears of one before it's on disk, and that replicas which race get consistent answers. These are simulated.
-- When the server counts as full, and that replicas can still fetch and report their progress then. It's only proved that those changes and the sweeper's ask for the store's reserve, that a fetch asks for memory first, and that transactions and reservations, and nothing else, take turns. The amounts of memory come from measurements.
+- When the server counts as full, and that replicas can still fetch and report their progress then. It's only proved that those changes and the sweeper's ask for the store's reserve, that a fetch asks for memory first, and that `CERTIFY`, `RESERVE` and `EXTEND`, and nothing else, take turns. The amounts of memory come from measurements.
 - `WAIT`, the timeouts, and the limits on lines and pages.
 
-The whole server is also compared with a plain model, line by line, in src/model.tests. test/run.py kills the real server under load, sends it the largest requests, fills its memory, and crowds it with writers, slow readers and strangers. test/reservations.py runs a slow job beside busy writers, tries the largest reservations, fills the memory with them, and opens data from before they existed.
+The whole server is also compared with a plain model, line by line, in src/model.tests. test/run.py kills the real server under load, sends it the largest requests, fills its memory, and crowds it with writers, slow readers and strangers. test/reservations.py runs a slow job beside busy writers, tries the largest reservations, fills the memory with them, and opens data from before they existed. test/extending.py runs a job that adds busy keys, adds the most that a line can name, and replaces very many by one range.
 
 ## Limits
 - There's one certifier, with no standby. If its folder is lost or restored from a backup, the replicas have to be brought back in line by hand.
@@ -148,5 +182,6 @@ The whole server is also compared with a plain model, line by line, in src/model
 - A long line takes memory while it waits its turn. If more arrive at once than fit, which is about 35 of 1 MiB on a full server with 192 MB, the rest lose their connections and have to be sent again.
 - Checking a range holds up other changes. It's slow only if the range has many retained keys, and many others have been written since the snapshot: two million of each take about a second.
 - Reserve a range in place of many keys where you can. The longest `RESERVE`, of 130,000 keys, holds up other changes for half a second to a second, and needs 75 MB free, or 335 MB if its replica has the longest name.
+- The same goes for `EXTEND`, where a range also counts as naming each of the reservation's own keys and ranges that it takes in. One that takes in a million short keys holds up other changes for several seconds, and needs 600 MB free. So do 90,000 of the longest.
 - Reservations have no queue. A blocked request has to be sent again, and a replica that keeps reserving the same keys can keep others from them.
 - There can be two connections for each MB of that limit. Beyond that, a new one takes the place of one that hasn't signed in, or gets `ERR full`.
