@@ -144,28 +144,52 @@ Added keys are reserved like the first ones, and end with them. The time left do
 5. `RESERVED position`, once the keys are on disk.
 
 ## What's proved
-These hold for any series of requests from an empty store.
-- A line is taken as a request exactly when it has one of the forms above. Its transaction has every read, range and write that the line lists, byte for byte, and no others, and a reservation has just the keys that its `RESERVE` and the `EXTEND`s that it was granted name. src/grammar.stet says what a line means.
-- A request does what its line asks, for the replica that signed in on that connection. Nothing but requests and the sweeper, which removes what's trimmed, forgotten or ended, reads or changes the saved data.
-- If there's room for it, a member's new transaction commits exactly when its snapshot is retained, no later commit wrote a key that it read or any key inside one of its ranges, and it writes no key that's reserved for another. Otherwise it's refused as too old or too new if its snapshot is, or else told of a commit that really conflicts, or else blocked, which changes nothing.
-- While a reservation lasts, no other transaction commits a write to any key in it, and no other reservation has one of its keys.
-- If there's room, a transaction commits when its reservation lasts, its snapshot is retained and is at or after the position, and it reads and writes only the reserved keys.
-- `BLOCKED` names a reservation that hasn't ended, and that has a key which the transaction writes, or overlaps what a `RESERVE` or an `EXTEND` asks for. A reservation never blocks its own `EXTEND`.
-- A reservation starts at the head, with all of its ms, and a repeated `RESERVE` changes nothing. A verdict, `RELEASE`, `FORGET` and `LEAVE` end the reservations that they should, and no request or sweep changes any other's keys, position or time left. One whose end was saved stays ended, however the clock is set.
-- An `EXTEND` is turned away as not reserved exactly when its id has no reservation that lasts. One that's granted adds all of its keys and no time, and moves the position only forward, to a commit that wrote one of them. One that's rejected or blocked leaves every reservation as it was.
-- A transaction that's asked about again gets the same verdict and changes nothing, until its id is forgotten. An id never commits twice, even after that. `FORGET` retires just that replica's ids up to the one that it names.
-- Commits are numbered without gaps, and none is changed, or removed before it's trimmed. A fetch returns the next ones in order.
-- A verdict's line, `RESERVED` and `BLOCKED` say what was decided, and a fetched line has its commit's origin, hint, writes and payload. A verdict, `RESERVED`, `BLOCKED` or the `OK` for a change is sent only after the store has reported success.
-- Of two retained commits that write the same key, the later is marked to wait for the earlier. None waits for more than the last commit that wrote one of its keys, or the floor.
-- `JOIN`, `ACK` and `LEAVE` record what they're told, and move no other member. History is trimmed to exactly the slowest member, so every commit after a member's position is still there.
+These hold for any series of requests from an empty store, as far as "Where the proofs stop" allows.
 
-**Where the proofs stop.** They take the word of the libraries for the store, the connection and the check of a token. They cover the requests that finish, so they don't rule out a panic, or running out of memory or time. To them, "the same transaction" means one with the same SHA-256 fingerprint. They don't cover a data folder that something else has edited, and nothing checks it against these rules at startup.
+**Requests and replies**
+- A line is taken as a request exactly when it has one of the forms above. The request has every key and range that the line lists, byte for byte, and no others. src/grammar.stet says what a line means.
+- A request is decided as its line asks, for the replica that signed in on that connection.
+- A verdict, `RESERVED` or `BLOCKED` says what was decided. It's sent only after the store has reported success, and so is the `OK` for a change.
+- Only requests and the sweeper read or change the saved data. The sweeper removes what's trimmed, forgotten or ended.
+
+**Transactions**
+- If there's room, a member's new transaction gets the first of these that fits:
+  1. It's refused if its snapshot is too old or too new.
+  2. It's told of a real conflict if a later commit wrote a key that it read, or any key inside one of its ranges.
+  3. It's blocked if it writes a key that's reserved for another. That changes nothing.
+  4. It commits.
+- Asking again changes nothing, and never gets a different verdict. An id never commits twice, even after it's forgotten.
+- `FORGET` retires just that replica's ids, up to the one that it names.
+
+**The history**
+- Commits are numbered without gaps, and none is changed, or removed before it's trimmed.
+- A fetch returns the next commits in order, each with its replica, id, hint, writes and payload.
+- Of two retained commits that write the same key, the later is marked to wait for the earlier. None waits for more than the last commit that wrote one of its keys, or the floor.
+- `JOIN`, `ACK` and `LEAVE` record what they're told, and move no other member.
+- History is trimmed to exactly the slowest member, so every commit after a member's position is still there.
+
+**Reservations**
+- While a reservation lasts, no other transaction commits a write to any key in it, and no other reservation has one of its keys.
+- Its own transaction commits if it keeps to those keys, from a retained snapshot at or after its position, while the reservation lasts and there's room.
+- It starts at the head, with just the keys that were named and all of its ms. A repeated `RESERVE` changes nothing.
+- An `EXTEND` is granted only while the reservation lasts. It adds just the keys that it names, and no time. It moves the position only forward, to a commit that wrote one of those keys.
+- An `EXTEND` that's blocked, or finds no reservation or no room, leaves every reservation as it was.
+- `BLOCKED` names another reservation, which hasn't ended and overlaps what the request would write or reserve.
+- A verdict, `RELEASE`, `FORGET` and `LEAVE` end the reservations that they should. No request or sweep changes any other's keys, position or time left.
+- Once a reservation's end is saved, it stays ended, however the clock is set.
+
+**Where the proofs stop**
+- They cover each decision, and the reply that reports it. Two things around that are only tested: that the decision is what gets saved, and the `ERR` replies. So they don't rule out an error in place of the right answer, or an error for a request that did change something.
+- They don't rule out a panic, or running out of memory or time.
+- They take the word of the libraries for the store, the connection and the check of a token.
+- To them, "the same transaction" means one with the same SHA-256 fingerprint.
+- They don't cover a data folder that something else has edited, and nothing checks it against these rules at startup.
 
 ## What's checked as it runs
 Three of the proved rules are also checked on every change, which isn't saved if it breaks one: a commit stays as it is until it's trimmed, a verdict stays as it is until it's forgotten, and no member's history is trimmed.
 
 ## What's only tested
-- That every request gets a reply, the wording of `OK` and `STATUS`, which error is sent, and reading the token from `HELLO`. So is that tokens are never logged, saved or sent back.
+- That every request gets a reply, the wording of `OK` and `STATUS`, and reading the token from `HELLO`. So is that tokens are never logged, saved or sent back.
 - That a different transaction has a different fingerprint, and a reordered one has the same. It's only proved that the text for the hash leaves nothing out.
 - That applying commits in any order that the hints allow gives the same data, and that trimmed history, forgotten verdicts and ended reservations are in fact removed.
 - That a repeated `RESERVE` or `EXTEND` is recognized, and that one whose keys are free is granted in the end, however many ended ones have to be cleared first. So is that reservations are given the machine's time, and how much setting its clock adds.
