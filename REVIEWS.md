@@ -31,3 +31,29 @@ Each of these was seen, and could hurt a user, but breaks no stated rule.
 
 ### What's called proved
 In a scratch copy, `stet prove` still passed with three slips in src/talk.stet: `ERR bad` for a valid transaction with over 50 reads, `ERR not_reserved` after a large `EXTEND` had been decided, and an `EXTEND` made on a copy of the state, so that `RESERVED` saved nothing (that one drew a warning). The committed code has none of them. README.md now says that errors, and that a decision is what gets saved, are only tested.
+
+## 2027-01-07, a second look at the same code (4d29d1b)
+**No bug found.** These were tried on the built server, where the review above hadn't looked. The clock and the disk's faults were faked for that one process.
+- Setting the clock forward and back, by a second to 100 years, both while it ran and while it was down. Reservations ended when README.md says, and none came back. (The runtime stops at a date 300 years on, which Linux can't be set to.)
+- Wrong and nearly right tokens, odd values of `TOKENS`, and 8,000 wrong tries from one address. No stranger got in, and no replica was locked out.
+- 12 connections adding to counters, half of them by `RESERVE` and `EXTEND`, through failed syncs, spells of a full disk, 30 kills, 43 clean stops and 7 rewrites of the log. None of the 189,316 commits was lost, doubled or changed, and no request that was turned down had committed.
+- Filling 192 MB with small commits, with 1 KB payloads, and with rejections alone (1.6 million), and then a kill, a full fetch, `ACK` and `FORGET`. It took transactions again each time.
+- Large requests that arrive together, 200,000 reservations ended by one `LEAVE`, and large requests just after a large reservation has ended. The slowest was an `EXTEND` that took in 3 million of its own keys, in 19 seconds.
+- 900 waiting fetches, a whole `WAIT 60000`, five idle minutes, and lines that end in CRLF.
+
+### For the owner to decide
+Each of these was seen, and breaks no stated rule.
+
+1. **Once the disk is full, catching up may not cure it, and can stop `FORGET` and `LEAVE` too.** On a 40 MB disk, east and west joined at 0, and east sent transactions of three new keys each until it got `ERR full`. Then both caught up:
+
+       east> ACK 161285                        OK
+       west> ACK 161285                        OK
+       (5 seconds later)
+       east> FORGET 161300                     ERR full
+       east> STATUS                            STATUS 2 161285 161285
+       east> CERTIFY 161301 161285 WRITE a     ERR full
+
+   No history was retained, but both requests still got `ERR full` after five minutes, and after a restart, until the disk was made larger. With 1,000 keys in each transaction on a 100 MB disk, `JOIN` and `LEAVE` got it too. NOTES.md only promises those "for as long as the store's small reserve lasts", but removing the trimmed history used that up within seconds of the `ACK`. A disk that was filled by 100 KB payloads recovered by itself in a minute. README.md says "Try again later", and nothing of how much disk to allow. Should it recover, or should README.md say that someone has to make room?
+2. **A line that takes over 30 seconds to arrive loses its connection, with no reply.** A `CERTIFY` of 1 MB, sent steadily at 25 KB a second, was cut off at 30 seconds. Sending it again, as README.md says to, can't help on such a link. Neither README.md nor NOTES.md gives this limit. Should they?
+3. **Very large transactions can outrun the removal of trimmed history.** With 192 MB, a lone member wrote 50,000 new keys in each transaction, and sent `ACK` and `FORGET` after every commit. In 40 seconds it had 135 commits, and got `ERR full` 187 times between them with no history retained. With 10,000 keys in each, it never did.
+4. **One `ACK` can hold up everyone for seconds.** After one that trimmed 2,000 commits of 104,000 keys each (8.5 GB of memory), another replica's one-key transaction waited 7.8 seconds. That's longer than many a reservation, and README.md's Limits doesn't list it.
