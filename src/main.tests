@@ -1,7 +1,7 @@
 // These tests run the real main on a simulated network, disk and clock.
 import tasks
 import server/scenarios {
-  becomes_true, checkpoint, close, count_writes_containing, kill, move_clock, power_loss,
+  becomes_true, checkpoint, close, count_writes_containing, kill, main_host, move_clock, power_loss,
   send_sigterm, set_disk_fault, start, stored_rows, wait, write_bytes, write_bytes_until,
 }
 import ./model
@@ -812,6 +812,41 @@ test "a large reservation that has just ended isn't in the way of added keys" {
     wait(2s)
     expect reservation_row_counts() == [1, 1]
     expect send("west", "CERTIFY 1 0 WRITE 999") == "BLOCKED east 2"
+  })
+}
+
+// ## A small disk
+
+// Runs the scenario with only this many bytes for the server's files to grow by.
+fn with_small_disk(bytes: Int, scenario: fn()) {
+  with_server(() => {
+    expect send("north", "LEAVE") == "OK"
+    main_host().edit_disk(disk => { disk.free_bytes = bytes })
+    scenario()
+  })
+}
+
+// East commits transactions that each write this many new keys, until the disk is full. Returns the
+// head.
+fn fill_with_keys(count: Int, key_size: Int) -> Int {
+  var head = 0
+  loop {
+    writes = List.filled_by(count, i => " WRITE {(head * count + i).zero_pad(key_size)}").join("")
+    reply = send("east", "CERTIFY {head + 1} {head}{writes}")
+    if reply == "ERR full" { return head }
+    head += 1
+    expect reply == "COMMITTED {head}"
+  }
+}
+
+test "once the history has filled the disk, catching up and forgetting cure it" {
+  with_small_disk(8_000_000, () => {
+    head = fill_with_keys(100, key_size: 200)
+    for replica in ["east", "west"] { expect send(replica, "ACK {head}") == "OK" }
+    wait(5s)
+    expect send("east", "FORGET {head}") == "OK"
+    request = "CERTIFY {head + 1} {head} WRITE a"
+    expect becomes_true(2m, () => send("east", request) == "COMMITTED {head + 1}")
   })
 }
 
