@@ -826,13 +826,23 @@ fn with_small_disk(bytes: Int, scenario: fn()) {
   })
 }
 
+// Like `send`, for a reply of one line. It takes no time, so many fit in a reservation's.
+fn send_without_pause(connection: Str, request: Str) -> Text {
+  reply = write_bytes_until(connection, "{request}\n", 10s, it => it.bytes().ends_with("\n"))
+  reply.bytes().utf8_lossy().trim_end()
+}
+
+// Returns clauses whose keys are different for each id.
+fn new_keys(clause: Str, id: Int, count: Int, key_size: Int) -> Text {
+  List.filled_by(count, i => " {clause} {(id * count + i).zero_pad(key_size)}").join("")
+}
+
 // East commits transactions that each write this many new keys, until the disk is full. Returns the
 // head.
 fn fill_with_keys(count: Int, key_size: Int) -> Int {
   var head = 0
   loop {
-    writes = List.filled_by(count, i => " WRITE {(head * count + i).zero_pad(key_size)}").join("")
-    reply = send("east", "CERTIFY {head + 1} {head}{writes}")
+    reply = send("east", "CERTIFY {head + 1} {head}{new_keys("WRITE", head, count, key_size)}")
     if reply == "ERR full" { return head }
     head += 1
     expect reply == "COMMITTED {head}"
@@ -847,6 +857,95 @@ test "once the history has filled the disk, catching up and forgetting cure it" 
     expect send("east", "FORGET {head}") == "OK"
     request = "CERTIFY {head + 1} {head} WRITE a"
     expect becomes_true(2m, () => send("east", request) == "COMMITTED {head + 1}")
+  })
+}
+
+// Each way in which requests can take up the disk.
+type Load = short_keys | long_keys | same_keys | payloads | conflicts | reservations | added_keys
+
+const long_key: Text = "k".repeat(1_024)
+
+// East's request with this id, from 3 up, and its reply if there's room. By then east has written
+// `long_key` in commit 1, and has a reservation with the id 2.
+fn Load.step(self, id: Int) -> (Text, Text) {
+  committed = "COMMITTED {id - 1}"
+  match self {
+    :short_keys => ("CERTIFY {id} 1{new_keys("WRITE", id, 500, key_size: 40)}", committed)
+    :long_keys => ("CERTIFY {id} 1{new_keys("WRITE", id, 20, key_size: 1_024)}", committed)
+    :same_keys => ("CERTIFY {id} 1{new_keys("WRITE", 0, 50, key_size: 1_024)}", committed)
+    :payloads => ("CERTIFY {id} 1 DATA {"x".repeat(50_000)}", committed)
+    :conflicts => ("CERTIFY {id} 0 READ {long_key}", "CONFLICT 1 east 1 {long_key}")
+    :reservations => ("RESERVE {id} 60000{new_keys("KEY", id, 20, key_size: 1_024)}", "RESERVED 1")
+    :added_keys => ("EXTEND 2{new_keys("KEY", id, 20, key_size: 1_024)}", "RESERVED 1")
+  }
+}
+
+// East makes such requests until there's no room. Returns the first id that it didn't use.
+fn Load.fill_disk(self) -> Int {
+  expect_replies([
+    ("east", "CERTIFY 1 0 WRITE {long_key}", "COMMITTED 1"),
+    ("east", "RESERVE 2 60000 KEY first", "RESERVED 1"),
+  ])
+
+  var id = 3
+  loop {
+    (request, expected) = @step(id)
+    reply = send_without_pause("east", request)
+    if reply == "ERR full" { return id }
+    expect reply == expected
+    id += 1
+  }
+}
+
+// West fetches every commit in order, and acknowledges each page. Returns the head.
+fn catch_up_by_pages() -> Int {
+  var position = 0
+  loop {
+    lines = send("west", "FETCH {position}").lines().map(line => Text(line))
+    if lines == ["COMMITS 0 {position}"] { return position }
+    expect lines.size > 1
+    for line in lines[1..] {
+      position += 1
+      expect line.starts_with("{position} east ")
+    }
+
+    expect send("west", "ACK {position}") == "OK"
+  }
+}
+
+test "whatever has filled the disk, replicas can catch up, lose nothing, and commit again" {
+  set_time_limit(300s)
+  with_small_disk(8_000_000, () => {
+    expect send("west", "CERTIFY 1 9") == "REFUSED too_new 0"
+    expect send("west", "RESERVE 2 60000 KEY held") == "RESERVED 0"
+    load = each(Load.all)
+    unused = load.fill_disk()
+    expect unused > 20
+
+    loses_power = each(true, false)
+    if loses_power { lose_power_and_restart() }
+    (request, reply) = load.step(unused - 1)
+    expect send("east", request) == reply
+
+    expect send("east", "LEAVE") == "OK"
+    head = catch_up_by_pages()
+    expect head == if reply.starts_with("COMMITTED") { unused - 2 } else { 1 }
+    wait(2s)
+    if loses_power { lose_power_and_restart() }
+    expect_replies([
+      ("east", "JOIN {head}", "OK"),
+      ("east", "RELEASE 2", "OK"),
+      ("east", "FORGET {unused - 1}", "OK"),
+    ])
+
+    // Even the longest line fits, and what west hasn't given up is still there.
+    wait(2s)
+    longest = "CERTIFY {unused} {head} DATA ".pad_end(1 << 20, 'x')
+    expect_replies([
+      ("east", longest, "COMMITTED {head + 1}"),
+      ("west", "CERTIFY 1 9", "REFUSED too_new 0"),
+      ("west", "CERTIFY 3 {head} WRITE held", "BLOCKED west 2"),
+    ])
   })
 }
 
