@@ -2,6 +2,7 @@
 import server/store
 import ./key { is_covered, Key, KeyRange }
 import ./rejection { Rejection }
+import ./tally { Tally }
 import ./transaction { Origin, Position, Transaction }
 
 pub data Commit {
@@ -44,6 +45,8 @@ pub type History {
 
   // The latest commit that wrote each key.
   last_writes: store.Table<Key, Position, store.InMemory, WriteIndexes> = store.Table(),
+
+  pub readonly tally: Tally = Tally {},
 }
 
 pub History is store.Tables
@@ -260,12 +263,9 @@ fn History.append(edit self, origin: Origin, transaction: Transaction) {
 
   after = @last_write_of(transaction.writes)
   @head += 1
-  @commits.insert(@head, Commit {
-    origin,
-    after,
-    writes: transaction.writes,
-    payload: transaction.payload,
-  })
+  commit = Commit { origin, after, writes: transaction.writes, payload: transaction.payload }
+  @tally.added += commit.size_on_disk()
+  @commits.insert(@head, commit)
 
   for done, key in transaction.writes {
     invariant every other: Key {
@@ -273,7 +273,10 @@ fn History.append(edit self, origin: Origin, transaction: Transaction) {
         == if transaction.writes[..done].has(other) { @head } else { (old @last_writes).row(other) }
     }
 
+    row_count = @last_writes.size()
     @last_writes.put(key, @head)
+    @tally.added += last_write_size(key)
+    if @last_writes.size() == row_count { @tally.removed += last_write_size(key) }
   }
 }
 
@@ -437,8 +440,13 @@ pub fn History.sweep(edit self, limit: Size) {
       or (number <= @floor and @commits.row(number) is none)
   }
 
-  for number in @trimmed_commits(limit) { @commits.remove(number) }
-  for key in @trimmed_writes(limit) { @last_writes.remove(key) }
+  numbers = @trimmed_commits(limit)
+  @tally.removed += numbers.sum(number => @commit_size(number))
+  for number in numbers { @commits.remove(number) }
+
+  keys = @trimmed_writes(limit)
+  @tally.removed += keys.sum(key => last_write_size(key))
+  for key in keys { @last_writes.remove(key) }
 }
 
 fn History.trimmed_commits(self, limit: Size) -> List<Position> {
@@ -451,4 +459,24 @@ fn History.trimmed_writes(self, limit: Size) -> List<Key> {
   claim every key in result { not @is_written_since(key, @floor) }
 
   @last_writes.all_by(it => it.number).through(@floor).limit(limit).keys()
+}
+
+// ## Size on disk
+
+fn Commit.size_on_disk(self) -> Int {
+  96 + @origin.replica.size + @writes.sum(key => 4 + key.size) + (@payload?.size else 0)
+}
+
+fn History.commit_size(self, number: Position) -> Int {
+  @commits.read(number, commit => commit.size_on_disk()) else panic("the commit has a row")
+}
+
+// A long key's length takes more bytes too.
+fn last_write_size(key: Key) -> Int { 12 + key.size + key.size / 32 }
+
+pub fn History.recount(edit self) {
+  var size = 0
+  for row in @commits.all() { size += row.read(commit => commit.size_on_disk()) }
+  for row in @last_writes.all() { size += last_write_size(row.key()) }
+  @tally.correct(size)
 }

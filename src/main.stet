@@ -22,8 +22,8 @@ claim before talk.respond(_, replica, _) inside talk.handle_connection {
 
 // There's no way round the claims on `respond`. Only it and the sweeper reach what's saved, and the
 // sweeper can't act for a replica.
-claim never uses saved_state.Database.state except [talk.respond, sweeper.sweep_all]
-claim never uses saved_state.Database.change except [talk.respond, sweeper.sweep_all]
+claim never uses saved_state.Database.state except [talk.respond, sweeper.run]
+claim never uses saved_state.Database.change except [talk.respond, sweeper.run]
 claim never uses State.certify except [talk.respond]
 claim never uses State.reserve except [talk.respond]
 claim never uses State.extend except [talk.respond]

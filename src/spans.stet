@@ -2,6 +2,7 @@
 // in order, so finding a key's holder takes one lookup however many there are.
 import server/store
 import ./key { are_apart, are_filled, is_covered, KeyRange }
+import ./tally { Tally }
 import ./transaction { Origin }
 
 data Span { end: Text?, holder: Origin }
@@ -12,7 +13,10 @@ SpanIndexes is store.Indexes<Text, Span> {
   fn add_keys(edit self, _start: Text, span: Span) { @holder.add(span.holder) }
 }
 
-pub type Spans { by_start: store.Table<Text, Span, store.InMemory, SpanIndexes> = store.Table() }
+pub type Spans {
+  by_start: store.Table<Text, Span, store.InMemory, SpanIndexes> = store.Table(),
+  pub readonly tally: Tally = Tally {},
+}
 
 pub Spans is store.Tables
 
@@ -208,7 +212,9 @@ pub fn Spans.add(edit self, holder: Origin, ranges: [KeyRange]) {
         or any it in ranges[..done] { it.start == start }
     }
 
-    @by_start.insert(range.start, Span { end: range.end, holder })
+    span = Span { end: range.end, holder }
+    @tally.added += size_on_disk(range.start, span)
+    @by_start.insert(range.start, span)
   }
 }
 
@@ -344,5 +350,19 @@ pub fn Spans.remove(edit self, starts: [Text]) {
     @by_start.row(start) == if starts.has(start) { none } else { (old @by_start).row(start) }
   }
 
-  for start in starts { @by_start.remove(start) }
+  for start in starts {
+    // A start may be listed twice.
+    @tally.removed += @by_start.read(start, span => size_on_disk(start, span)) else 0
+    @by_start.remove(start)
+  }
+}
+
+fn size_on_disk(start: Str, span: Span) -> Int {
+  64 + start.size + (span.end?.size else 0) + span.holder.replica.size
+}
+
+pub fn Spans.recount(edit self) {
+  var size = 0
+  for row in @by_start.all() { size += size_on_disk(row.key(), row.value()) }
+  @tally.correct(size)
 }

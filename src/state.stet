@@ -5,6 +5,7 @@ import ./history { History, Verdict }
 import ./key { Key, KeySet }
 import ./rejection { Rejection }
 import ./reservations { Reservations, ReserveAnswer, Wanted }
+import ./tally { Tally }
 import ./transaction { Origin, Position, Transaction, TransactionId }
 import ./verdicts { Verdicts }
 
@@ -516,4 +517,18 @@ pub fn State.sweep(edit self, limit: Size, now: Moment) {
   @history.sweep(limit)
   @verdicts.sweep(limit)
   @reservations.sweep(limit, @verdicts, now)
+}
+
+// ## Size on disk
+
+// Its size is at least what a rewrite of the log takes, apart from a few rows for each replica.
+pub fn State.tally(self) -> Tally {
+  @history.tally.plus(@verdicts.tally).plus(@reservations.tally())
+}
+
+// Corrects the tally by reading every row. Data from before there was one starts with it at 0.
+pub fn State.recount(edit self) {
+  @history.recount()
+  @verdicts.recount()
+  @reservations.recount()
 }

@@ -11,6 +11,10 @@ const batch_size = 2_000  // Transactions wait while a batch is removed.
 
 // Runs until it's canceled.
 pub fn run() {
+  while not recount() {
+    if tasks.sleep(pause) is not :woke { return }
+  }
+
   while tasks.sleep(pause) is :woke {
     sweep_all() catch e {
       if not tasks.is_canceled() { Log.line("can't remove trimmed history: {e}") }
@@ -27,4 +31,17 @@ fn sweep_all() {
       state.sweep(batch_size, Clock.now())
     })
   }
+}
+
+// Returns whether that was saved.
+fn recount() -> Bool {
+  database.change(rules.no_caller(), (state, tx) => {
+    tx.allow_when_full()
+    state.recount()
+  }) catch e {
+    if not tasks.is_canceled() { Log.line("can't count the saved rows: {e}") }
+    return false
+  }
+
+  true
 }

@@ -237,19 +237,16 @@ fn respond(edit connection: listener.Connection, replica: Str, line: [u8]) -> Te
 }
 
 fn certify(origin: Origin, transaction: Transaction) -> CertifyAnswer {
-  is_full = not has_room(memory_per_write * transaction.writes.size)
-  database.change(
-    rules.no_caller(),
-    (state, _) => state.certify(origin, transaction, Clock.now(), is_full),
-  )
+  memory = memory_per_write * transaction.writes.size
+  save_if_room(memory, (state, now, is_full) => state.certify(origin, transaction, now, is_full))
 }
 
 fn reserve(origin: Origin, wanted: Wanted) -> ReserveAnswer {
+  memory = memory_per_range(origin.replica) * wanted.keys.ranges.size
   loop {
-    is_full = not has_room(memory_per_range(origin.replica) * wanted.keys.ranges.size)
-    return database.change(
-      rules.no_caller(),
-      (state, _) => state.reserve(origin, wanted, Clock.now(), is_full),
+    return save_if_room(
+      memory,
+      (state, now, is_full) => state.reserve(origin, wanted, now, is_full),
     ) else continue
   }
 }
@@ -269,18 +266,20 @@ fn extend(origin: Origin, keys: KeySet) -> ReserveAnswer {
 }
 
 fn extend_in_turn(origin: Origin, keys: KeySet, memory_for_replacing: Int) -> ReserveAnswer {
+  memory = memory_per_range(origin.replica) * keys.ranges.size + memory_for_replacing
   loop {
-    is_full =
-      not has_room(memory_per_range(origin.replica) * keys.ranges.size + memory_for_replacing)
-    return database.change(
-      rules.no_caller(),
-      (state, _) => state.extend(origin, keys, Clock.now(), is_full),
-    ) else continue
+    return save_if_room(memory, (state, now, is_full) => state.extend(origin, keys, now, is_full))
+      else continue
   }
 }
 
-fn has_room(memory_for_saving: Int) -> Bool {
-  config.has_memory_for_growth(memory_for_saving + memory_for_fetching)
+// Makes a change that may add rows. `decide` is told the time, and whether memory is too full.
+fn save_if_room<T: Copy + Owned>(
+  memory_for_saving: Int,
+  decide: pure fn(edit State, Moment, Bool) -> T fails Rejection uses nothing,
+) -> T {
+  is_full = not config.has_memory_for_growth(memory_for_saving + memory_for_fetching)
+  database.change(rules.no_caller(), (state, _) => decide(edit state, Clock.now(), is_full))
 }
 
 // Waits while the replica has every commit. Its next request ends the wait, and so does a shutdown,

@@ -1,5 +1,6 @@
 // These tests use the real store, on a disk that runs out of space. A scene's full disk won't do,
 // since it refuses every write, even to the room that the store keeps in reserve.
+import random
 import system { FakeDisk }
 import ./key
 import ./sweeper
@@ -67,6 +68,78 @@ test "when the disk is full, a reservation can't be made or grow, but can be rep
 
       _ = tasks.within(2s, sweeper.run)
       expect not database.state().needs_sweep(Clock.now())
+    })
+  }
+}
+
+// ## The size of the rows
+
+// Rewrites the log, and returns how many bytes are in it. The zeros at its end are spare room.
+fn rewritten_size() -> Int {
+  database.erase_removed_data()
+  ["data/state.0", "data/state.1"].sum(path => {
+    Disk.files[path].find_last_where(byte => byte != 0) else 0
+  })
+}
+
+// A word of up to this size that begins with the number, and goes on with characters of every size.
+fn odd_word(number: Int, size: Int) -> Text {
+  var word = "{number}", rng = random.new(number)
+  while word.size < size - 4 {
+    (first, last) = rng.choice([
+      (0x21, 0x7e),
+      (0x80, 0x7ff),
+      (0x800, 0xd7ff),
+      (0x1_0000, 0x10_ffff),
+    ]) else panic("there are some")
+    word.push_char(Char.of(u32(first + rng.below(last - first + 1))) else panic("it's a character"))
+  }
+
+  word
+}
+
+type Row = commit | payload | conflict | refusal | reserved_key | added_range
+
+fn Row.save(self, origin: Origin, word: key.Key, first: Origin) {
+  match self {
+    :commit => _ = certify(origin, Transaction(0, writes: [word, "a"]))
+    :payload => _ = certify(origin, Transaction(0, payload: word))
+    :conflict => _ = certify(origin, Transaction(0, ranges: [key.KeyRange {}]))
+    :refusal => _ = certify(origin, Transaction(Int.max_value()))
+    :reserved_key =>
+      _ = reserve(origin, Wanted { keys: KeySet([key.range_of(word)]), duration: 1m })
+    :added_range => _ = extend(first, KeySet([key.KeyRange { start: word, end: "{word}!" }]))
+  }
+}
+
+test "the rows never take more of the disk than they count for, and count for none once swept" {
+  with saved_state.Store = database.open_in("data") {
+    database.upkeep().run(() => {
+      (replica, word_size) = each(("e", 1), ("e", 1_024), ("n".repeat(255), 1))
+      _ = save_progress(state => state.join(replica, 0))
+      empty_size = rewritten_size()
+
+      // These ids take the most bytes, as the log has to escape their newlines.
+      first = Origin { replica, id: 0x0a0a_0a0a_0a0a_0a0a }
+      _ = certify(Origin { replica, id: 1 }, Transaction(0, writes: [odd_word(0, word_size)]))
+      _ = reserve(first, Wanted { keys: KeySet([key.range_of("!")]), duration: 1m })
+      row = each(Row.all)
+      for i in 1..=100 {
+        row.save(Origin { replica, id: first.id + i }, odd_word(i, word_size), first)
+      }
+
+      (counted, real) = (database.state().tally().size(), rewritten_size() - empty_size)
+      expect real <= counted <= 6 * real
+
+      var recounted = copy database.state().value
+      recounted.recount()
+      expect recounted.tally().size() == counted
+
+      head = database.state().history.head
+      _ = save_progress(state => state.acknowledge(replica, head))
+      _ = save_progress(state => state.forget(replica, Int.max_value()))
+      _ = tasks.within(2s, sweeper.run)
+      expect database.state().tally().size() == 0
     })
   }
 }

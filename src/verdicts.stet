@@ -3,6 +3,7 @@
 import server/store
 import ./history { Verdict }
 import ./rejection { Rejection }
+import ./tally { Tally }
 import ./transaction { Fingerprint, Origin, TransactionId }
 
 pub data Given { fingerprint: Fingerprint, verdict: Verdict }
@@ -12,6 +13,8 @@ pub type Verdicts {
 
   // Each replica has finished with its transactions up to this id.
   pub readonly forgotten: store.Table<Text, TransactionId> = store.Table(),
+
+  pub readonly tally: Tally = Tally {},
 }
 
 pub Verdicts is store.Tables
@@ -44,6 +47,7 @@ pub fn Verdicts.recall(self, origin: Origin, fingerprint: Fingerprint) -> Verdic
 }
 
 pub fn Verdicts.remember(edit self, origin: Origin, fingerprint: Fingerprint, verdict: Verdict) {
+  @tally.added += size_on_disk(origin, verdict)
   @given.insert(origin, Given { fingerprint, verdict })
 }
 
@@ -56,7 +60,12 @@ pub fn Verdicts.has_rows_to_sweep(self) -> Bool { not @forgotten_origins(1).is_e
 
 // Removes up to `limit` forgotten verdicts.
 pub fn Verdicts.sweep(edit self, limit: Size) {
-  for origin in @forgotten_origins(limit) { @given.remove(origin) }
+  origins = @forgotten_origins(limit)
+  @tally.removed += origins.sum(origin => {
+    size_on_disk(origin, @given.get(origin)?.verdict else panic("the verdict has a row"))
+  })
+
+  for origin in origins { @given.remove(origin) }
 }
 
 fn Verdicts.forgotten_origins(self, limit: Size) -> List<Origin> {
@@ -71,4 +80,16 @@ fn Verdicts.forgotten_origins(self, limit: Size) -> List<Origin> {
   }
 
   origins
+}
+
+fn size_on_disk(origin: Origin, verdict: Verdict) -> Int {
+  size = 96 + origin.replica.size
+  :conflict(conflict) = verdict else return size
+  size + 48 + conflict.origin.replica.size + conflict.key.size
+}
+
+pub fn Verdicts.recount(edit self) {
+  var size = 0
+  for row in @given.all() { size += size_on_disk(row.key(), row.value().verdict) }
+  @tally.correct(size)
 }
