@@ -826,12 +826,6 @@ fn with_small_disk(bytes: Int, scenario: fn()) {
   })
 }
 
-// Like `send`, for a reply of one line. It takes no time, so many fit in a reservation's.
-fn send_without_pause(connection: Str, request: Str) -> Text {
-  reply = write_bytes_until(connection, "{request}\n", 10s, it => it.bytes().ends_with("\n"))
-  reply.bytes().utf8_lossy().trim_end()
-}
-
 // Returns clauses whose keys are different for each id.
 fn new_keys(clause: Str, id: Int, count: Int, key_size: Int) -> Text {
   List.filled_by(count, i => " {clause} {(id * count + i).zero_pad(key_size)}").join("")
@@ -880,7 +874,8 @@ fn Load.step(self, id: Int) -> (Text, Text) {
   }
 }
 
-// East makes such requests until there's no room. Returns the first id that it didn't use.
+// East makes such requests until there's no room, while west keeps the key `held` reserved under
+// the id 2. Returns the first id that east didn't use.
 fn Load.fill_disk(self) -> Int {
   expect_replies([
     ("east", "CERTIFY 1 0 WRITE {long_key}", "COMMITTED 1"),
@@ -889,8 +884,12 @@ fn Load.fill_disk(self) -> Int {
 
   var id = 3
   loop {
+    if id % 100 == 3 {  // That many requests take 10 seconds.
+      expect send("west", "RELEASE 2\nRESERVE 2 60000 KEY held").starts_with("OK\nRESERVED ")
+    }
+
     (request, expected) = @step(id)
-    reply = send_without_pause("east", request)
+    reply = send("east", request)
     if reply == "ERR full" { return id }
     expect reply == expected
     id += 1
@@ -917,7 +916,6 @@ test "whatever has filled the disk, replicas can catch up, lose nothing, and com
   set_time_limit(300s)
   with_small_disk(8_000_000, () => {
     expect send("west", "CERTIFY 1 9") == "REFUSED too_new 0"
-    expect send("west", "RESERVE 2 60000 KEY held") == "RESERVED 0"
     load = each(Load.all)
     unused = load.fill_disk()
     expect unused > 20

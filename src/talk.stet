@@ -17,6 +17,7 @@ import ./protocol
 import ./rejection { Rejection }
 import ./reservations { ReserveAnswer, Wanted }
 import ./state { CertifyAnswer, database, State }
+import ./sweeper
 import ./transaction { Origin, Position, Transaction }
 
 const max_hello_size = "HELLO ".size + 16_384  // TOKENS can't hold a longer token.
@@ -273,13 +274,35 @@ fn extend_in_turn(origin: Origin, keys: KeySet, memory_for_replacing: Int) -> Re
   }
 }
 
-// Makes a change that may add rows. `decide` is told the time, and whether memory is too full.
+type Attempt<T> = saved(T) | needs_room(bytes: Int)
+
+// Makes a change that may add rows. `decide` is told the time, and whether memory is too full. The
+// disk is checked afterward, so a request that adds nothing gets its answer however full that is.
 fn save_if_room<T: Copy + Owned>(
   memory_for_saving: Int,
   decide: pure fn(edit State, Moment, Bool) -> T fails Rejection uses nothing,
 ) -> T {
-  is_full = not config.has_memory_for_growth(memory_for_saving + memory_for_fetching)
-  database.change(rules.no_caller(), (state, _) => decide(edit state, Clock.now(), is_full))
+  deadline = Clock.monotonic() + sweeper.max_wait_for_room
+  loop {
+    is_full = not config.has_memory_for_growth(memory_for_saving + memory_for_fetching)
+    disk = sweeper.measure_disk()
+    attempt: Attempt<T> = database.change(rules.no_caller(), (state, tx) => {
+      added_before = state.tally().added
+      answer = decide(edit state, Clock.now(), is_full)
+      (added, size) = (state.tally().added - added_before, state.tally().size())
+      if added == 0 or (disk.can_hold(size) and disk.can_append(added, size)) {
+        return :saved(answer)
+      }
+
+      tx.rollback()
+      :needs_room(added)
+    })
+
+    match attempt {
+      :saved(answer) => return answer
+      :needs_room(bytes) => if not sweeper.make_room(bytes, deadline) { fail Rejection.full }
+    }
+  }
 }
 
 // Waits while the replica has every commit. Its next request ends the wait, and so does a shutdown,
@@ -312,6 +335,7 @@ fn reserve_page(edit connection: listener.Connection, after: Position) -> PageLi
 fn save_progress(apply: pure fn(edit State) fails Rejection uses nothing) -> Text {
   claim if succeeds { saved_state.Tx.allow_when_full called }
 
+  sweeper.keep_room()
   database.change(rules.no_caller(), (state, tx) => {
     tx.allow_when_full()
     apply(edit state)

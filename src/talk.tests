@@ -3,7 +3,6 @@
 import random
 import system { FakeDisk }
 import ./key
-import ./sweeper
 
 with Fs, Disk, FileInfo, FileControl = FakeDisk.new()
 
@@ -18,7 +17,7 @@ fn fill_disk() {
   _ = save_progress(state => state.join("east", 0))
   expect submit(1) == :committed(1) and submit(2) == :committed(2)
   Disk.free_bytes = 0
-  expect submit(3) fails error.Error { status: 507, .. }
+  expect submit(3) fails :full
 }
 
 test "when the disk is full, replicas can still report their progress, and it's swept" {
@@ -61,7 +60,7 @@ test "when the disk is full, a reservation can't be made or grow, but can be rep
       fill_disk()
       expect reserve(first, wanted) == :reserved(0)
       expect extend(first, wanted.keys) == :reserved(0)
-      expect extend(first, KeySet([key.range_of("c")])) fails error.Error { status: 507, .. }
+      expect extend(first, KeySet([key.range_of("c")])) fails :full
       expect reserve(first, wanted) == :reserved(0)
       expect save_progress(state => state.release(first)) == "OK"
       expect reserve(second, wanted) fails error.Error { status: 507, .. }
