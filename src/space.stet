@@ -10,7 +10,32 @@ pub data Space { free: Int, log: Int, rewritten: Int }
 // The store makes its log this much longer than it has to be, at most.
 const log_padding = 512 << 10
 
+// Measuring takes a fifth as long as a small transaction. So while there's far more free space than
+// the server could write in a moment, a measurement is used again.
+const plenty = 1 << 30
+const max_age = 100ms
+
+type LastMeasurement { taken: (Space, MonotonicTime)? = none }
+
+shared port Measurements = LastMeasurement { reusable, keep }
+default Measurements = LastMeasurement {}
+
+fn LastMeasurement.reusable(self, now: MonotonicTime) -> Space? {
+  (space, time) = try @taken
+  if space.free >= plenty and now - time < max_age { space } else { none }
+}
+
+fn LastMeasurement.keep(edit self, space: Space, now: MonotonicTime) { @taken = (space, now) }
+
 pub fn measure(folder: Path) -> Space {
+  now = Clock.monotonic()
+  if Measurements.reusable(now) is some(space) { return space }
+  space = read_sizes(folder)
+  Measurements.keep(space, now)
+  space
+}
+
+fn read_sizes(folder: Path) -> Space {
   disk = match FileInfo.disk_space(folder) {
     :ok(disk) => disk
     :failed(reason) => fail io.error(folder, reason)
