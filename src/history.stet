@@ -46,7 +46,7 @@ pub type History {
   // The latest commit that wrote each key.
   last_writes: store.Table<Key, Position, store.InMemory, WriteIndexes> = store.Table(),
 
-  pub readonly tally: Tally = Tally {},
+  pub readonly tally: Tally = Tally(),
 }
 
 pub History is store.Tables
@@ -264,7 +264,7 @@ fn History.append(edit self, origin: Origin, transaction: Transaction) {
   after = @last_write_of(transaction.writes)
   @head += 1
   commit = Commit { origin, after, writes: transaction.writes, payload: transaction.payload }
-  @tally.added += commit.size_on_disk()
+  var added = commit.size_on_disk(), removed = 0
   @commits.insert(@head, commit)
 
   for done, key in transaction.writes {
@@ -275,9 +275,11 @@ fn History.append(edit self, origin: Origin, transaction: Transaction) {
 
     row_count = @last_writes.size()
     @last_writes.put(key, @head)
-    @tally.added += last_write_size(key)
-    if @last_writes.size() == row_count { @tally.removed += last_write_size(key) }
+    added += last_write_size(key)
+    if @last_writes.size() == row_count { removed += last_write_size(key) }
   }
+
+  @tally.count(added, removed)
 }
 
 // Returns the latest commit that wrote any of the keys, or the floor if no retained one did. Every
@@ -441,11 +443,11 @@ pub fn History.sweep(edit self, limit: Size) {
   }
 
   numbers = @trimmed_commits(limit)
-  @tally.removed += numbers.sum(number => @commit_size(number))
+  @tally.count(removed: numbers.sum(number => @commit_size(number)))
   for number in numbers { @commits.remove(number) }
 
   keys = @trimmed_writes(limit)
-  @tally.removed += keys.sum(key => last_write_size(key))
+  @tally.count(removed: keys.sum(key => last_write_size(key)))
   for key in keys { @last_writes.remove(key) }
 }
 
@@ -478,5 +480,5 @@ pub fn History.recount(edit self) {
   var size = 0
   for row in @commits.all() { size += row.read(commit => commit.size_on_disk()) }
   for row in @last_writes.all() { size += last_write_size(row.key()) }
-  @tally.correct(size)
+  @tally.reset(size)
 }

@@ -5,7 +5,7 @@ import ./key { Key, KeySet }
 import ./rejection { Rejection }
 import ./spans { Spans, SpansSize }
 import ./steady_clock { Micros, SteadyClock }
-import ./tally { Tally }
+import ./tally { Totals }
 import ./transaction { Origin, Position }
 import ./verdicts { Verdicts }
 
@@ -410,8 +410,8 @@ fn Reservations.ended(self, limit: Size, verdicts: Verdicts, now: Moment) -> Lis
 // ## Size on disk
 
 // Each reservation counts as if its replica had the longest name.
-pub fn Reservations.tally(self) -> Tally {
-  @spans.tally.plus(Tally { added: 320 * @granted.size() })
+pub fn Reservations.totals(self) -> Totals {
+  @spans.tally.totals().plus(Totals { added: 320 * @granted.size() })
 }
 
 pub fn Reservations.recount(edit self) { @spans.recount() }

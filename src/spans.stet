@@ -15,7 +15,7 @@ SpanIndexes is store.Indexes<Text, Span> {
 
 pub type Spans {
   by_start: store.Table<Text, Span, store.InMemory, SpanIndexes> = store.Table(),
-  pub readonly tally: Tally = Tally {},
+  pub readonly tally: Tally = Tally(),
 }
 
 pub Spans is store.Tables
@@ -212,10 +212,10 @@ pub fn Spans.add(edit self, holder: Origin, ranges: [KeyRange]) {
         or any it in ranges[..done] { it.start == start }
     }
 
-    span = Span { end: range.end, holder }
-    @tally.added += size_on_disk(range.start, span)
-    @by_start.insert(range.start, span)
+    @by_start.insert(range.start, Span { end: range.end, holder })
   }
+
+  @tally.count(added: ranges.sum(range => size_on_disk(range.start, range.end, holder)))
 }
 
 // Whether the only spans that overlap the range are the holder's.
@@ -350,19 +350,25 @@ pub fn Spans.remove(edit self, starts: [Text]) {
     @by_start.row(start) == if starts.has(start) { none } else { (old @by_start).row(start) }
   }
 
+  var removed = 0
   for start in starts {
     // A start may be listed twice.
-    @tally.removed += @by_start.read(start, span => size_on_disk(start, span)) else 0
+    removed += @by_start.read(start, span => size_on_disk(start, span.end, span.holder)) else 0
     @by_start.remove(start)
   }
+
+  @tally.count(removed: removed)
 }
 
-fn size_on_disk(start: Str, span: Span) -> Int {
-  64 + start.size + (span.end?.size else 0) + span.holder.replica.size
+fn size_on_disk(start: Str, end: Text?, holder: Origin) -> Int {
+  64 + start.size + (end?.size else 0) + holder.replica.size
 }
 
 pub fn Spans.recount(edit self) {
   var size = 0
-  for row in @by_start.all() { size += size_on_disk(row.key(), row.value()) }
-  @tally.correct(size)
+  for row in @by_start.all() {
+    size += row.read(span => size_on_disk(row.key(), span.end, span.holder))
+  }
+
+  @tally.reset(size)
 }

@@ -5,7 +5,7 @@ import ./history { History, Verdict }
 import ./key { Key, KeySet }
 import ./rejection { Rejection }
 import ./reservations { Reservations, ReserveAnswer, Wanted }
-import ./tally { Tally }
+import ./tally { Totals }
 import ./transaction { Origin, Position, Transaction, TransactionId }
 import ./verdicts { Verdicts }
 
@@ -521,12 +521,12 @@ pub fn State.sweep(edit self, limit: Size, now: Moment) {
 
 // ## Size on disk
 
-// Its size is at least what a rewrite of the log takes, apart from a few rows for each replica.
-pub fn State.tally(self) -> Tally {
-  @history.tally.plus(@verdicts.tally).plus(@reservations.tally())
+// Their size is at least what a rewrite of the log takes, apart from a few rows for each replica.
+pub fn State.totals(self) -> Totals {
+  @history.tally.totals().plus(@verdicts.tally.totals()).plus(@reservations.totals())
 }
 
-// Corrects the tally by reading every row. Data from before there was one starts with it at 0.
+// Reads every row, to set the tallies. They begin at 0 after each start.
 pub fn State.recount(edit self) {
   @history.recount()
   @verdicts.recount()

@@ -41,7 +41,7 @@ fn sweep_batch() {
   })
 }
 
-// Returns whether that was saved.
+// Returns false if it has to be tried again.
 fn recount() -> Bool {
   database.change(rules.no_caller(), (state, tx) => {
     tx.allow_when_full()
@@ -64,7 +64,7 @@ pub fn measure_disk() -> Space {
   }
 }
 
-fn size_of_rows() -> Int { database.state().tally().size() }
+fn size_of_rows() -> Int { database.state().totals().size() }
 
 // Call this before a change that adds no rows. That goes ahead even if no room could be made.
 pub fn keep_room() {

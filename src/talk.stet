@@ -287,9 +287,9 @@ fn save_if_room<T: Copy + Owned>(
     is_full = not config.has_memory_for_growth(memory_for_saving + memory_for_fetching)
     disk = sweeper.measure_disk()
     attempt: Attempt<T> = database.change(rules.no_caller(), (state, tx) => {
-      added_before = state.tally().added
+      added_before = state.totals().added
       answer = decide(edit state, Clock.now(), is_full)
-      (added, size) = (state.tally().added - added_before, state.tally().size())
+      (added, size) = (state.totals().added - added_before, state.totals().size())
       if added == 0 or (disk.can_hold(size) and disk.can_append(added, size)) {
         return :saved(answer)
       }

@@ -81,6 +81,12 @@ fn rewritten_size() -> Int {
   })
 }
 
+fn recounted_size() -> Int {
+  var state = copy database.state().value
+  state.recount()
+  state.totals().size()
+}
+
 // A word of up to this size that begins with the number, and goes on with characters of every size.
 fn odd_word(number: Int, size: Int) -> Text {
   var word = "{number}", rng = random.new(number)
@@ -127,18 +133,35 @@ test "the rows never take more of the disk than they count for, and count for no
         row.save(Origin { replica, id: first.id + i }, odd_word(i, word_size), first)
       }
 
-      (counted, real) = (database.state().tally().size(), rewritten_size() - empty_size)
+      (counted, real) = (database.state().totals().size(), rewritten_size() - empty_size)
       expect real <= counted <= 6 * real
-
-      var recounted = copy database.state().value
-      recounted.recount()
-      expect recounted.tally().size() == counted
+      expect counted == recounted_size()
 
       head = database.state().history.head
       _ = save_progress(state => state.acknowledge(replica, head))
       _ = save_progress(state => state.forget(replica, Int.max_value()))
       _ = tasks.within(2s, sweeper.run)
-      expect database.state().tally().size() == 0
+      expect database.state().totals().size() == 0
+    })
+  }
+}
+
+test "the count is right after a restart, and after a change that couldn't be saved" {
+  with saved_state.Store = database.open_in("data") {
+    database.upkeep().run(() => {
+      _ = save_progress(state => state.join("east", 0))
+      expect submit(1) == :committed(1)
+    })
+  }
+
+  with saved_state.Store = database.open_in("data") {
+    database.upkeep().run(() => {
+      _ = tasks.within(2s, sweeper.run)
+      Disk.failing_syncs = 1
+      expect submit(2) fails error.Error { .. }
+      _ = tasks.sleep(5s)
+      expect submit(3) == :committed(2)
+      expect database.state().totals().size() == recounted_size()
     })
   }
 }

@@ -3,15 +3,26 @@
 import server/store
 
 // The bytes of all the rows that have been put, and of those since removed or replaced.
-pub data Tally { added: Int = 0, removed: Int = 0 }
+pub data Totals { added: Int = 0, removed: Int = 0 }
 
-pub Tally is store.Row
+pub fn Totals.size(self) -> Int { @added - @removed }
 
-pub fn Tally.size(self) -> Int { @added - @removed }
-
-pub fn Tally.plus(self, other: Tally) -> Tally {
-  Tally { added: @added + other.added, removed: @removed + other.removed }
+pub fn Totals.plus(self, other: Totals) -> Totals {
+  Totals { added: @added + other.added, removed: @removed + other.removed }
 }
 
-// This changes nothing if the tally is right already, so then there's nothing to save.
-pub fn Tally.correct(edit self, size: Int) { @added += size - @size() }
+// It has one row, which is rolled back with a change but isn't saved. If it were, older data
+// couldn't be opened without a write, and so not on a full disk.
+pub type Tally { rows: store.Table<Int, Totals, store.Unsaved> = store.Table() }
+
+pub Tally is store.Tables
+
+pub fn Tally.new() -> Tally { Tally {} }
+
+pub fn Tally.totals(self) -> Totals { @rows.get(0) else Totals {} }
+
+pub fn Tally.count(edit self, added: Int = 0, removed: Int = 0) {
+  @rows.put(0, @totals().plus(Totals { added, removed }))
+}
+
+pub fn Tally.reset(edit self, size: Int) { @rows.put(0, Totals { added: size }) }

@@ -14,7 +14,7 @@ pub type Verdicts {
   // Each replica has finished with its transactions up to this id.
   pub readonly forgotten: store.Table<Text, TransactionId> = store.Table(),
 
-  pub readonly tally: Tally = Tally {},
+  pub readonly tally: Tally = Tally(),
 }
 
 pub Verdicts is store.Tables
@@ -47,7 +47,7 @@ pub fn Verdicts.recall(self, origin: Origin, fingerprint: Fingerprint) -> Verdic
 }
 
 pub fn Verdicts.remember(edit self, origin: Origin, fingerprint: Fingerprint, verdict: Verdict) {
-  @tally.added += size_on_disk(origin, verdict)
+  @tally.count(added: size_on_disk(origin, verdict))
   @given.insert(origin, Given { fingerprint, verdict })
 }
 
@@ -61,10 +61,11 @@ pub fn Verdicts.has_rows_to_sweep(self) -> Bool { not @forgotten_origins(1).is_e
 // Removes up to `limit` forgotten verdicts.
 pub fn Verdicts.sweep(edit self, limit: Size) {
   origins = @forgotten_origins(limit)
-  @tally.removed += origins.sum(origin => {
+  removed = origins.sum(origin => {
     size_on_disk(origin, @given.get(origin)?.verdict else panic("the verdict has a row"))
   })
 
+  @tally.count(removed: removed)
   for origin in origins { @given.remove(origin) }
 }
 
@@ -91,5 +92,5 @@ fn size_on_disk(origin: Origin, verdict: Verdict) -> Int {
 pub fn Verdicts.recount(edit self) {
   var size = 0
   for row in @given.all() { size += size_on_disk(row.key(), row.value().verdict) }
-  @tally.correct(size)
+  @tally.reset(size)
 }
