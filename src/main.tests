@@ -947,6 +947,83 @@ test "whatever has filled the disk, replicas can catch up, lose nothing, and com
   })
 }
 
+// Three of these fill a disk of 3 MB, and a sixth takes a rewrite of its log.
+fn large_transaction(id: Int, snapshot: Int) -> Text {
+  "CERTIFY {id} {snapshot} DATA ".pad_end(300_000, 'x')
+}
+
+test "a request that would add nothing gets its usual answer from a full disk" {
+  with_small_disk(3_000_000, () => {
+    expect send("west", "RESERVE 1 60000 KEY a") == "RESERVED 0"
+    expect send("east", "RESERVE 9 60000 KEY b") == "RESERVED 0"
+    for id in 1..=3 {
+      expect send("east", large_transaction(id, 0)) == "COMMITTED {id}"
+    }
+
+    if each(true, false) {
+      kill()
+      start([])
+      reconnect_all()
+    }
+
+    keys = new_keys("KEY", 0, 200, key_size: 1_024)
+    expect_replies([
+      ("east", large_transaction(4, 0), "ERR full"),
+      ("east", "RESERVE 4 60000{keys}", "ERR full"),
+      ("east", "EXTEND 9{keys}", "ERR full"),
+      ("east", "RESERVE 9 60000 KEY b", "RESERVED 0"),
+      ("east", large_transaction(3, 0), "COMMITTED 3"),
+      ("east", large_transaction(4, 0).replace(" DATA", " WRITE a DATA"), "BLOCKED west 1"),
+      ("east", "EXTEND 9 KEY a{keys}", "BLOCKED west 1"),
+      ("east", "CERTIFY 4 3 WRITE c", "COMMITTED 4"),
+    ])
+  })
+}
+
+test "replicas that keep up never find the disk full, though they all need room at once" {
+  with_small_disk(3_000_000, () => {
+    expect send("north", "JOIN 0") == "OK"
+    for round in 1..=4 {
+      (snapshot, head) = (3 * round - 3, 3 * round)
+      replies = tasks.map(replicas, replica => send(replica, large_transaction(round, snapshot)))
+      expect replies.sorted_by(reply => (reply.size, reply[..]))
+        == List.filled_by(3, i => "COMMITTED {snapshot + i + 1}")
+      expect tasks.map(replicas, replica => send(replica, "ACK {head}")) == ["OK", "OK", "OK"]
+    }
+  })
+}
+
+test "whatever fails while room is made, nothing that's still needed is lost" {
+  set_time_limit(300s)
+  with_small_disk(3_000_000, () => {
+    for id in 1..=5 {
+      expect send("east", large_transaction(id, id - 1)) == "COMMITTED {id}"
+      for replica in ["east", "west"] { expect send(replica, "ACK {min(id, 2)}") == "OK" }
+    }
+
+    expect_replies([
+      ("west", "RESERVE 1 60000 KEY a", "RESERVED 5"),
+      ("east", "ACK 5", "OK"),
+      ("east", "FORGET 1", "OK"),
+    ])
+    needed = send("west", "FETCH 3").lines()[1]
+    simulate(() => {
+      _ = send("west", "ACK 3")
+      _ = send("east", large_transaction(6, 5))
+      outcome = ask_after_power_loss("east", "CERTIFY 7 5 WRITE a") else return
+      expect outcome == "BLOCKED west 1"
+    })
+
+    reconnect_all()
+    expect send("west", "FETCH 3").lines()[1] == needed
+    expect_replies([
+      ("east", large_transaction(2, 1), "COMMITTED 2"),
+      ("west", "ACK 3", "OK"),
+      ("east", large_transaction(6, 5), "COMMITTED 6"),
+    ])
+  })
+}
+
 // ## Everything together
 
 test "the server agrees with the model, through sweeps and power failures" (seed: u32) {

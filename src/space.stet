@@ -63,7 +63,28 @@ pub fn Space.can_append(self, bytes: Int, size: Int) -> Bool {
   bytes + size + @total() / 6 <= @free
 }
 
-// Whether a rewrite of rows of this size is sure to fit, and to make the log shorter.
+// Whether a rewrite of rows of this size would fit, and is sure to make the log shorter.
 pub fn Space.can_shrink(self, size: Int) -> Bool {
-  size + log_padding <= min(@free + @rewritten, @log)
+  size <= @free + @rewritten and size + log_padding <= @log
+}
+
+// ## The disk can't get stuck
+// These are for a disk of which the server has 8 MB or more.
+
+// After a change that's let in, there's room to rewrite the log, however it's padded.
+pub proof fn a_change_leaves_room_to_rewrite(disk: Space, bytes: Size, size: Size) {
+  require disk.total() >= 8_000_000, disk.can_append(bytes, size)
+  claim disk.free - bytes - log_padding >= size
+}
+
+// If rows that the disk can hold don't fit in the log, then a rewrite is tried, and they fit after
+// it.
+pub proof fn a_rewrite_makes_room(disk: Space, bytes: Size, size: Size) {
+  require disk.total() >= 8_000_000, disk.rewritten == 0, disk.free >= size
+  require disk.can_hold(size + bytes), not disk.can_append(bytes, size + bytes)
+
+  claim disk.can_shrink(size)
+  claim every log in 0..=size + log_padding {
+    Space { free: disk.total() - log, log, rewritten: 0 }.can_append(bytes, size + bytes)
+  }
 }

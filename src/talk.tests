@@ -71,6 +71,24 @@ test "when the disk is full, a reservation can't be made or grow, but can be rep
   }
 }
 
+test "however often replicas report their progress, that doesn't fill the disk" {
+  with saved_state.Store = database.open_in("data") {
+    database.upkeep().run(() => {
+      _ = save_progress(state => state.join("east", 0))
+      expect submit(1) == :committed(1)
+
+      // These write more than the disk and the store's reserve could hold.
+      Disk.free_bytes = 2_500_000
+      replica = "n".repeat(255)
+      for i in 0..15_000 {
+        expect save_progress(state => state.join(replica, i % 2)) == "OK"
+      }
+
+      expect submit(2) == :committed(2)
+    })
+  }
+}
+
 // ## The size of the rows
 
 // Rewrites the log, and returns how many bytes are in it. The zeros at its end are spare room.
