@@ -1016,6 +1016,9 @@ test "whatever fails while room is made, nothing that's still needed is lost" {
 
     reconnect_all()
     expect send("west", "FETCH 3").lines()[1] == needed
+
+    // A store that started on a full disk takes a while to find that it has room again.
+    expect becomes_true(2m, () => send("west", "ACK 3") != "ERR full")
     expect_replies([
       ("east", large_transaction(2, 1), "COMMITTED 2"),
       ("west", "ACK 3", "OK"),
