@@ -25,8 +25,12 @@ class Server:
         tokens = ",".join(f"{name}:{token_of(name)}" for name in [*NAMES, LONGEST_NAME])
         self.environment = {**os.environ, "TOKENS": tokens, "BACKUP_SENT": "none", **settings}
 
+    def start(self, **options):
+        pipe = subprocess.PIPE
+        return subprocess.Popen(self.command, env=self.environment, stdout=pipe, **options)
+
     def __enter__(self):
-        self.process = subprocess.Popen(self.command, env=self.environment, stdout=subprocess.PIPE)
+        self.process = self.start()
         assert self.process.stdout.readline().startswith(b"listening")
         return self
 
