@@ -334,6 +334,7 @@ fn reserve_page(edit connection: listener.Connection, after: Position) -> PageLi
 // These changes are what lets a full server make room, so they have to work when it's full.
 fn save_progress(apply: pure fn(edit State) fails Rejection uses nothing) -> Text {
   claim if succeeds { saved_state.Tx.allow_when_full called }
+  claim before saved_state.Database.change { sweeper.keep_room returned _ }
 
   sweeper.keep_room()
   database.change(rules.no_caller(), (state, tx) => {

@@ -60,6 +60,11 @@ pub fn Verdicts.has_rows_to_sweep(self) -> Bool { not @forgotten_origins(1).is_e
 
 // Removes up to `limit` forgotten verdicts.
 pub fn Verdicts.sweep(edit self, limit: Size) {
+  claim every origin: Origin {
+    @given.row(origin) == (old @given).row(origin)
+      or (@is_forgotten(origin) and @given.row(origin) is none)
+  }
+
   origins = @forgotten_origins(limit)
   removed = origins.sum(origin => {
     size_on_disk(origin, @given.get(origin)?.verdict else panic("the verdict has a row"))
