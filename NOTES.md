@@ -1,8 +1,7 @@
 # Notes
 
 ## Open questions
-- **What should `EXTEND` answer if an added key has been written since the reservation's position?** The ticket says that the position doesn't follow the head. But if it stayed put, a job that read that key from there would break rule 1 by committing, or rule 8 by not committing. So in just that case, the position moves up to the last retained commit that wrote an added key, and no further. The job has to fetch that far before it reads the key. What it has read of its other reserved keys is still good.
-- **May an `EXTEND` need more room than a `RESERVE` of the same clauses?** The ticket gives `ERR full` where a new `RESERVE` would get it. But a range that takes in many of the reservation's own keys replaces them all in one change, and without memory for that the connection would be lost. So it gets `ERR full` then too. Each range that it replaces counts as one more that it names, plus six times the length of its start.
+- **What if the verdicts of a replica that has left fill the disk?** The ticket says that new transactions commit again once every member has caught up and forgotten its ids. But `LEAVE` keeps a replica's verdicts, and rule 14 doesn't let them be dropped. So that room only comes back when someone sends `FORGET` with its token.
 
 ## Rules that must always hold
 1. My transaction never commits if a commit after my snapshot wrote anything that I read, even a new key inside a range. It's rejected for a conflict only if there is one, and I'm told which.
@@ -17,6 +16,8 @@
 10. No two reservations share a key.
 11. Once I've added a key, no other transaction commits a write to it while my reservation lasts, even after a crash.
 12. An `EXTEND` that's turned down adds nothing, and I keep what I had.
+13. If the server's own data fills its disk, catching up and forgetting are enough to get it taking transactions again.
+14. Making room never loses history that a member still needs, a verdict that isn't forgotten, or a reservation that lasts, even after a crash.
 
 ## Other rules
 - Two writes of one key don't conflict if neither transaction read it. Both commit, and the later is marked to be applied after the earlier. A replica that wants the first writer to win lists the key as read too.
@@ -34,12 +35,16 @@
 - A `FETCH` stops waiting as soon as another request arrives on its connection, or its client finishes sending.
 - New transactions get `ERR full` while there's still memory to answer fetches, so that replicas can catch up. One that writes many keys needs more room, so it gets that sooner.
 - When memory is short, a large `FETCH` waits for it, for up to a minute before `ERR full`. A client that then stops reading its reply for 2 seconds may be disconnected.
-- When the disk is full, `JOIN`, `ACK`, `LEAVE`, `FORGET` and `RELEASE` still work, for as long as the store's small reserve lasts.
+- When something else has filled the disk, `JOIN`, `ACK`, `LEAVE`, `FORGET` and `RELEASE` only work for as long as the store's small reserve lasts, and removing trimmed history uses that too.
+- On a full disk, a small transaction may still fit where a large one didn't. One that would be rejected needs room for its verdict.
+- A transaction or reservation may wait 30 seconds for room to be made on the disk before `ERR full`, and longer if the log is being rewritten.
+- If the disk's free space can't be read, it counts as full. A file system that reports no size counts as having no limit.
 - Transactions of 16 KB or more are saved up to 1 MiB at a time, and shorter ones up to 256 KB at a time. Each waits its turn behind its own kind, and gets `ERR full` after 30 seconds, even if it's a repeat.
 - A `RESERVE` or an `EXTEND` takes its turn with the transactions, and like them needs more room if it names many keys. It counts as 1.3 to 6.3 times its length, by how long its replica's name is.
+- Each range that an `EXTEND` replaces needs as much memory as one that it names, plus six times the length of its start.
 - `EXTEND`s also take turns by the memory for what they replace, 8 MB at a time, and may wait another 30 seconds for that.
 - A reservation's ms count from when it's granted, which is before it's saved and the reply is sent. A transaction is checked against the reservations when its turn comes, and not when it arrives.
 - A `RESERVE` is a repeat if its clauses merge into the ranges that the reservation now has, as when one is split in two, or a key inside it is listed too. An `EXTEND` is one if they lie inside those ranges. Either gets the position as it is now.
-- The server only finds that the disk is full by writing to it, so a blocked request then gets `BLOCKED`. With full memory, `ERR full` comes first.
+- A request is checked against the disk's room after it's decided, so on a full disk a blocked one still gets `BLOCKED`. With full memory, `ERR full` comes first.
 - Setting the clock back revives a reservation whose running out hasn't been saved yet, even if an `EXTEND` has just got `ERR not_reserved`. No other transaction can have written its keys in between.
 - Ranges that overlap count as sharing a key. That includes `RANGE * !`, though no key comes before `!`.

@@ -47,8 +47,8 @@ Commits are numbered from 1. A *position* or *snapshot* n means every commit up 
 | `RELEASE id` | `OK` | Ends the replica's reservation for that id, if it has one. |
 | `FETCH position [WAIT ms]` | `COMMITS count head`, and a line for each | Gets the commits after the position, at most 1,000 or about 256 KB at a time. If there are none, `WAIT` waits up to 60,000 ms for one. |
 | `ACK position` | `OK` | The replica has applied this far, and has no open transaction with an older snapshot. History is trimmed up to the slowest member. |
-| `FORGET id` | `OK` | The replica won't ask again about its ids up to this one. Verdicts take memory until then. |
-| `LEAVE` | `OK` | Stops keeping history for the replica. For one that's gone for good, send this with its token. |
+| `FORGET id` | `OK` | The replica won't ask again about its ids up to this one. Verdicts take memory and disk until then. |
+| `LEAVE` | `OK` | Stops keeping history for the replica. For one that's gone for good, send this and `FORGET` with its token. |
 | `STATUS` | `STATUS count floor head`, and `name position` for each member | Shows who is holding the history back. |
 
 **The clauses** are any number of `READ key`, `RANGE start end` and `WRITE key`, and then optionally `DATA word`, which is passed on to those who fetch the commit. A key is a word of up to 1,024 bytes other than `*`, with no ASCII control character, and keys are compared byte by byte. Send binary keys in hex, which keeps their order. A range includes its start but not its end, and `*` leaves either open. List a key that was looked up and not found as read, and one that was deleted as written.
@@ -73,7 +73,7 @@ A verdict is final. To run a rejected transaction again, give it a new snapshot 
 | `not_reserved` | The id has no reservation that lasts. |
 | `too_old`, `too_new` | The position is before the floor, or past the head. |
 | `id_reused`, `forgotten` | The id belongs to a different transaction or reservation, or has been forgotten. |
-| `full` | There's no room in memory or on disk. Try again later. If there was none for the connection or its reply, it's closed. |
+| `full` | There's no room in memory or on disk. Have the replicas catch up and forget their ids, and try again (see Disk space). If there was none for the connection or its reply, it's closed. |
 | `denied`, `unknown`, `too_long` | The token is wrong, there's no such command, or the line is too long. The connection is closed. |
 
 ## Reservations
@@ -143,6 +143,23 @@ Added keys are reserved like the first ones, and end with them. The time left do
 4. `BLOCKED replica id` if it overlaps that other reservation.
 5. `RESERVED position`, once the keys are on disk.
 
+## Disk space
+**Allow three times the most data that the server has to keep, plus 2 MB, and at least 40 MB.** That's the commits which the slowest member hasn't acknowledged, the verdicts that aren't forgotten, and the reservations. They count as about:
+
+| | Bytes |
+|-|-|
+| A commit | 100, its replica's name and its payload. For each key that it writes, 16 and twice the key |
+| A verdict | 100 and its replica's name. For a conflict, also 50, the key and the other replica's name |
+| A reservation | 320. For each range, 64, its replica's name and both bounds. A key is both bounds of its range |
+
+So 40 MB holds about 40,000 transactions of three short keys each. The rest of the disk is for the log, which grows with every change, and for the second copy of the data that it takes to rewrite the log. Whatever else is on the disk doesn't count as the server's.
+
+**If the server's own data fills such a disk, it recovers by itself.** New transactions and reservations get `ERR full` once the data would take over a third of it. Repeats still get their answers, and `FETCH`, `ACK`, `FORGET`, `RELEASE`, `LEAVE` and `JOIN` keep working. Once every member has acknowledged the head and forgotten its ids, new transactions commit again within two minutes, with or without a restart. A replica that left without forgetting its ids still takes room for their verdicts.
+
+On a disk that's nearly full, changes may wait while the log is rewritten. The store may also warn that it has no room for a copy of its journal, which is harmless then, since a start only has to copy the data.
+
+**If something else fills the disk, or an earlier version of the server already has, someone may have to make room.** Until then any change can get `ERR full`. Free as much as the data folder takes, and have the replicas catch up and forget their ids. Don't remove anything from that folder. The server goes by the free space that the file system reports, so a quota that doesn't show there counts as something else filling the disk.
+
 ## What's proved
 These hold for any series of requests from an empty store, as far as "Where the proofs stop" allows.
 
@@ -178,6 +195,9 @@ These hold for any series of requests from an empty store, as far as "Where the 
 - A verdict, `RELEASE`, `FORGET` and `LEAVE` end the reservations that they should. No request or sweep changes any other's keys, position or time left.
 - Once a reservation's end is saved, it stays ended, however the clock is set.
 
+**The disk,** if the server has 8 MB of it or more
+- The check for room passes only if enough would be left to rewrite the log. If data that's within its third fails that check, a rewrite is enough for it to pass. This is arithmetic on the sizes that the check is given. Measuring them, and making the rewrite, are only tested.
+
 **Where the proofs stop**
 - They cover each decision, and the reply that reports it. Two things around that are only tested: that the decision is what gets saved, and the `ERR` replies. So they don't rule out an error in place of the right answer, or an error for a request that did change something.
 - They don't rule out a panic, or running out of memory or time.
@@ -194,10 +214,10 @@ Three of the proved rules are also checked on every change, which isn't saved if
 - That applying commits in any order that the hints allow gives the same data, and that trimmed history, forgotten verdicts and ended reservations are in fact removed.
 - That a repeated `RESERVE` or `EXTEND` is recognized, and that one whose keys are free is granted in the end, however many ended ones have to be cleared first. So is that reservations are given the machine's time, and how much setting its clock adds.
 - That verdicts, commits, reservations and memberships survive crashes, power failures and disk faults, that nobody hears of one before it's on disk, and that replicas which race get consistent answers. These are simulated.
-- When the server counts as full, and that replicas can still fetch and report their progress then. It's only proved that those changes and the sweeper's ask for the store's reserve, that a fetch asks for memory first, and that `CERTIFY`, `RESERVE` and `EXTEND`, and nothing else, take turns. The amounts of memory come from measurements.
+- When the server counts as full, that replicas can still fetch and report their progress then, and that it recovers and loses nothing in making room. It's only proved that those changes and the sweeper's check the disk first and ask for the store's reserve, that a fetch asks for memory first, and that `CERTIFY`, `RESERVE` and `EXTEND`, and nothing else, take turns. The amounts of memory and disk come from measurements.
 - `WAIT`, the timeouts, and the limits on lines and pages.
 
-The whole server is also compared with a plain model, line by line, in src/model.tests. test/run.py kills the real server under load, sends it the largest requests, fills its memory, and crowds it with writers, slow readers and strangers. test/reservations.py runs a slow job beside busy writers, tries the largest reservations, fills the memory with them, and opens data from before they existed. test/extending.py runs a job that adds busy keys, adds the most that a line can name, and replaces very many by one range.
+The whole server is also compared with a plain model, line by line, in src/model.tests. test/run.py kills the real server under load, sends it the largest requests, fills its memory, and crowds it with writers, slow readers and strangers. test/reservations.py runs a slow job beside busy writers, tries the largest reservations, fills the memory with them, and opens data from before they existed. test/extending.py runs a job that adds busy keys, adds the most that a line can name, and replaces very many by one range. test/full_disk.py fills a small disk, which it fakes for the server's process. slow/full_disk.py has two longer cases, and is run by hand.
 
 ## Limits
 - There's one certifier, with no standby. If its folder is lost or restored from a backup, the replicas have to be brought back in line by hand.
