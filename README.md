@@ -134,7 +134,9 @@ A job that learns which keys it needs as it goes adds them by `EXTEND`, with one
     east> CERTIFY 1 1 READ order/1 READ stock/3 READ stock/7 WRITE stock/7 DATA 9
           COMMITTED 3
 
-**Use the position in the latest reply.** It doesn't follow the head. But if a retained commit after it wrote an added key, it moves up to the last such commit, as it does for stock/7 above. Then fetch that far before you read the added keys, and certify from there. Nobody has written the keys that were already reserved, so the work done on them stands.
+**Use the position in the latest reply.** It doesn't follow the head. But if a retained commit after it wrote an added key, it moves up to the last such commit, as it does for stock/7 above. Then fetch that far before you read the added keys, and certify from there.
+
+**Before certifying from a later position, read again whatever hasn't been reserved without a break since it was read.** The server goes by the snapshot that it's given, and takes all of your reads to be from there. Say that east reads `rate` at position 0 without reserving it, west then writes it, and an `EXTEND` moves east's position to 2. If east certifies from 2 without reading `rate` again, it commits work that was done with the old rate. The same goes for a key that was read before it was reserved, or under a reservation that ended and was made afresh. Only the work on keys that have stayed reserved since they were read is sure to stand.
 
 Added keys are reserved like the first ones, and end with them. The time left doesn't change. A well-formed `EXTEND` gets the first of these that fits, and adds nothing unless it's the last:
 1. `ERR not_reserved` if its id has no reservation that lasts, for whatever reason.

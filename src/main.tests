@@ -749,6 +749,18 @@ test "a job that adds a key which has been written since is told where it can co
   })
 }
 
+test "the server goes by the snapshot that it's given, even for a key that wasn't reserved" {
+  with_server(() => {
+    expect_replies([
+      ("east", "RESERVE 1 60000 KEY order/1", "RESERVED 0"),
+      ("west", "CERTIFY 1 0 WRITE rate DATA 2", "COMMITTED 1"),
+      ("west", "CERTIFY 2 1 WRITE stock/7", "COMMITTED 2"),
+      ("east", "EXTEND 1 KEY stock/7", "RESERVED 2"),
+      ("east", "CERTIFY 1 2 READ order/1 READ rate READ stock/7 WRITE stock/7", "COMMITTED 3"),
+    ])
+  })
+}
+
 test "of jobs that add one key at once, one gets it and the others add nothing" {
   with_server(() => {
     for replica in replicas {
