@@ -223,6 +223,7 @@ The whole server is also compared with a plain model, line by line, in src/model
 
 ## Limits
 - There's one certifier, with no standby. If its folder is lost or restored from a backup, the replicas have to be brought back in line by hand.
+- A log that's cut short after a crash, as by a bad copy of the folder, looks like a write that the crash interrupted. The server starts from what's left, without the later commits and verdicts, and gives out their numbers again. **A replica that gets `ERR too_new` for a position that it has applied must stop.** That sign is lost once new commits reach or pass that position, so after copying a folder, have every replica `JOIN` at its position before any certifies.
 - Nothing is encrypted, including tokens, so keep it on a private network or behind a TLS tunnel.
 - The retained history, the verdicts and the reservations are held in memory. `STET_MEMORY` sets the limit, which should be 192 MB or more. Let replicas catch up before you lower it, since a server that starts with about 70% of it in use answers large fetches with `ERR full`, and a fuller one may not take any request. Raising the limit again cures that.
 - A long line takes memory while it waits its turn. If more arrive at once than fit, which is about 35 of 1 MiB on a full server with 192 MB, the rest lose their connections and have to be sent again.

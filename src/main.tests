@@ -284,6 +284,25 @@ test "a fetch stops waiting when its time is up, or the next request arrives" {
   })
 }
 
+test "after its log is cut short, the server tells a replica that's ahead of it" {
+  with_server(() => {
+    for id in 1..=100 {
+      expect send("east", "CERTIFY {id} {id - 1} WRITE {id}") == "COMMITTED {id}"
+    }
+
+    kill()
+    main_host().edit_disk(disk => {
+      edit log = disk.files["data/state.1"]
+      written = log.find_last_where(byte => byte != 0) else panic("it has the commits")
+      log.truncate(written * 3 / 10)
+    })
+
+    start([])
+    reconnect_all()
+    for request in ["JOIN 100", "FETCH 100"] { expect send("east", request) == "ERR too_new" }
+  })
+}
+
 // ## Trimming
 
 // East commits this many transactions, each of which writes the key a.
