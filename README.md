@@ -95,7 +95,7 @@ On a busy cluster, a slow transaction would always find that something it read h
     west> CERTIFY 2 1 WRITE acct/9 DATA 50
           COMMITTED 4
 
-**A transaction is blocked** if it would otherwise commit, but writes a key in a reservation other than its own, even one of the same replica's. `BLOCKED` names one such reservation, and isn't a verdict. It changes nothing, so send the request again later, under the same id if you like. Reading a reserved key blocks nothing, and a reservation excuses its own transaction from no check.
+**A transaction is blocked** if it would otherwise commit, but writes a key in a reservation other than its own, even one of the same replica's. `BLOCKED` names one such reservation, and isn't a verdict. It changes nothing, so send the request again later, under the same id if you like, unless your job has to give way (see Who gives way). Reading a reserved key blocks nothing, and a reservation excuses its own transaction from no check.
 
 **No two reservations share a key.** A well-formed `RESERVE` gets the first of these that fits:
 1. `ERR forgotten` if its id is forgotten.
@@ -144,6 +144,22 @@ Added keys are reserved like the first ones, and end with them. The time left do
 3. `ERR full`, as a new `RESERVE` would, or if there's no room to replace the keys that its ranges take in (see Limits).
 4. `BLOCKED replica id` if it overlaps that other reservation.
 5. `RESERVED position`, once the keys are on disk.
+
+### Who gives way
+Two jobs can each be blocked by the other's reservation. Sending their requests again can't help until one runs out, which may take a minute. So all jobs follow one rule: **a job that's blocked by a reservation which sorts before its own, by replica name and then id, sends `RELEASE` and starts again. Otherwise it waits,** and sends its request again. Names are compared byte by byte, and ids as numbers. The server doesn't enforce this.
+
+    east> RESERVE 1 60000 KEY a
+          RESERVED 0
+    west> RESERVE 1 60000 KEY b
+          RESERVED 0
+    east> EXTEND 1 KEY b
+          BLOCKED west 1
+    west> EXTEND 1 KEY a
+          BLOCKED east 1
+    west> RELEASE 1
+          OK
+    east> EXTEND 1 KEY b
+          RESERVED 0
 
 ## Disk space
 **Allow three times the most data that the server has to keep, plus 2 MB, and at least 40 MB.** That's the commits which the slowest member hasn't acknowledged, the verdicts that aren't forgotten, and the reservations. They count as about:
@@ -230,5 +246,5 @@ The whole server is also compared with a plain model, line by line, in src/model
 - Checking a range holds up other changes. It's slow only if the range has many retained keys, and many others have been written since the snapshot: two million of each take about a second.
 - Reserve a range in place of many keys where you can. The longest `RESERVE`, of 130,000 keys, holds up other changes for half a second to a second, and needs 75 MB free, or 335 MB if its replica has the longest name.
 - The same goes for `EXTEND`, where a range also counts as naming each of the reservation's own keys and ranges that it takes in. One that takes in a million short keys holds up other changes for several seconds, and needs 600 MB free. So do 90,000 of the longest.
-- Reservations have no queue. A blocked request has to be sent again, and a replica that keeps reserving the same keys can keep others from them.
+- Reservations have no queue. A blocked request has to be sent again, or its job has to give way, and a replica that keeps reserving the same keys can keep others from them.
 - There can be two connections for each MB of that limit. Beyond that, a new one takes the place of one that hasn't signed in, or gets `ERR full`.

@@ -780,6 +780,19 @@ test "the server goes by the snapshot that it's given, even for a key that wasn'
   })
 }
 
+test "when two jobs block each other, the one that gives way lets the other go on" {
+  with_server(() => {
+    expect_replies([
+      ("east", "RESERVE 1 60000 KEY a", "RESERVED 0"),
+      ("west", "RESERVE 1 60000 KEY b", "RESERVED 0"),
+      ("east", "EXTEND 1 KEY b", "BLOCKED west 1"),
+      ("west", "EXTEND 1 KEY a", "BLOCKED east 1"),
+      ("west", "RELEASE 1", "OK"),
+      ("east", "EXTEND 1 KEY b", "RESERVED 0"),
+    ])
+  })
+}
+
 test "of jobs that add one key at once, one gets it and the others add nothing" {
   with_server(() => {
     for replica in replicas {
