@@ -33,7 +33,7 @@ Here is one replica's session. Lines that begin with `>` are what it sends.
     OK
 
 ## The protocol
-A request is a line of UTF-8 of up to 1 MiB, with single spaces between its words. Each connection's requests are done one at a time, so open several for more throughput. One that's silent for five minutes is closed.
+A request is a line of UTF-8 of up to 1 MiB, with single spaces between its words. All of it has to arrive within 30 seconds of its first byte, so the longest needs 35 KB a second. A slower line changes nothing, and its connection is closed with no reply. Each connection's requests are done one at a time, so open several for more throughput. One that's silent for five minutes is closed.
 
 Commits are numbered from 1. A *position* or *snapshot* n means every commit up to n. The *head* is the latest commit, and the *floor* is the latest that has been trimmed.
 

@@ -1182,6 +1182,23 @@ test "a transaction that's cut off isn't certified, since some of its reads may 
   })
 }
 
+test "a line that takes over 30 seconds loses its connection, and changes nothing" {
+  with_server(() => {
+    line = "CERTIFY 1 0 WRITE a\n"
+    began = checkpoint().at
+    for byte in line.bytes {
+      reply = write_bytes("east", [byte], 2s)
+      expect reply.bytes().is_empty()
+      if reply.is_closed() { break }
+    }
+
+    elapsed_ms = checkpoint().at - began
+    expect 30_000 <= elapsed_ms <= 31_000
+    connect("again", "east")
+    expect send("again", "CERTIFY 1 0 WRITE b") == "COMMITTED 1"
+  })
+}
+
 test "a long line waits its turn for 30 seconds, and a short one doesn't have to" {
   with_server(() => {
     set_disk_fault(:slow(1m))
