@@ -214,7 +214,7 @@ These hold for any series of requests from an empty store, as far as "Where the 
 - Once a reservation's end is saved, it stays ended, however the clock is set.
 
 **The disk,** if the server has 8 MB of it or more
-- The check for room passes only if enough would be left to rewrite the log. If data that's within its third fails that check, a rewrite is enough for it to pass. This is arithmetic on the sizes that the check is given. Measuring them, and making the rewrite, are only tested.
+- The check for room passes only if enough would be left to rewrite the log. If that much is free, and data that's within its third fails the check, a rewrite is enough for it to pass. This is arithmetic on the sizes that the check is given. Measuring them, and making the rewrite, are only tested.
 
 **Where the proofs stop**
 - They cover each decision, and the reply that reports it. Two things around that are only tested: that the decision is what gets saved, and the `ERR` replies. So they don't rule out an error in place of the right answer, or an error for a request that did change something.
