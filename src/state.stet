@@ -526,7 +526,9 @@ pub fn State.totals(self) -> Totals {
   @history.tally.totals().plus(@verdicts.tally.totals()).plus(@reservations.totals())
 }
 
-// Reads every row, to set the tallies. They begin at 0 after each start.
+pub fn State.is_counted(self) -> Bool { @history.tally.is_set() }
+
+// Reads every row, to set the tallies. That's needed after each start.
 pub fn State.recount(edit self) {
   @history.recount()
   @verdicts.recount()

@@ -1,7 +1,8 @@
 // Frees the rows of trimmed history, forgotten verdicts and ended reservations, and then their
 // space on the disk. Trimming, forgetting and ending only move a mark, so they're quick however
-// much they cover, and no reply depends on how many rows this has freed.
+// much they cover, and no verdict depends on how many rows this has freed.
 import tasks
+import server/config
 import server/rules
 import server/saved_state
 import server/slots
@@ -14,11 +15,9 @@ pub const max_wait_for_room = 30s
 
 // Runs until it's canceled.
 pub fn run() {
-  while not recount() {
-    if tasks.sleep(pause) is not :woke { return }
-  }
-
+  count_rows()
   while tasks.sleep(pause) is :woke {
+    count_rows()
     sweep_all() catch e {
       if not tasks.is_canceled() { Log.line("can't remove trimmed history: {e}") }
     }
@@ -41,17 +40,15 @@ fn sweep_batch() {
   })
 }
 
-// Returns false if it has to be tried again.
-fn recount() -> Bool {
+// The store would refuse this while memory is short, so sweeping mustn't wait for it.
+fn count_rows() {
+  if database.state().is_counted() or not config.has_memory_for_growth() { return }
   database.change(rules.no_caller(), (state, tx) => {
     tx.allow_when_full()
     state.recount()
   }) catch e {
     if not tasks.is_canceled() { Log.line("can't count the saved rows: {e}") }
-    return false
   }
-
-  true
 }
 
 // ## Making room on the disk

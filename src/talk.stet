@@ -287,6 +287,7 @@ fn save_if_room<T: Copy + Owned>(
     is_full = not config.has_memory_for_growth(memory_for_saving + memory_for_fetching)
     disk = sweeper.measure_disk()
     attempt: Attempt<T> = database.change(rules.no_caller(), (state, tx) => {
+      if not is_full and not state.is_counted() { state.recount() }
       added_before = state.totals().added
       answer = decide(edit state, Clock.now(), is_full)
       (added, size) = (state.totals().added - added_before, state.totals().size())

@@ -174,7 +174,7 @@ test "the count is right after a restart, and after a change that couldn't be sa
 
   with saved_state.Store = database.open_in("data") {
     database.upkeep().run(() => {
-      _ = tasks.within(2s, sweeper.run)
+      if each(true, false) { _ = tasks.within(2s, sweeper.run) }
       Disk.failing_syncs = 1
       expect submit(2) fails error.Error { .. }
       _ = tasks.sleep(5s)

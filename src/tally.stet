@@ -19,10 +19,13 @@ pub Tally is store.Tables
 
 pub fn Tally.new() -> Tally { Tally {} }
 
+// It isn't after a start, and counts nothing until it has been reset.
+pub fn Tally.is_set(self) -> Bool { @rows.has(0) }
+
 pub fn Tally.totals(self) -> Totals { @rows.get(0) else Totals {} }
 
 pub fn Tally.count(edit self, added: Int = 0, removed: Int = 0) {
-  @rows.put(0, @totals().plus(Totals { added, removed }))
+  _ = @rows.update(0, totals => { totals = totals.plus(Totals { added, removed }) })
 }
 
 pub fn Tally.reset(edit self, size: Int) { @rows.put(0, Totals { added: size }) }

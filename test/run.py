@@ -101,6 +101,24 @@ def a_full_server_recovers_when_its_replicas_catch_up(data, clauses):
         assert reply == f"COMMITTED {head + 1}", reply
 
 
+def a_server_that_starts_with_too_little_memory_recovers_when_its_replicas_catch_up():
+    with Server("lowered", STET_MEMORY=str(400 << 20)):
+        client = Client(NAMES[0])
+        client.expect("JOIN 0", "OK")
+        for id in range(1, 201):
+            client.expect(f"CERTIFY {id} 0{PAYLOAD}", f"COMMITTED {id}")
+
+    with Server("lowered", STET_MEMORY=str(250 << 20)):
+        client = Client(NAMES[0])
+        client.expect("CERTIFY 201 200", "ERR full")
+        client.expect("ACK 200", "OK")
+        deadline = time.monotonic() + 30
+        while (reply := client.ask("CERTIFY 201 200")) == "ERR full":
+            assert time.monotonic() < deadline
+            time.sleep(0.2)
+        assert reply == "COMMITTED 201", reply
+
+
 def a_client_that_has_finished_sending_gets_its_reply():
     with Server("finished"):
         for request, expected in [
@@ -216,6 +234,7 @@ a_full_server_recovers_when_its_replicas_catch_up("payloads", lambda _: "DATA " 
 a_full_server_recovers_when_its_replicas_catch_up(
     "keys", lambda id: " ".join(f"WRITE {id}/{i}" for i in range(60_000))
 )
+a_server_that_starts_with_too_little_memory_recovers_when_its_replicas_catch_up()
 a_client_that_has_finished_sending_gets_its_reply()
 a_transaction_that_doesnt_fit_is_told_so()
 transactions_that_arrive_together_leave_room_to_fetch()
