@@ -342,6 +342,12 @@ fn Spans.joined(self, holder: Origin, range: KeyRange) -> KeyRange {
   }
 
   if range.end is some(end) and @range_around(end, holder) is some(later) { joined.end = later.end }
+
+  // No span goes on past its end. This shortens the search for the last claim.
+  prove if is_free and joined.end is some(end) {
+    every start: Text { start >= end or not @has_at(start, end) }
+  }
+
   joined
 }
 
