@@ -40,14 +40,14 @@ Commits are numbered from 1. A *position* or *snapshot* n means every commit up 
 | Request | Reply | |
 |-|-|-|
 | `HELLO token` | `OK name` | Every connection begins with this. |
-| `JOIN position` | `OK` | Makes the replica a member, so that it can certify, and the commits after that position are kept for it. It can be sent again after a restart. |
+| `JOIN position` | `OK` | Makes the replica a member, so that it can certify, and the commits after that position are kept for it. It can be sent again after a restart. A new cluster's replicas should all join before any acknowledges, and one that comes later starts from a copy of another's data. |
 | `CERTIFY id snapshot clause…` | a verdict, or `BLOCKED replica id` | The replica numbers its own transactions, from 1 up. |
 | `RESERVE id ms clause…` | `RESERVED position`, or `BLOCKED replica id` | Keeps others from writing some keys, for 1 to 60,000 ms, so that the transaction with that id can commit. See Reservations, below. |
 | `EXTEND id clause…` | `RESERVED position`, or `BLOCKED replica id` | Adds keys to the replica's reservation for that id. See Adding keys, below. |
 | `RELEASE id` | `OK` | Ends the replica's reservation for that id, if it has one. |
 | `FETCH position [WAIT ms]` | `COMMITS count head`, and a line for each | Gets the commits after the position, at most 1,000 or about 256 KB at a time. If there are none, `WAIT` waits up to 60,000 ms for one. |
 | `ACK position` | `OK` | The replica has applied this far, and has no open transaction with an older snapshot. History is trimmed up to the slowest member. |
-| `FORGET id` | `OK` | The replica won't ask again about its ids up to this one. Verdicts take memory and disk until then. |
+| `FORGET id` | `OK` | The replica won't ask again about its ids up to this one. Verdicts are kept until then, however far the history is trimmed. |
 | `LEAVE` | `OK` | Stops keeping history for the replica. For one that's gone for good, send this and `FORGET` with its token. |
 | `STATUS` | `STATUS count floor head`, and `name position` for each member | Shows who is holding the history back. |
 
@@ -100,7 +100,7 @@ On a busy cluster, a slow transaction would always find that something it read h
 **No two reservations share a key.** A well-formed `RESERVE` gets the first of these that fits:
 1. `ERR forgotten` if its id is forgotten.
 2. `ERR id_reused` if its id has a verdict, or a reservation of other keys.
-3. `RESERVED position`, changing nothing, if its id has a reservation of just these keys, counting any that were added. The clauses may come in any order.
+3. `RESERVED position`, changing nothing, if its id has a reservation of just these keys, counting any that were added. The clauses may come in any order, and the position is the one that it has now.
 4. `ERR not_joined` or `ERR full`, as a new transaction would.
 5. `BLOCKED replica id` if it overlaps that reservation. Nothing is reserved.
 6. `RESERVED position`, once it's on disk.
@@ -110,7 +110,7 @@ On a busy cluster, a slow transaction would always find that something it read h
 **Its time runs by the server's clock,** even while the server is down.
 - Setting that clock forward takes as much off every reservation. One that ends early protects nothing more, so its transaction may get a conflict.
 - Setting it back can lengthen a reservation, but however far back it goes, none then has more than its whole ms to run again, counted from within a second of the change, or of the next start if the server is down.
-- Setting it back revives no reservation whose end was saved. Running out is saved within about a second, and with any new verdict or reservation, so before anyone can take its keys. If the clock is set back before that, as while the server is down, the reservation counts as not having run out.
+- Setting it back revives no reservation whose end was saved. Running out is saved within about a second, and with any new verdict or reservation, so before anyone can take its keys. If the clock is set back before that, as while the server is down, the reservation counts as not having run out, even if an `EXTEND` has been told that it had.
 
 ### Adding keys
 A job that learns which keys it needs as it goes adds them by `EXTEND`, with one or more clauses as in `RESERVE`. They may overlap what it has. Here east reads an order, and then that order's stock rows.
