@@ -12,12 +12,12 @@ const replicas: List<Text> = ["east", "west", "north"]
 
 fn token_of(replica: Str) -> Text { "{replica}-0123456789abcdef" }
 
-// Starts the server, and has each replica join, on a connection under its own name.
-fn with_server(scenario: fn()) {
+// Starts the server, and has the members join. Each replica has a connection under its own name.
+fn with_server(members: [Text] = replicas, scenario: fn()) {
   tokens = replicas.map(replica => "{replica}:{token_of(replica)}").join(",")
   scenarios.run(main, settings: ["--listen", "127.0.0.1:8090", "TOKENS={tokens}"], () => {
     connect_all()
-    for replica in replicas { expect send(replica, "JOIN 0") == "OK" }
+    for replica in members { expect send(replica, "JOIN 0") == "OK" }
     scenario()
   })
 }
@@ -99,6 +99,22 @@ test "a transaction whose sync fails may have been saved, so its replica is told
     wait(5s)
     expect send("east", "CERTIFY 1 0 WRITE a") == "COMMITTED 1"
     expect send("west", "FETCH 0") == "COMMITS 1 1\n1 east 1 AFTER 0 WRITE a"
+  })
+}
+
+test "numbers may have leading zeros, an id may be the largest, and a commit may write nothing" {
+  with_server(members: ["east", "west"], () => {
+    expect_replies([
+      ("east", "CERTIFY 007 00 READ a", "COMMITTED 1"),
+      ("east", "CERTIFY 7 0 READ a", "COMMITTED 1"),
+      ("east", "CERTIFY 9223372036854775807 1 DATA x", "COMMITTED 2"),
+    ])
+    expect send("north", "FETCH 0") == """
+      COMMITS 2 2
+      1 east 7 AFTER 0
+      2 east 9223372036854775807 AFTER 0 DATA x
+      """
+    expect send("north", "STATUS") == "STATUS 2 0 2\neast 0\nwest 0"
   })
 }
 
@@ -345,6 +361,19 @@ test "a replica that leaves holds nothing back, and can join again within the re
   })
 }
 
+test "removing a token doesn't make its replica leave" {
+  with_server(members: ["east", "west"], () => {
+    commit_some(1)
+    send_sigterm()
+    start(["TOKENS=east:{token_of("east")}"])
+    expect send("new west", "HELLO {token_of("west")}") == "ERR denied"
+
+    connect("new east", "east")
+    expect send("new east", "ACK 1") == "OK"
+    expect send("new east", "STATUS") == "STATUS 2 0 1\neast 1\nwest 0"
+  })
+}
+
 test "a verdict outlasts the history, and its replica's leaving" {
   with_server(() => {
     commit_some(1)
@@ -507,6 +536,54 @@ test "a slow job reserves its keys and commits, and reservations end in each of 
     }
 
     expect send("east", "RELEASE 0") == "ERR bad"
+  })
+}
+
+test "a repeat may be split up, and ranges overlap even where there's no key" {
+  with_server(members: ["east", "west"], () => {
+    expect_replies([
+      ("east", "RESERVE 1 60000 RANGE a m", "RESERVED 0"),
+      ("east", "RESERVE 1 60000 RANGE f m KEY c RANGE a f", "RESERVED 0"),
+      ("east", "RESERVE 2 60000 RANGE * !", "RESERVED 0"),
+      ("west", "RESERVE 1 60000 RANGE * #", "BLOCKED east 2"),
+    ])
+  })
+}
+
+test "a reservation holds no history back" {
+  with_server(members: ["east", "west"], () => {
+    expect_replies([
+      ("east", "RESERVE 1 60000 KEY a", "RESERVED 0"),
+      ("west", "CERTIFY 1 0 WRITE b", "COMMITTED 1"),
+      ("east", "ACK 1", "OK"),
+      ("west", "ACK 1", "OK"),
+      ("east", "EXTEND 1 KEY b", "RESERVED 0"),
+      ("west", "CERTIFY 2 1 WRITE b", "BLOCKED east 1"),
+      ("east", "CERTIFY 1 0 READ b WRITE a", "REFUSED too_old 1"),
+      ("west", "CERTIFY 2 1 WRITE b", "COMMITTED 2"),
+    ])
+  })
+}
+
+test "joining again keeps a reservation, but not after leaving" {
+  with_server(members: ["east", "west"], () => {
+    expect_replies([
+      ("east", "RESERVE 1 60000 KEY a", "RESERVED 0"),
+      ("east", "JOIN 0", "OK"),
+      ("west", "CERTIFY 1 0 WRITE a", "BLOCKED east 1"),
+      ("east", "LEAVE", "OK"),
+      ("east", "JOIN 0", "OK"),
+    ])
+
+    kill()
+    start([])
+    reconnect_all()
+    expect_replies([
+      ("east", "EXTEND 1 KEY b", "ERR not_reserved"),
+      ("east", "RESERVE 1 60000 KEY b", "RESERVED 0"),
+      ("west", "CERTIFY 1 0 WRITE a", "COMMITTED 1"),
+      ("west", "CERTIFY 2 1 WRITE b", "BLOCKED east 1"),
+    ])
   })
 }
 

@@ -8,8 +8,8 @@ from concurrent.futures import ThreadPoolExecutor
 
 from harness import LONGEST_NAME, MOST_WRITES, Client
 from small_disk import (
-    EAST, MB, NORTH, SmallDiskServer, expect_commit, fill, join_both, skip_unless_supported,
-    writing,
+    EAST, MB, NORTH, WEST, SmallDiskServer, expect_commit, fill, join_both,
+    skip_unless_supported, writing,
 )
 
 
@@ -63,6 +63,25 @@ def large_requests_that_arrive_together_leave_room_to_recover(data, request):
         assert server.refused_writes.value == 0
 
 
+def a_replica_that_has_left_can_give_its_room_back():
+    key, payload = "k" * 1_024, " DATA " + "x" * 100_000
+    with SmallDiskServer("left", 40 * MB):
+        east, west = join_both()
+        west.expect(f"CERTIFY 1 0 WRITE {key}", "COMMITTED 1")
+        last_id = 0
+        while (reply := east.ask(f"CERTIFY {last_id + 1} 0 READ {key}")) != "ERR full":
+            last_id += 1
+            assert reply == f"CONFLICT 1 {WEST} 1 {key}", reply
+
+        east.expect("LEAVE", "OK")
+        west.expect("ACK 1", "OK")
+        west.expect("FORGET 1", "OK")
+        time.sleep(5)
+        west.expect(f"CERTIFY 2 1{payload}", "ERR full")
+        east.expect(f"FORGET {last_id}", "OK")
+        expect_commit(west, 1, payload)
+
+
 def older_data_opens_on_a_full_disk_and_works_once_there_is_room():
     """The archive is the folder that an older build left, after JOIN 0 and this transaction."""
     path = os.path.join(os.path.dirname(__file__), "data", "before-tallies.tar.gz")
@@ -88,4 +107,5 @@ large_requests_that_arrive_together_leave_room_to_recover(
     "reserved",
     lambda id: f"RESERVE {id} 60000" + "".join(f" KEY {id}/{i}" for i in range(10_000)),
 )
+a_replica_that_has_left_can_give_its_room_back()
 older_data_opens_on_a_full_disk_and_works_once_there_is_room()

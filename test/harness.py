@@ -20,8 +20,8 @@ def token_of(name):
 class Server:
     """Runs the program in a `with` block, and expects it to stop cleanly at the end."""
 
-    def __init__(self, data, **settings):
-        self.command = [os.environ["PROGRAM"], "--listen", f"127.0.0.1:{PORT}", "--data", data]
+    def __init__(self, data, port=PORT, **settings):
+        self.command = [os.environ["PROGRAM"], "--listen", f"127.0.0.1:{port}", "--data", data]
         tokens = ",".join(f"{name}:{token_of(name)}" for name in [*NAMES, LONGEST_NAME])
         self.environment = {**os.environ, "TOKENS": tokens, "BACKUP_SENT": "none", **settings}
 

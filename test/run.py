@@ -43,6 +43,19 @@ def other_users_cant_read_the_data():
         assert os.stat(path).st_mode & 0o077 == 0, path
 
 
+def two_servers_cant_share_a_folder():
+    with Server("shared"):
+        client = Client(NAMES[0])
+        client.expect("JOIN 0", "OK")
+        client.expect("CERTIFY 1 0 WRITE a", "COMMITTED 1")
+        second = Server("shared", port=PORT + 1).start()
+        try:
+            assert second.wait(60) == 3
+        finally:
+            second.kill()
+        client.expect("CERTIFY 2 1 WRITE a", "COMMITTED 2")
+
+
 def the_largest_requests_work():
     with Server("large") as server:
         client = Client(NAMES[0])
@@ -229,6 +242,7 @@ def strangers_cant_take_the_memory_for_fetching():
 
 no_update_is_lost_or_repeated_through_kills()
 other_users_cant_read_the_data()
+two_servers_cant_share_a_folder()
 the_largest_requests_work()
 a_full_server_recovers_when_its_replicas_catch_up("payloads", lambda _: "DATA " + "x" * 1_000_000)
 a_full_server_recovers_when_its_replicas_catch_up(
