@@ -13,46 +13,17 @@ import server/store
 import ./grammar
 import ./history { History, PageLimits }
 import ./key { KeySet }
+import ./memory
 import ./protocol
 import ./rejection { Rejection }
 import ./reservations { ReserveAnswer, Wanted }
 import ./state { CertifyAnswer, database, State }
 import ./sweeper
 import ./transaction { Origin, Position, Transaction }
+import ./turns
 
 const max_hello_size = "HELLO ".size + 16_384  // TOKENS can't hold a longer token.
 const max_line_size = 1 << 20
-
-// New transactions are turned away while this much memory is still free. If they could use it all,
-// a replica that's behind couldn't fetch, and so could never let the history be trimmed.
-const memory_for_fetching = 32 << 20
-
-// While a transaction is being saved, the store takes up to this much for each key that it writes.
-const memory_per_write = 512
-
-// The same for each range of a reservation, which has copies of its replica's name too.
-fn memory_per_range(replica: Str) -> Int { 512 + 8 * replica.size }
-
-// A range that an EXTEND replaces takes as much again, and this for each byte of its bounds.
-const memory_per_replaced_byte = 6
-
-// A line's size doesn't show what it replaces, so EXTENDs also take turns by that memory.
-const max_replacing_memory_at_once = 8 << 20
-
-// A page and its reply take up to this much, for each commit and each byte of keys and payloads.
-const memory_per_fetched_commit = 1_024
-const memory_per_fetched_byte = 12
-
-// Transactions and reservations take turns, by the size of their lines. A line full of short keys
-// takes many times its size in memory, and the check for room can't see what others are about to
-// save. Long ones have a queue of their own, so that they don't hold up the rest.
-table Queue | max_bytes_at_once: Size {
-  short     | 256 << 10
-  long      | max_line_size
-}
-
-const long_line_size = 16 << 10
-const max_wait_for_turn = 30s
 
 pub const options: listener.Options = listener.Options {
   idle_timeout: 5m,
@@ -122,23 +93,7 @@ fn respond_in_turn(edit connection: listener.Connection, replica: Str, line: [u8
   claim before slots.run_when_free_by_size { grammar.has_clauses(line) }
 
   if not protocol.has_clauses(line) { return respond(edit connection, replica, line) }
-  size = turn_size(replica, line)
-  queue: Queue = if size < long_line_size { :short } else { :long }
-  reply = slots.run_when_free_by_size(
-    queue.name,
-    size,
-    queue.max_bytes_at_once,
-    max_wait_for_turn,
-    () => respond(edit connection, replica, line),
-  )
-  reply else fail Rejection.full
-}
-
-// A reservation counts as the transaction whose line could take as much memory.
-fn turn_size(replica: Str, line: [u8]) -> Size {
-  if line.starts_with("CERTIFY") { return line.size }
-  most_memory = line.size / " KEY abc".size * memory_per_range(replica)
-  most_memory / memory_per_write * " WRITE abc".size
+  turns.take_for_line(replica, line, () => respond(edit connection, replica, line))
 }
 
 fn respond(edit connection: listener.Connection, replica: Str, line: [u8]) -> Text {
@@ -238,15 +193,15 @@ fn respond(edit connection: listener.Connection, replica: Str, line: [u8]) -> Te
 }
 
 fn certify(origin: Origin, transaction: Transaction) -> CertifyAnswer {
-  memory = memory_per_write * transaction.writes.size
-  save_if_room(memory, (state, now, is_full) => state.certify(origin, transaction, now, is_full))
+  needed = memory.to_certify(transaction)
+  save_if_room(needed, (state, now, is_full) => state.certify(origin, transaction, now, is_full))
 }
 
 fn reserve(origin: Origin, wanted: Wanted) -> ReserveAnswer {
-  memory = memory_per_range(origin.replica) * wanted.keys.ranges.size
+  needed = memory.to_reserve(origin.replica, wanted.keys)
   loop {
     return save_if_room(
-      memory,
+      needed,
       (state, now, is_full) => state.reserve(origin, wanted, now, is_full),
     ) else continue
   }
@@ -254,22 +209,14 @@ fn reserve(origin: Origin, wanted: Wanted) -> ReserveAnswer {
 
 fn extend(origin: Origin, keys: KeySet) -> ReserveAnswer {
   replaced = database.state().reservations.measure_replaced(origin, keys)
-  memory =
-    memory_per_range(origin.replica) * replaced.count + memory_per_replaced_byte * replaced.bytes
-  answer = slots.run_when_free_by_size(
-    "replacing",
-    memory,
-    max_replacing_memory_at_once,
-    max_wait_for_turn,
-    () => extend_in_turn(origin, keys, memory),
-  )
-  answer else fail Rejection.full
+  replacing = memory.to_replace(origin.replica, replaced)
+  turns.take_for_replacing(replacing, () => extend_in_turn(origin, keys, replacing))
 }
 
 fn extend_in_turn(origin: Origin, keys: KeySet, memory_for_replacing: Int) -> ReserveAnswer {
-  memory = memory_per_range(origin.replica) * keys.ranges.size + memory_for_replacing
+  needed = memory.to_reserve(origin.replica, keys) + memory_for_replacing
   loop {
-    return save_if_room(memory, (state, now, is_full) => state.extend(origin, keys, now, is_full))
+    return save_if_room(needed, (state, now, is_full) => state.extend(origin, keys, now, is_full))
       else continue
   }
 }
@@ -284,7 +231,7 @@ fn save_if_room<T: Copy + Owned>(
 ) -> T {
   deadline = Clock.monotonic() + sweeper.max_wait_for_room
   loop {
-    is_full = not config.has_memory_for_growth(memory_for_saving + memory_for_fetching)
+    is_full = not memory.can_spare(memory_for_saving)
     disk = sweeper.measure_disk()
     attempt: Attempt<T> = database.change(rules.no_caller(), (state, tx) => {
       if not is_full and not state.is_counted() { state.recount() }
@@ -326,9 +273,7 @@ fn reserve_page(edit connection: listener.Connection, after: Position) -> PageLi
   claim if succeeds { result.commits > 0 and result.bytes > 0 }
 
   size = database.state().history.measure_page(after)
-  connection.reserve_memory(
-    size.commits * memory_per_fetched_commit + size.bytes * memory_per_fetched_byte
-  )
+  connection.reserve_memory(memory.to_fetch(size))
   PageLimits { commits: max(size.commits, 1) }
 }
 
