@@ -528,7 +528,11 @@ pub fn State.totals(self) -> Totals {
 
 pub fn State.is_counted(self) -> Bool { @history.tally.is_set() }
 
-// Reads every row, to set the tallies. That's needed after each start.
+// Sets the tallies, unless that has been done since the start. It takes a pass over every row.
+pub fn State.count_rows_once(edit self) {
+  if not @is_counted() { @recount() }
+}
+
 pub fn State.recount(edit self) {
   @history.recount()
   @verdicts.recount()

@@ -2,24 +2,21 @@
 // only what's on disk.
 import error
 import net
-import tasks
 import server/auth_throttle
 import server/config
 import server/listener
-import server/rules
 import server/saved_state
 import server/slots
 import server/store
+import ./changes
 import ./grammar
 import ./history { History, PageLimits }
-import ./key { KeySet }
 import ./memory
 import ./protocol
 import ./rejection { Rejection }
-import ./reservations { ReserveAnswer, Wanted }
-import ./state { CertifyAnswer, database, State }
-import ./sweeper
-import ./transaction { Origin, Position, Transaction }
+import ./room
+import ./state { database, State }
+import ./transaction { Origin, Position }
 import ./turns
 
 const max_hello_size = "HELLO ".size + 16_384  // TOKENS can't hold a longer token.
@@ -175,80 +172,19 @@ fn respond(edit connection: listener.Connection, replica: Str, line: [u8]) -> Te
 
   match protocol.parse(line) {
     :certify(id, transaction) =>
-      protocol.certify_reply(certify(Origin { replica, id }, transaction))
-    :reserve(id, wanted) => protocol.reserve_reply(reserve(Origin { replica, id }, wanted))
-    :extend(id, keys) => protocol.reserve_reply(extend(Origin { replica, id }, keys))
-    :release(id) => save_progress(state => state.release(Origin { replica, id }))
-    :forget(through) => save_progress(state => state.forget(replica, through))
-    :join(position) => save_progress(state => state.join(replica, position))
-    :acknowledge(position) => save_progress(state => state.acknowledge(replica, position))
-    :leave => save_progress(state => state.leave(replica))
+      protocol.certify_reply(changes.certify(Origin { replica, id }, transaction))
+    :reserve(id, wanted) => protocol.reserve_reply(changes.reserve(Origin { replica, id }, wanted))
+    :extend(id, keys) => protocol.reserve_reply(changes.extend(Origin { replica, id }, keys))
+    :release(id) => save_and_confirm(state => state.release(Origin { replica, id }))
+    :forget(through) => save_and_confirm(state => state.forget(replica, through))
+    :join(position) => save_and_confirm(state => state.join(replica, position))
+    :acknowledge(position) => save_and_confirm(state => state.acknowledge(replica, position))
+    :leave => save_and_confirm(state => state.leave(replica))
     :status => protocol.status_reply(database.state())
     :fetch(after, wait) => {
       if wait > 0s { wait_for_commit(edit connection, after, wait) }
       limits = reserve_page(edit connection, after)
       protocol.page_reply(database.state().history.page_after(after, limits))
-    }
-  }
-}
-
-fn certify(origin: Origin, transaction: Transaction) -> CertifyAnswer {
-  needed = memory.to_certify(transaction)
-  save_if_room(needed, (state, now, is_full) => state.certify(origin, transaction, now, is_full))
-}
-
-fn reserve(origin: Origin, wanted: Wanted) -> ReserveAnswer {
-  needed = memory.to_reserve(origin.replica, wanted.keys)
-  loop {
-    return save_if_room(
-      needed,
-      (state, now, is_full) => state.reserve(origin, wanted, now, is_full),
-    ) else continue
-  }
-}
-
-fn extend(origin: Origin, keys: KeySet) -> ReserveAnswer {
-  replaced = database.state().reservations.measure_replaced(origin, keys)
-  replacing = memory.to_replace(origin.replica, replaced)
-  turns.take_for_replacing(replacing, () => extend_in_turn(origin, keys, replacing))
-}
-
-fn extend_in_turn(origin: Origin, keys: KeySet, memory_for_replacing: Int) -> ReserveAnswer {
-  needed = memory.to_reserve(origin.replica, keys) + memory_for_replacing
-  loop {
-    return save_if_room(needed, (state, now, is_full) => state.extend(origin, keys, now, is_full))
-      else continue
-  }
-}
-
-type Attempt<T> = saved(T) | needs_room(bytes: Int)
-
-// Makes a change that may add rows. `decide` is told the time, and whether memory is too full. The
-// disk is checked afterward, so a request that adds nothing gets its answer however full that is.
-fn save_if_room<T: Copy + Owned>(
-  memory_for_saving: Int,
-  decide: pure fn(edit State, Moment, Bool) -> T fails Rejection uses nothing,
-) -> T {
-  deadline = Clock.monotonic() + sweeper.max_wait_for_room
-  loop {
-    is_full = not memory.can_spare(memory_for_saving)
-    disk = sweeper.measure_disk()
-    attempt: Attempt<T> = database.change(rules.no_caller(), (state, tx) => {
-      if not is_full and not state.is_counted() { state.recount() }
-      added_before = state.totals().added
-      answer = decide(edit state, Clock.now(), is_full)
-      (added, size) = (state.totals().added - added_before, state.totals().size())
-      if added == 0 or (disk.can_hold(size) and disk.can_append(added, size)) {
-        return :saved(answer)
-      }
-
-      tx.rollback()
-      :needs_room(added)
-    })
-
-    match attempt {
-      :saved(answer) => return answer
-      :needs_room(bytes) => if not sweeper.make_room(bytes, deadline) { fail Rejection.full }
     }
   }
 }
@@ -277,17 +213,8 @@ fn reserve_page(edit connection: listener.Connection, after: Position) -> PageLi
   PageLimits { commits: max(size.commits, 1) }
 }
 
-// These changes are what lets a full server make room, so they have to work when it's full.
-fn save_progress(apply: pure fn(edit State) fails Rejection uses nothing) -> Text {
-  claim if succeeds { saved_state.Tx.allow_when_full called }
-  claim before saved_state.Database.change { sweeper.keep_room returned _ }
-
-  sweeper.keep_room()
-  database.change(rules.no_caller(), (state, tx) => {
-    tx.allow_when_full()
-    apply(edit state)
-  })
-
+fn save_and_confirm(apply: pure fn(edit State) fails Rejection uses nothing) -> Text {
+  room.save_progress(apply)
   "OK"
 }
 
