@@ -1,5 +1,6 @@
 // The commits in their one order, and the decision whether a transaction may join them.
 import server/store
+import ./disk_size
 import ./key { is_covered, Key, KeyRange }
 import ./rejection { Rejection }
 import ./tally { Tally }
@@ -16,7 +17,7 @@ pub data Commit {
 pub data Page { commits: List<(Position, Commit)>, head: Position }
 
 // About how many bytes its keys and payload take in a reply.
-fn Commit.size(self) -> Int { @writes.sum(key => key.size + 8) + (@payload?.size else 0) }
+fn Commit.size_in_reply(self) -> Int { @writes.sum(key => key.size + 8) + (@payload?.size else 0) }
 
 // A page ends once it has this many commits, or their sizes add up to this many bytes.
 pub data PageLimits { commits: Size = 1_000, bytes: Size = 256 << 10 }
@@ -264,7 +265,7 @@ fn History.append(edit self, origin: Origin, transaction: Transaction) {
   after = @last_write_of(transaction.writes)
   @head += 1
   commit = Commit { origin, after, writes: transaction.writes, payload: transaction.payload }
-  var added = commit.size_on_disk(), removed = 0
+  var added = disk_size.of_commit(commit), removed = 0
   @commits.insert(@head, commit)
 
   for done, key in transaction.writes {
@@ -273,10 +274,12 @@ fn History.append(edit self, origin: Origin, transaction: Transaction) {
         == if transaction.writes[..done].has(other) { @head } else { (old @last_writes).row(other) }
     }
 
-    row_count = @last_writes.size()
+    // `put` doesn't say whether it replaced a row. The table's size does, with no second lookup.
+    rows_before = @last_writes.size()
     @last_writes.put(key, @head)
-    added += last_write_size(key)
-    if @last_writes.size() == row_count { removed += last_write_size(key) }
+    has_replaced_row = @last_writes.size() == rows_before
+    added += disk_size.of_last_write(key)
+    if has_replaced_row { removed += disk_size.of_last_write(key) }
   }
 
   @tally.count(added, removed)
@@ -412,7 +415,7 @@ pub fn History.measure_page(
   var commits: Size = 0, bytes = 0
   while commits < @head - position and commits < limits.commits and bytes < limits.bytes {
     commits += 1
-    size = @commits.read(position + commits, commit => commit.size())
+    size = @commits.read(position + commits, commit => commit.size_in_reply())
     bytes += size else panic("the retained history has no gaps")
   }
 
@@ -443,11 +446,15 @@ pub fn History.sweep(edit self, limit: Size) {
   }
 
   numbers = @trimmed_commits(limit)
-  @tally.count(removed: numbers.sum(number => @commit_size(number)))
+  removed = numbers.sum(number => {
+    @commits.read(number, disk_size.of_commit) else panic("the commit has a row")
+  })
+
+  @tally.count(removed: removed)
   for number in numbers { @commits.remove(number) }
 
   keys = @trimmed_writes(limit)
-  @tally.count(removed: keys.sum(key => last_write_size(key)))
+  @tally.count(removed: keys.sum(key => disk_size.of_last_write(key)))
   for key in keys { @last_writes.remove(key) }
 }
 
@@ -465,20 +472,9 @@ fn History.trimmed_writes(self, limit: Size) -> List<Key> {
 
 // ## Size on disk
 
-fn Commit.size_on_disk(self) -> Int {
-  96 + @origin.replica.size + @writes.sum(key => 4 + key.size) + (@payload?.size else 0)
-}
-
-fn History.commit_size(self, number: Position) -> Int {
-  @commits.read(number, commit => commit.size_on_disk()) else panic("the commit has a row")
-}
-
-// A long key's length takes more bytes too.
-fn last_write_size(key: Key) -> Int { 12 + key.size + key.size / 32 }
-
 pub fn History.recount(edit self) {
   var size = 0
-  for row in @commits.all() { size += row.read(commit => commit.size_on_disk()) }
-  for row in @last_writes.all() { size += last_write_size(row.key()) }
+  for row in @commits.all() { size += row.read(disk_size.of_commit) }
+  for row in @last_writes.all() { size += disk_size.of_last_write(row.key()) }
   @tally.reset(size)
 }

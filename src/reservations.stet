@@ -1,6 +1,7 @@
 // The keys that slow transactions have reserved. Ending a reservation only moves a mark, so it's
 // quick however many keys it has. Its rows stay, and block nobody, until they are swept.
 import server/store
+import ./disk_size
 import ./key { Key, KeySet }
 import ./rejection { Rejection }
 import ./spans { Spans, SpansSize }
@@ -409,9 +410,8 @@ fn Reservations.ended(self, limit: Size, verdicts: Verdicts, now: Moment) -> Lis
 
 // ## Size on disk
 
-// Each reservation counts as if its replica had the longest name.
 pub fn Reservations.totals(self) -> Totals {
-  @spans.tally.totals().plus(Totals { added: 320 * @granted.size() })
+  @spans.tally.totals().plus(Totals { added: disk_size.per_reservation * @granted.size() })
 }
 
 pub fn Reservations.recount(edit self) { @spans.recount() }

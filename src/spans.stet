@@ -1,6 +1,7 @@
 // Ranges of keys that don't overlap, and the transaction that each was reserved for. They're kept
 // in order, so finding a key's holder takes one lookup however many there are.
 import server/store
+import ./disk_size
 import ./key { are_apart, are_filled, is_covered, KeyRange }
 import ./tally { Tally }
 import ./transaction { Origin }
@@ -215,7 +216,7 @@ pub fn Spans.add(edit self, holder: Origin, ranges: [KeyRange]) {
     @by_start.insert(range.start, Span { end: range.end, holder })
   }
 
-  @tally.count(added: ranges.sum(range => size_on_disk(range.start, range.end, holder)))
+  @tally.count(added: ranges.sum(range => disk_size.of_span(range.start, range.end, holder)))
 }
 
 // Whether the only spans that overlap the range are the holder's.
@@ -359,21 +360,17 @@ pub fn Spans.remove(edit self, starts: [Text]) {
   var removed = 0
   for start in starts {
     // A start may be listed twice.
-    removed += @by_start.read(start, span => size_on_disk(start, span.end, span.holder)) else 0
+    removed += @by_start.read(start, span => disk_size.of_span(start, span.end, span.holder)) else 0
     @by_start.remove(start)
   }
 
   @tally.count(removed: removed)
 }
 
-fn size_on_disk(start: Str, end: Text?, holder: Origin) -> Int {
-  64 + start.size + (end?.size else 0) + holder.replica.size
-}
-
 pub fn Spans.recount(edit self) {
   var size = 0
   for row in @by_start.all() {
-    size += row.read(span => size_on_disk(row.key(), span.end, span.holder))
+    size += row.read(span => disk_size.of_span(row.key(), span.end, span.holder))
   }
 
   @tally.reset(size)

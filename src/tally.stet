@@ -1,5 +1,5 @@
 // Keeps count of how much of the disk some rows take, since the store doesn't say. Whatever puts or
-// removes a row gives a size for it, which is never less than a rewrite of the log takes for it.
+// removes a row tells the tally its size, from disk_size.stet.
 import server/store
 
 // The bytes of all the rows that have been put, and of those since removed or replaced.

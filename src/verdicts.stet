@@ -1,6 +1,7 @@
 // The verdicts that have been given, so that asking again gets the same one. They outlast the
 // history, since a replica that lost a reply mustn't be told that a commit of its own is too old.
 import server/store
+import ./disk_size
 import ./history { Verdict }
 import ./rejection { Rejection }
 import ./tally { Tally }
@@ -47,7 +48,7 @@ pub fn Verdicts.recall(self, origin: Origin, fingerprint: Fingerprint) -> Verdic
 }
 
 pub fn Verdicts.remember(edit self, origin: Origin, fingerprint: Fingerprint, verdict: Verdict) {
-  @tally.count(added: size_on_disk(origin, verdict))
+  @tally.count(added: disk_size.of_verdict(origin, verdict))
   @given.insert(origin, Given { fingerprint, verdict })
 }
 
@@ -67,7 +68,7 @@ pub fn Verdicts.sweep(edit self, limit: Size) {
 
   origins = @forgotten_origins(limit)
   removed = origins.sum(origin => {
-    size_on_disk(origin, @given.get(origin)?.verdict else panic("the verdict has a row"))
+    disk_size.of_verdict(origin, @given.get(origin)?.verdict else panic("the verdict has a row"))
   })
 
   @tally.count(removed: removed)
@@ -88,14 +89,8 @@ fn Verdicts.forgotten_origins(self, limit: Size) -> List<Origin> {
   origins
 }
 
-fn size_on_disk(origin: Origin, verdict: Verdict) -> Int {
-  size = 96 + origin.replica.size
-  :conflict(conflict) = verdict else return size
-  size + 48 + conflict.origin.replica.size + conflict.key.size
-}
-
 pub fn Verdicts.recount(edit self) {
   var size = 0
-  for row in @given.all() { size += size_on_disk(row.key(), row.value().verdict) }
+  for row in @given.all() { size += disk_size.of_verdict(row.key(), row.value().verdict) }
   @tally.reset(size)
 }
