@@ -6,7 +6,7 @@ import ./key { Key, KeySet }
 import ./rejection { Rejection }
 import ./spans { Spans, SpansSize }
 import ./steady_clock { Micros, SteadyClock }
-import ./tally { Totals }
+import ./tally { Tally }
 import ./transaction { Origin, Position }
 import ./verdicts { Verdicts }
 
@@ -36,9 +36,10 @@ ReservationIndexes is store.Indexes<Origin, Reservation> {
 
 pub type Reservations {
   granted: store.Table<Origin, Reservation, store.InMemory, ReservationIndexes> = store.Table(),
-  spans: Spans = Spans(),
+  pub readonly spans: Spans = Spans(),
   departures: store.Table<Text, Int> = store.Table(),  // how many times each replica has left
   clock: SteadyClock = SteadyClock(),
+  pub readonly tally: Tally = Tally(),  // for `granted`, since the spans have their own
 }
 
 pub Reservations is store.Tables
@@ -223,6 +224,7 @@ pub fn Reservations.reserve(
   if in_the_way.size == limit { return none }
 
   @spans.add(origin, wanted.keys.ranges)
+  if not @granted.has(origin) { @tally.count(added: disk_size.per_reservation) }
   @granted.put(origin, Reservation {
     position: head,
     deadline: @clock.time + wanted.duration.micros(),
@@ -382,6 +384,9 @@ pub fn Reservations.sweep(edit self, limit: Size, verdicts: Verdicts, now: Momen
     @spans.remove(starts)
     if starts.size == left { return }  // It may have more.
     left -= starts.size
+
+    // It may be listed twice.
+    if @granted.has(origin) { @tally.count(removed: disk_size.per_reservation) }
     @granted.remove(origin)
   }
 }
@@ -410,8 +415,7 @@ fn Reservations.ended(self, limit: Size, verdicts: Verdicts, now: Moment) -> Lis
 
 // ## Size on disk
 
-pub fn Reservations.totals(self) -> Totals {
-  @spans.tally.totals().plus(Totals { added: disk_size.per_reservation * @granted.size() })
+pub fn Reservations.recount(edit self) {
+  @tally.reset(disk_size.per_reservation * @granted.size())
+  @spans.recount()
 }
-
-pub fn Reservations.recount(edit self) { @spans.recount() }

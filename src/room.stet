@@ -32,7 +32,8 @@ pub fn save_if_room<T: Copy + Owned>(
       if not is_full { state.count_rows_once() }
       added_before = state.totals().added
       answer = decide(edit state, Clock.now(), is_full)
-      (added, size) = (state.totals().added - added_before, state.totals().size())
+      totals = state.totals()
+      (added, size) = (totals.added - added_before, totals.size())
       if added == 0 or (disk.can_hold(size) and disk.can_append(added, size)) {
         return :saved(answer)
       }

@@ -164,6 +164,23 @@ test "the rows never take more of the disk than they count for, and count for no
   })
 }
 
+test "a reservation counts once, even if it's made afresh, or ends in two ways at once" {
+  with_store(() => {
+    origin = Origin { replica: "east", id: 1 }
+    wanted = Wanted { keys: KeySet([range_of("a")]), duration: 1m }
+    save_progress(state => state.join("east", 0))
+    for _ in 0..2 {
+      expect reserve(origin, wanted) == :reserved(0)
+      expect database.state().totals().size() == recounted_size()
+      save_progress(state => state.release(origin))
+    }
+
+    save_progress(state => state.forget("east", 1))
+    sweep_batch()
+    expect database.state().totals().size() == 0
+  })
+}
+
 // The file's own store can't be opened again, so this test has another.
 test "the count is right after a restart, and after a change that couldn't be saved" {
   with saved_state.Store = database.open_in("restarted") {

@@ -5,7 +5,7 @@ import ./history { History, Verdict }
 import ./key { Key, KeySet }
 import ./rejection { Rejection }
 import ./reservations { Reservations, ReserveAnswer, Wanted }
-import ./tally { Totals }
+import ./tally { Tally, Totals }
 import ./transaction { Origin, Position, Transaction, TransactionId }
 import ./verdicts { Verdicts }
 
@@ -523,10 +523,17 @@ pub fn State.sweep(edit self, limit: Size, now: Moment) {
 
 // Their size is at least what a rewrite of the log takes, apart from a few rows for each replica.
 pub fn State.totals(self) -> Totals {
-  @history.tally.totals().plus(@verdicts.tally.totals()).plus(@reservations.totals())
+  var totals = Totals {}
+  for tally in @tallies() { totals = totals.plus(tally.totals()) }
+
+  totals
 }
 
-pub fn State.is_counted(self) -> Bool { @history.tally.is_set() }
+pub fn State.is_counted(self) -> Bool { @tallies().all(tally => tally.is_set()) }
+
+fn State.tallies(self) -> [read Tally; 4] {
+  [@history.tally, @verdicts.tally, @reservations.tally, @reservations.spans.tally]
+}
 
 // Sets the tallies, unless that has been done since the start. It takes a pass over every row.
 pub fn State.count_rows_once(edit self) {

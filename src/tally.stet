@@ -2,7 +2,9 @@
 // removes a row tells the tally its size, from disk_size.stet.
 import server/store
 
-// The bytes of all the rows that have been put, and of those since removed or replaced.
+// `added` is the bytes of the rows that were there when they were counted, and of all those put
+// since. `removed` is the bytes of those since removed or replaced. Neither ever goes down, so two
+// readings show how much a change has added.
 pub data Totals { added: Int = 0, removed: Int = 0 }
 
 pub fn Totals.size(self) -> Int { @added - @removed }
@@ -19,7 +21,7 @@ pub Tally is store.Tables
 
 pub fn Tally.new() -> Tally { Tally {} }
 
-// It isn't after a start, and counts nothing until it has been reset.
+// A tally isn't set after a start, and counts nothing until `reset` is called.
 pub fn Tally.is_set(self) -> Bool { @rows.has(0) }
 
 pub fn Tally.totals(self) -> Totals { @rows.get(0) else Totals {} }
