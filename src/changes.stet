@@ -3,7 +3,7 @@
 import ./key { KeySet }
 import ./memory
 import ./rejection { Rejection }
-import ./reservations { ReserveAnswer, Wanted }
+import ./reservations { ReserveAnswer, ReserveStep, Wanted }
 import ./room
 import ./state { CertifyAnswer, database, State }
 import ./transaction { Origin, Transaction }
@@ -34,12 +34,14 @@ pub fn extend(origin: Origin, keys: KeySet) -> ReserveAnswer {
   })
 }
 
-// It may take several changes to clear ended reservations out of a request's way.
 fn save_until_answered(
   memory_for_saving: Int,
-  decide: pure fn(edit State, Moment, Bool) -> ReserveAnswer? fails Rejection uses nothing,
+  decide: pure fn(edit State, Moment, Bool) -> ReserveStep fails Rejection uses nothing,
 ) -> ReserveAnswer {
   loop {
-    if room.save_if_room(memory_for_saving, decide) is some(answer) { return answer }
+    match room.save_if_room(memory_for_saving, decide) {
+      :answered(answer) => return answer
+      :still_clearing => {}
+    }
   }
 }

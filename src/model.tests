@@ -409,11 +409,12 @@ fn answer(edit state: State, replica: Str, line: Str) -> Text {
         state.certify(Origin { replica, id }, transaction, Clock.now())
       )
       :reserve(id, wanted) => loop {
-        outcome = state.reserve(Origin { replica, id }, wanted, Clock.now()) else continue
+        :answered(outcome) =
+          state.reserve(Origin { replica, id }, wanted, Clock.now()) else continue
         return protocol.reserve_reply(outcome)
       }
       :extend(id, added) => loop {
-        outcome = state.extend(Origin { replica, id }, added, Clock.now()) else continue
+        :answered(outcome) = state.extend(Origin { replica, id }, added, Clock.now()) else continue
         return protocol.reserve_reply(outcome)
       }
       :release(id) => state.release(Origin { replica, id })

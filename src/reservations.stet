@@ -2,7 +2,7 @@
 // quick however many keys it has. Its rows stay, and block nobody, until they are swept.
 import server/store
 import ./disk_size
-import ./key { Key, KeySet }
+import ./key { are_filled, is_covered, Key, KeyRange, KeySet }
 import ./rejection { Rejection }
 import ./spans { Spans, SpansSize }
 import ./steady_clock { Micros, SteadyClock }
@@ -18,6 +18,10 @@ fn clearing_limit(range_count: Size) -> Size { 2_000 + range_count / 16 }
 pub data Wanted { keys: KeySet, duration: Duration }
 
 pub type ReserveAnswer = reserved(Position) | blocked(holder: Origin)
+
+// One change may only clear some of the ended reservations that are in a request's way. The request
+// then has no answer yet, and has to be tried again in another change.
+pub type ReserveStep = answered(ReserveAnswer) | still_clearing
 
 pub data Reservation {
   position: Position,  // None of its keys has been written since, by a commit that's retained.
@@ -179,8 +183,7 @@ pub fn Reservations.recall(
   @granted.get(origin)?.position
 }
 
-// This is for an id that has no reservation. It returns none if it has only cleared some of the
-// ended ones that are in the way, and has to be called again in another change.
+// This is for an id that has no reservation.
 pub fn Reservations.reserve(
   edit self,
   origin: Origin,
@@ -188,19 +191,24 @@ pub fn Reservations.reserve(
   head: Position,
   verdicts: Verdicts,
   now: Moment,
-) -> ReserveAnswer? {
+) -> ReserveStep {
   spec was = old self
   spec is_new = was.is_valid()
     and was.time_left(origin, verdicts, now) == 0
     and not verdicts.is_forgotten(origin)
   claim if is_new { @is_valid() }
-  claim if result is some(:blocked(_)) { identical(self, was) } else { @is_settled(verdicts, now) }
-  claim if is_new and result is some(:blocked(holder)) {
+  claim if result is :answered(:blocked(_)) {
+    identical(self, was)
+  } else {
+    @is_settled(verdicts, now)
+  }
+
+  claim if is_new and result is :answered(:blocked(holder)) {
     was.time_left(holder, verdicts, now) > 0
       and any key: Text { wanted.keys.has(key) and was.has(holder, key) }
   }
 
-  claim if is_new and result is some(:reserved(position)) {
+  claim if is_new and result is :answered(:reserved(position)) {
     position == head
       and @position(origin) == head
       and @time_left(origin, verdicts, now) == max(wanted.duration.micros(), 0)
@@ -213,15 +221,11 @@ pub fn Reservations.reserve(
     every other: Origin { other == origin or @keeps(was, other, verdicts, now) }
   }
 
-  limit = clearing_limit(wanted.keys.ranges.size)
-  var in_the_way = @spans.overlapping(wanted.keys.ranges, limit)
-  if @lasting_holder(in_the_way, verdicts, now) is some(holder) { return :blocked(holder) }
-
-  // What's left of this id's last reservation mustn't become part of the new one.
-  in_the_way.append(@spans.held_by(origin, limit - in_the_way.size))
-  @clock.note(now)
-  @spans.remove(in_the_way)
-  if in_the_way.size == limit { return none }
+  match @clear_way(origin, wanted.keys.ranges, verdicts, now) {
+    :blocked(holder) => return :answered(:blocked(holder))
+    :partly_cleared => return :still_clearing
+    :clear => {}
+  }
 
   @spans.add(origin, wanted.keys.ranges)
   if not @granted.has(origin) { @tally.count(added: disk_size.per_reservation) }
@@ -231,7 +235,51 @@ pub fn Reservations.reserve(
     departures: @departures_of(origin.replica),
   })
 
-  :reserved(head)
+  :answered(:reserved(head))
+}
+
+type Way = clear | partly_cleared | blocked(holder: Origin)
+
+// Removes a batch of the ended spans that would keep this id from having the ranges.
+fn Reservations.clear_way(
+  edit self,
+  origin: Origin,
+  ranges: [KeyRange],
+  verdicts: Verdicts,
+  now: Moment,
+) -> Way {
+  spec was = old self
+  claim if result is :blocked(_) { identical(self, was) } else { @is_settled(verdicts, now) }
+  claim if was.is_valid() {
+    @is_valid() and every it: Origin { @keeps(was, it, verdicts, now) }
+  }
+
+  claim if was.is_valid() and result is :blocked(holder) {
+    holder != origin
+      and was.time_left(holder, verdicts, now) > 0
+      and (not are_filled(ranges)
+        or any key: Text { is_covered(ranges, key) and was.has(holder, key) })
+  }
+
+  claim if was.is_valid() and result is :clear {
+    (every range in ranges { @spans.is_free_for(origin, range) })
+      and (was.time_left(origin, verdicts, now) > 0
+        or every start: Text { @spans.owner(start) != origin })
+  }
+
+  // The id's own spans stay if its reservation lasts. If that has ended they all go, wherever they
+  // are, since they mustn't become part of a new one.
+  keeps_own = @lasts(origin, verdicts, now)
+  limit = clearing_limit(ranges.size)
+  var in_the_way = @spans.overlapping(ranges, limit, ignored: if keeps_own { origin } else { none })
+  if @lasting_holder(in_the_way, verdicts, now) is some(holder) { return :blocked(holder) }
+  if not keeps_own {
+    in_the_way.append(@spans.held_by(origin, limit - in_the_way.size))
+  }
+
+  @clock.note(now)
+  @spans.remove(in_the_way)
+  if in_the_way.size == limit { :partly_cleared } else { :clear }
 }
 
 // Returns a reservation that hasn't ended, and has one of the spans that start at these keys.
@@ -284,8 +332,7 @@ pub fn Reservations.measure_replaced(self, origin: Origin, keys: KeySet) -> Span
   @spans.measure_replaced(origin, keys.ranges)
 }
 
-// Adds the keys to a reservation that lasts, and gives it this position. Like `reserve`, it returns
-// none if it has only cleared some of the way.
+// Adds the keys to a reservation that lasts, and gives it this position.
 pub fn Reservations.extend(
   edit self,
   origin: Origin,
@@ -293,18 +340,23 @@ pub fn Reservations.extend(
   position: Position,
   verdicts: Verdicts,
   now: Moment,
-) -> ReserveAnswer? {
+) -> ReserveStep {
   spec was = old self
   spec lasts = was.is_valid() and was.time_left(origin, verdicts, now) > 0
   claim if lasts { @is_valid() }
-  claim if result is some(:blocked(_)) { identical(self, was) } else { @is_settled(verdicts, now) }
-  claim if lasts and result is some(:blocked(holder)) {
+  claim if result is :answered(:blocked(_)) {
+    identical(self, was)
+  } else {
+    @is_settled(verdicts, now)
+  }
+
+  claim if lasts and result is :answered(:blocked(holder)) {
     holder != origin
       and was.time_left(holder, verdicts, now) > 0
       and any key: Text { keys.has(key) and was.has(holder, key) }
   }
 
-  claim if lasts and result is some(:reserved(given)) {
+  claim if lasts and result is :answered(:reserved(given)) {
     given == position
       and @position(origin) == position
       and @time_left(origin, verdicts, now) == was.time_left(origin, verdicts, now)
@@ -317,25 +369,15 @@ pub fn Reservations.extend(
     every other: Origin { other == origin or @keeps(was, other, verdicts, now) }
   }
 
-  limit = clearing_limit(keys.ranges.size)
-  in_the_way = @spans.overlapping(keys.ranges, limit, ignored: origin)
-  if @lasting_holder(in_the_way, verdicts, now) is some(holder) { return :blocked(holder) }
-
-  @clock.note(now)
-  @spans.remove(in_the_way)
-  prove if lasts {
-    @is_valid() and every it: Origin { @keeps(was, it, verdicts, now) }
-  }
-
-  if in_the_way.size == limit { return none }
-
-  prove if lasts {
-    every range in keys.ranges { @spans.is_free_for(origin, range) }
+  match @clear_way(origin, keys.ranges, verdicts, now) {
+    :blocked(holder) => return :answered(:blocked(holder))
+    :partly_cleared => return :still_clearing
+    :clear => {}
   }
 
   @spans.extend(origin, keys.ranges)
   _ = @granted.update(origin, reservation => { reservation.position = position })
-  :reserved(position)
+  :answered(:reserved(position))
 }
 
 // ## Ending

@@ -4,7 +4,7 @@ import server/store
 import ./history { History, Verdict }
 import ./key { Key, KeySet }
 import ./rejection { Rejection }
-import ./reservations { Reservations, ReserveAnswer, Wanted }
+import ./reservations { Reservations, ReserveStep, Wanted }
 import ./tally { Tally, Totals }
 import ./transaction { Origin, Position, Transaction, TransactionId }
 import ./verdicts { Verdicts }
@@ -268,14 +268,13 @@ pub proof fn no_key_is_reserved_twice(
   claim first == second
 }
 
-// Returns none if it has to be called again, in another change.
 pub fn State.reserve(
   edit self,
   origin: Origin,
   wanted: Wanted,
   now: Moment,
   is_full: Bool = false,
-) -> ReserveAnswer? {
+) -> ReserveStep {
   spec was = old self
   claim if was.is_valid() { @is_valid() }
 
@@ -286,7 +285,7 @@ pub fn State.reserve(
   } else if was.verdicts.given.row(origin) is not none {
     fails :id_reused
   } else if not is_new {
-    fails :id_reused or (succeeds and result is some(:reserved(_)) and identical(self, was))
+    fails :id_reused or (succeeds and result is :answered(:reserved(_)) and identical(self, was))
   } else if was.members.row(origin.replica) is none {
     fails :not_joined
   } else if is_full {
@@ -295,14 +294,14 @@ pub fn State.reserve(
     succeeds
   }
 
-  claim if succeeds and was.is_valid() and result is some(:reserved(position)) {
+  claim if succeeds and was.is_valid() and result is :answered(:reserved(position)) {
     @reservations.position(origin) == position
       and every key: Text { @reservations.has(origin, key) == wanted.keys.has(key) }
   }
 
   // A new one starts at the head, with all of its time. Any other answer reserves nothing.
   claim if is_new and succeeds and was.is_valid() {
-    if result is some(:reserved(position)) {
+    if result is :answered(:reserved(position)) {
       position == @history.head and @time_left(origin, now) == max(wanted.duration.micros(), 0)
     } else {
       @time_left(origin, now) == 0
@@ -310,11 +309,11 @@ pub fn State.reserve(
   }
 
   // It's blocked only by a reservation that hasn't ended, and that it overlaps.
-  claim if succeeds and was.is_valid() and result is some(:blocked(holder)) {
+  claim if succeeds and was.is_valid() and result is :answered(:blocked(holder)) {
     any key: Text { wanted.keys.has(key) and was.is_reserved(key, holder, now) }
   }
 
-  claim if fails or result is some(:blocked(_)) {
+  claim if fails or result is :answered(:blocked(_)) {
     identical(self, was)
   } else if is_new {
     @reservations.is_settled(@verdicts, now)
@@ -326,7 +325,7 @@ pub fn State.reserve(
   if @verdicts.is_forgotten(origin) { fail Rejection.forgotten }
   if @verdicts.given.has(origin) { fail Rejection.id_reused }
   if @reservations.recall(origin, wanted, @verdicts, now) is some(position) {
-    return :reserved(position)
+    return :answered(:reserved(position))
   }
 
   if not @members.has(origin.replica) { fail Rejection.not_joined }
@@ -334,14 +333,14 @@ pub fn State.reserve(
   @reservations.reserve(origin, wanted, @history.head, @verdicts, now)
 }
 
-// Adds keys to a reservation. Returns none if it has to be called again, in another change.
+// Adds keys to a reservation.
 pub fn State.extend(
   edit self,
   origin: Origin,
   keys: KeySet,
   now: Moment,
   is_full: Bool = false,
-) -> ReserveAnswer? {
+) -> ReserveStep {
   spec was = old self
   claim if was.is_valid() { @is_valid() }
 
@@ -349,14 +348,14 @@ pub fn State.extend(
   claim if was.time_left(origin, now) == 0 {
     fails :not_reserved
   } else if is_full {
-    fails :full or (succeeds and result is some(:reserved(_)) and identical(self, was))
+    fails :full or (succeeds and result is :answered(:reserved(_)) and identical(self, was))
   } else {
     succeeds
   }
 
   // The reservation gets just these keys beside its own, and no more time. After any other answer,
   // it has what it had.
-  claim if succeeds and was.is_valid() and result is some(:reserved(position)) {
+  claim if succeeds and was.is_valid() and result is :answered(:reserved(position)) {
     @reservations.position(origin) == position
       and @time_left(origin, now) == was.time_left(origin, now)
       and every key: Text {
@@ -367,24 +366,24 @@ pub fn State.extend(
   }
 
   // The position only moves forward, to a commit that wrote an added key.
-  claim if succeeds and was.is_valid() and result is some(:reserved(position)) {
+  claim if succeeds and was.is_valid() and result is :answered(:reserved(position)) {
     position == was.reservations.position(origin)
       or (position > was.reservations.position(origin)
         and any key: Key { keys.has(key) and was.history.wrote(position, key) })
   }
 
   // It's blocked only by another reservation that hasn't ended, and that it overlaps.
-  claim if succeeds and was.is_valid() and result is some(:blocked(holder)) {
+  claim if succeeds and was.is_valid() and result is :answered(:blocked(holder)) {
     holder != origin and any key: Text { keys.has(key) and was.is_reserved(key, holder, now) }
   }
 
-  claim if fails or result is some(:blocked(_)) { identical(self, was) }
+  claim if fails or result is :answered(:blocked(_)) { identical(self, was) }
   claim identical(self, was) or @reservations.is_settled(@verdicts, now)
   claim if was.is_valid() { @keeps_other_reservations(was, origin, now) }
   claim identical(self, State { ..was, reservations: @reservations })
 
   position = @reservations.position_of(origin, @verdicts, now) else fail Rejection.not_reserved
-  if @reservations.has_all(origin, keys) { return :reserved(position) }
+  if @reservations.has_all(origin, keys) { return :answered(:reserved(position)) }
   if is_full { fail Rejection.full }
 
   // A job that read an added key from before its last write couldn't commit.

@@ -44,8 +44,8 @@ test "with no room, a reservation still repeats, and what would be blocked is to
   var state = State()
   state.join("east", 0)
   (first, second) = (Origin { replica: "east", id: 1 }, Origin { replica: "east", id: 2 })
-  expect state.reserve(first, wanting("a"), now) == :reserved(0)
-  expect state.reserve(first, wanting("a"), now, is_full: true) == :reserved(0)
+  expect state.reserve(first, wanting("a"), now) == :answered(:reserved(0))
+  expect state.reserve(first, wanting("a"), now, is_full: true) == :answered(:reserved(0))
   expect state.reserve(first, wanting("b"), now, is_full: true) fails :id_reused
   expect state.reserve(second, wanting("a"), now, is_full: true) fails :full
   expect state.certify(second, Transaction(0, writes: ["a"]), now, is_full: true) fails :full
@@ -62,7 +62,7 @@ test "a reservation excuses its transaction from no check, and any verdict ends 
   }
 
   state.acknowledge("east", 1)
-  expect state.reserve(slow, wanting("a"), now) == :reserved(2)
+  expect state.reserve(slow, wanting("a"), now) == :answered(:reserved(2))
   expect state.certify(next, Transaction(2, writes: ["a"]), now) == :blocked(slow)
 
   (snapshot, verdict) = each(
@@ -80,27 +80,29 @@ test "with no room, only keys that a reservation already has can be added to it"
   state.join("east", 0)
   (first, second) = (Origin { replica: "east", id: 1 }, Origin { replica: "east", id: 2 })
   expect state.extend(first, just("a"), now, is_full: true) fails :not_reserved
-  expect state.reserve(first, wanting("a"), now) == :reserved(0)
-  expect state.reserve(second, wanting("z"), now) == :reserved(0)
+  expect state.reserve(first, wanting("a"), now) == :answered(:reserved(0))
+  expect state.reserve(second, wanting("z"), now) == :answered(:reserved(0))
 
-  expect state.extend(first, just("a"), now, is_full: true) == :reserved(0)
+  expect state.extend(first, just("a"), now, is_full: true) == :answered(:reserved(0))
   expect state.extend(first, just("b"), now, is_full: true) fails :full
   expect state.extend(first, just("z"), now, is_full: true) fails :full
-  expect state.extend(first, just("z"), now) == :blocked(second)
-  expect state.extend(second, just("b"), now) == :reserved(0)
+  expect state.extend(first, just("z"), now) == :answered(:blocked(second))
+  expect state.extend(second, just("b"), now) == :answered(:reserved(0))
 }
 
 test "the position moves only as far as an added key's last write, and the job commits from there" {
   var state = State()
   state.join("east", 0)
   job = Origin { replica: "east", id: 9 }
-  expect state.reserve(job, wanting("a"), now) == :reserved(0)
+  expect state.reserve(job, wanting("a"), now) == :answered(:reserved(0))
   for i, written in ["b", "b", "c"] {
     _ = state.certify(Origin { replica: "east", id: i + 1 }, Transaction(0, writes: [written]), now)
   }
 
-  expect state.extend(job, just("d"), now) == :reserved(0)
-  for added in ["b", "b", "d", "e"] { expect state.extend(job, just(added), now) == :reserved(2) }
+  expect state.extend(job, just("d"), now) == :answered(:reserved(0))
+  for added in ["b", "b", "d", "e"] {
+    expect state.extend(job, just(added), now) == :answered(:reserved(2))
+  }
 
   transaction = Transaction(each(1, 2), reads: ["a", "b"], writes: ["b"])
   answer = state.certify(job, transaction, now)

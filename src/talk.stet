@@ -145,11 +145,11 @@ fn respond(edit connection: listener.Connection, replica: Str, line: [u8]) -> Te
   }
 
   claim if succeeds and grammar.is_command(line, "RESERVE") {
-    any State.reserve returned some(answer) { result == grammar.reserve_line(answer) }
+    any State.reserve returned :answered(answer) { result == grammar.reserve_line(answer) }
   }
 
   claim if succeeds and grammar.is_command(line, "EXTEND") {
-    any State.extend returned some(answer) { result == grammar.reserve_line(answer) }
+    any State.extend returned :answered(answer) { result == grammar.reserve_line(answer) }
   }
 
   claim if succeeds and grammar.is_command(line, "FETCH") {
