@@ -118,6 +118,10 @@ spec fn History.is_written_since(self, key: Key, snapshot: Position) -> Bool {
   @last_writes.row(key) is some(last) and last > snapshot
 }
 
+spec fn History.is_quiet_since(self, range: KeyRange, snapshot: Position) -> Bool {
+  every key: Key { not (range.has(key) and @is_written_since(key, snapshot)) }
+}
+
 // Whether a change has only added commits at the head, and removed them below the floor.
 pub fn History.keeps_commits_of(self, before: History) -> Bool {
   @floor >= before.floor
@@ -184,39 +188,71 @@ fn History.find_stale_read(self, transaction: Transaction) -> Key? {
   }
 
   for range in transaction.ranges {
-    if @find_write_in(range, transaction.snapshot) is some(key) { return key }
+    if @find_write_in(range, transaction.snapshot, :first_found) is some(key) { return key }
   }
 
   none
 }
 
+// Which write a search should return, if there are several.
+type Pick = first_found | latest
+
 // Returns a key in the range that has been written since the snapshot. It looks through the keys in
 // the range or those written since, whichever are fewer, so that a wide range is cheap with a
 // recent snapshot, and an old snapshot with a narrow range.
-fn History.find_write_in(self, range: KeyRange, snapshot: Position) -> Key? {
+fn History.find_write_in(self, range: KeyRange, snapshot: Position, pick: Pick) -> Key? {
   claim if result is some(key) {
     range.has(key) and @is_written_since(key, snapshot)
   } else {
-    every key: Key { not (range.has(key) and @is_written_since(key, snapshot)) }
+    @is_quiet_since(range, snapshot)
   }
 
+  claim if pick is :latest and result is some(key) and @last_writes.row(key) is some(number) {
+    @is_quiet_since(range, number)
+  }
+
+  var found: Key? = none, latest = snapshot
   if @is_quicker_by_key(range, snapshot) {
     for row in @last_writes.all().from(range.start).before(range.end) {
-      if row.value() > snapshot { return row.key() }
+      invariant @is_latest_so_far(range, snapshot, found, latest, _rest.rows_left())
+
+      if row.value() > latest {
+        (found, latest) = (row.key(), row.value())
+        if pick is :first_found { break }
+      }
     }
   } else {
     for row in @last_writes.all_by(it => it.number).after(snapshot) {
-      invariant every key: Key {
-        if range.has(key) and @is_written_since(key, snapshot) {
-          _rest.rows_left().get(key) is not none
-        }
-      }
+      invariant @is_latest_so_far(range, snapshot, found, latest, _rest.rows_left())
 
-      if range.has(row.key()) { return row.key() }
+      if range.has(row.key()) and row.value() > latest {
+        (found, latest) = (row.key(), row.value())
+        if pick is :first_found { break }
+      }
     }
   }
 
-  none
+  found
+}
+
+// Whether a search has the range's latest write since the snapshot, apart from the rows left.
+spec fn History.is_latest_so_far(
+  self,
+  range: KeyRange,
+  snapshot: Position,
+  found: Key?,
+  latest: Position,
+  rows_left: SpecMap<Key, Position>,
+) -> Bool {
+  is_real = if found is some(key) {
+    range.has(key) and @last_writes.row(key) == latest and latest > snapshot
+  } else {
+    latest == snapshot
+  }
+
+  is_real and every key: Key {
+    if range.has(key) and @is_written_since(key, latest) { rows_left.get(key) is not none }
+  }
 }
 
 // Whether the range has no more keys than have been written since the snapshot.
@@ -315,47 +351,12 @@ pub fn History.quiet_from(self, position: Position, ranges: [KeyRange]) -> Posit
   // Trimmed writes mustn't count, or a sweep would change the answer.
   start = max(position, @floor)
   var latest = start
-  for range in ranges { latest = @last_write_in(range, latest) }
-
-  if latest > start { latest } else { position }
-}
-
-// Returns the latest commit that wrote a key in the range, or the snapshot if that's later.
-fn History.last_write_in(self, range: KeyRange, snapshot: Position) -> Position {
-  claim result >= snapshot
-  claim every key: Key { not (range.has(key) and @is_written_since(key, result)) }
-  claim result == snapshot or any key: Key { range.has(key) and @last_writes.row(key) == result }
-
-  var latest = snapshot
-  if @is_quicker_by_key(range, snapshot) {
-    for row in @last_writes.all().from(range.start).before(range.end) {
-      invariant latest >= snapshot
-      invariant latest == snapshot
-        or any key: Key { range.has(key) and @last_writes.row(key) == latest }
-      invariant every key: Key {
-        if range.has(key) and @is_written_since(key, latest) {
-          _rest.rows_left().get(key) is not none
-        }
-      }
-
-      latest = max(latest, row.value())
-    }
-  } else {
-    for row in @last_writes.all_by(it => it.number).after(snapshot) {
-      invariant latest >= snapshot
-      invariant latest == snapshot
-        or any key: Key { range.has(key) and @last_writes.row(key) == latest }
-      invariant every key: Key {
-        if range.has(key) and @is_written_since(key, latest) {
-          _rest.rows_left().get(key) is not none
-        }
-      }
-
-      if range.has(row.key()) { latest = max(latest, row.value()) }
-    }
+  for range in ranges {
+    key = @find_write_in(range, latest, :latest) else continue
+    latest = @last_writes.get(key) else panic("a key that was found has been written")
   }
 
-  latest
+  if latest > start { latest } else { position }
 }
 
 // ## Fetching
