@@ -391,8 +391,9 @@ pub fn Reservations.end_all_of(edit self, replica: Str) {
   @departures.put(replica, @departures_of(replica) + 1)
 }
 
-// Those that have run out by now stay ended, even if the machine's clock is set back.
-pub fn Reservations.end_expired(edit self, now: Moment) {
+// Saves how much time has passed, so that those which have run out by now stay ended even if the
+// machine's clock is set back.
+pub fn Reservations.note_time(edit self, now: Moment) {
   if @granted.size() > 0 { @clock.note(now) }
 }
 
@@ -412,7 +413,7 @@ pub fn Reservations.sweep(edit self, limit: Size, verdicts: Verdicts, now: Momen
 
   claim @is_settled(verdicts, now)
 
-  @end_expired(now)
+  @note_time(now)
 
   var left = limit
   for origin in @ended(limit, verdicts, now) {

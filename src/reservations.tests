@@ -46,7 +46,7 @@ test "an id that's reserved afresh doesn't get its old keys back" {
 
 test "setting the clock back brings back no reservation, and a new one gets its whole time" {
   var reservations = east_holding(["a"])
-  reservations.end_expired(at(10))
+  reservations.note_time(at(10))
   expect reservations.holder_at("a", at(5)) is none
 
   expect reservations.ask(west, ["b"], at(-3_600)) == :answered(:reserved(7))

@@ -112,13 +112,20 @@ pub fn Spans.overlapping(
       starts.push(start)
     }
 
-    starts.append(@starts_inside(range, limit - starts.size, ignored))
+    starts.append(@starting_partway_through(range, limit - starts.size, ignored))
   }
 
   starts
 }
 
-fn Spans.starts_inside(self, range: KeyRange, limit: Size, ignored: Origin?) -> List<Text> {
+// Returns the starts of up to `limit` spans that begin in the range, after its own start. It passes
+// over those that `ignored` holds.
+fn Spans.starting_partway_through(
+  self,
+  range: KeyRange,
+  limit: Size,
+  ignored: Origin?,
+) -> List<Text> {
   claim result.size <= limit
   claim every start in result {
     @owner(start) is not none and @owner(start) != ignored and range.has(start)
@@ -235,7 +242,7 @@ spec fn Spans.is_replaceable_by(self, holder: Origin, ranges: [KeyRange]) -> Boo
   }
 }
 
-// Gives the holder these ranges too, which may overlap its own spans but no others. Each is joined
+// Gives the holder these ranges too, which may overlap its own spans but no others. Each is merged
 // with those that it overlaps or touches, so the spans are the same in whatever order they came.
 pub fn Spans.extend(edit self, holder: Origin, ranges: [KeyRange]) {
   spec was = old self
@@ -249,13 +256,13 @@ pub fn Spans.extend(edit self, holder: Origin, ranges: [KeyRange]) {
   }
 
   // All of the looking comes first, since it's far slower in a table that has many unsaved edits.
-  joined = @join_all(holder, ranges)
-  @remove(@starts_in(joined))
-  @add(holder, joined)
+  stretched = @stretch_all(holder, ranges)
+  @remove(@replaced_by(stretched))
+  @add(holder, stretched)
 }
 
 // Returns the spans that the holder needs in order to have these ranges, apart from those it has.
-fn Spans.join_all(self, holder: Origin, ranges: [KeyRange]) -> List<KeyRange> {
+fn Spans.stretch_all(self, holder: Origin, ranges: [KeyRange]) -> List<KeyRange> {
   spec is_free = @is_valid()
     and are_filled(ranges)
     and every range in ranges { @is_free_for(holder, range) }
@@ -269,22 +276,26 @@ fn Spans.join_all(self, holder: Origin, ranges: [KeyRange]) -> List<KeyRange> {
     }
   }
 
-  var joined = List<KeyRange>()
+  var stretched = List<KeyRange>()
   for done, range in ranges {
-    invariant if is_free { are_filled(joined) and @is_replaceable_by(holder, joined) }
+    invariant if is_free {
+      are_filled(stretched) and @is_replaceable_by(holder, stretched)
+    }
+
     invariant if is_free {
       every key: Text {
-        @holds(holder, key) or is_covered(joined, key) == is_covered(ranges[..done], key)
+        @holds(holder, key) or is_covered(stretched, key) == is_covered(ranges[..done], key)
       }
     }
 
-    if not @has_all(holder, range) { joined.push(@joined(holder, range)) }
+    if not @has_all(holder, range) { stretched.push(@stretch(holder, range)) }
   }
 
-  key.merge(joined)
+  key.merge(stretched)
 }
 
-fn Spans.starts_in(self, ranges: [KeyRange]) -> List<Text> {
+// Returns the starts of all the spans in these stretched ranges, which are to take their place.
+fn Spans.replaced_by(self, ranges: [KeyRange]) -> List<Text> {
   claim every start: Text {
     result.has(start) == (@owner(start) is not none and is_covered(ranges, start))
   }
@@ -305,7 +316,7 @@ pub fn Spans.measure_replaced(self, holder: Origin, ranges: [KeyRange]) -> Spans
   var count = 0, bytes = 0
   for range in ranges {
     if @has_all(holder, range) { continue }
-    KeyRange { start, end } = @joined(holder, range)
+    KeyRange { start, end } = @stretch(holder, range)
     for row in @by_start.all_with_key(it => it.holder, holder).from(start).before(end) {
       count += 1
       bytes += row.key().size
@@ -318,7 +329,7 @@ pub fn Spans.measure_replaced(self, holder: Origin, ranges: [KeyRange]) -> Spans
 }
 
 // Returns the range, stretched over any of the holder's spans that meet its ends.
-fn Spans.joined(self, holder: Origin, range: KeyRange) -> KeyRange {
+fn Spans.stretch(self, holder: Origin, range: KeyRange) -> KeyRange {
   spec is_free = @is_valid() and range.has(range.start) and @is_free_for(holder, range)
   claim if is_free { result.has(result.start) }
   claim if is_free {
@@ -335,21 +346,23 @@ fn Spans.joined(self, holder: Origin, range: KeyRange) -> KeyRange {
     }
   }
 
-  var joined = range
+  var stretched = range
   if @by_start.all().before(range.start).reversed().first() is some(row)
       and @range_at(row.key(), holder) is some(earlier)
       and earlier.reaches(range.start) {
-    joined.start = earlier.start
+    stretched.start = earlier.start
   }
 
-  if range.end is some(end) and @range_around(end, holder) is some(later) { joined.end = later.end }
+  if range.end is some(end) and @range_around(end, holder) is some(later) {
+    stretched.end = later.end
+  }
 
   // No span goes on past its end. This shortens the search for the last claim.
-  prove if is_free and joined.end is some(end) {
+  prove if is_free and stretched.end is some(end) {
     every start: Text { start >= end or not @has_at(start, end) }
   }
 
-  joined
+  stretched
 }
 
 pub fn Spans.remove(edit self, starts: [Text]) {

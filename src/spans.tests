@@ -55,7 +55,7 @@ test "a holder has all of a range only if none of it is free, or another's" {
   expect not spans.has_all(west, KeyRange { start: "f" })
 }
 
-test "an added range joins the holder's spans that it overlaps or touches, and no other's" {
+test "an added range takes in the holder's spans that it overlaps or touches, and no other's" {
   var spans = sample()
   spans.extend(east, [range("b", "c"), range("cc", "e"), range("m", "n"), range("p", "x")])
   expect spans.has_exactly(east, [

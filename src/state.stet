@@ -196,7 +196,7 @@ pub fn State.certify(
 
   verdict = @history.certify(origin, transaction)
   @verdicts.remember(origin, fingerprint, verdict)
-  @reservations.end_expired(now)  // It may have written their keys, so they mustn't come back.
+  @reservations.note_time(now)  // It may have written their keys, so they mustn't come back.
   @reservations.end(origin)
   :decided(verdict)
 }
