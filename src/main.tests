@@ -5,48 +5,13 @@ import server/scenarios {
   send_sigterm, set_disk_fault, start, stored_rows, wait, write_bytes, write_bytes_until,
 }
 import ./model
+import ./scenes/helpers {
+  ask_after_power_loss, commit_some, connect, expect_replies, history_row_counts, kill_and_restart,
+  lose_power_and_restart, reconnect_all, replicas, reservation_row_counts, send, start_again,
+  token_of, with_server,
+}
 
 with scenarios
-
-const replicas: List<Text> = ["east", "west", "north"]
-
-fn token_of(replica: Str) -> Text { "{replica}-0123456789abcdef" }
-
-// Starts the server, and has the members join. Each replica has a connection under its own name.
-fn with_server(members: [Text] = replicas, scenario: fn()) {
-  tokens = replicas.map(replica => "{replica}:{token_of(replica)}").join(",")
-  scenarios.run(main, settings: ["--listen", "127.0.0.1:8090", "TOKENS={tokens}"], () => {
-    connect_all()
-    for replica in members { expect send(replica, "JOIN 0") == "OK" }
-    scenario()
-  })
-}
-
-fn connect(connection: Str, replica: Str) {
-  expect send(connection, "HELLO {token_of(replica)}") == "OK {replica}"
-}
-
-fn connect_all() {
-  for replica in replicas { connect(replica, replica) }
-}
-
-fn reconnect_all() {
-  for replica in replicas { close(replica) }
-
-  connect_all()
-}
-
-fn lose_power_and_restart() {
-  power_loss()
-  start([])
-  reconnect_all()
-}
-
-// Sends a request on the named connection, which stays open. Returns the reply, which is empty if
-// there wasn't one.
-fn send(connection: Str, request: Str) -> Text {
-  write_bytes(connection, "{request}\n", 10s).bytes().utf8_lossy().trim_end()
-}
 
 // ## Certifying
 
@@ -313,20 +278,12 @@ test "after its log is cut short, the server tells a replica that's ahead of it"
       log.truncate(written * 3 / 10)
     })
 
-    start([])
-    reconnect_all()
+    start_again()
     for request in ["JOIN 100", "FETCH 100"] { expect send("east", request) == "ERR too_new" }
   })
 }
 
 // ## Trimming
-
-// East commits this many transactions, each of which writes the key a.
-fn commit_some(count: Int) {
-  for id in 1..=count {
-    expect send("east", "CERTIFY {id} 0 WRITE a") == "COMMITTED {id}"
-  }
-}
 
 test "history is trimmed up to the slowest member, and an older snapshot is refused" {
   with_server(() => {
@@ -386,16 +343,12 @@ test "a verdict outlasts the history, and its replica's leaving" {
   })
 }
 
-fn stored_row_counts() -> List<Int> {
-  ["history.commits", "history.last_writes", "verdicts.given"].map(name => stored_rows(name).size)
-}
-
 test "whatever fails, trimmed history and forgotten verdicts are removed, and nothing else is" {
   with_server(() => {
     commit_some(2)
     expect send("west", "CERTIFY 1 0 WRITE b") == "COMMITTED 3"
     for replica in ["west", "north"] { expect send(replica, "ACK 2") == "OK" }
-    expect stored_row_counts() == [3, 2, 3]
+    expect history_row_counts() == [3, 2, 3]
 
     requests = ["ACK 3", "FORGET 1"]
     simulate(() => {
@@ -405,7 +358,7 @@ test "whatever fails, trimmed history and forgotten verdicts are removed, and no
 
     reconnect_all()
     for request in requests { expect send("east", request) == "OK" }
-    expect becomes_true(5s, () => stored_row_counts() == [1, 1, 2])
+    expect becomes_true(5s, () => history_row_counts() == [1, 1, 2])
     expect send("east", "CERTIFY 1 0 WRITE a") == "ERR forgotten"
     expect send("east", "CERTIFY 2 0 WRITE a") == "COMMITTED 2"
     expect send("north", "CERTIFY 1 2 RANGE * *") == "CONFLICT 3 west 1 b"
@@ -418,7 +371,7 @@ test "the sweeper doesn't pause between batches, or it couldn't keep up with a b
     expect send("east", "CERTIFY 1 0{writes}") == "COMMITTED 1"
     for replica in replicas { expect send(replica, "ACK 1") == "OK" }
     wait(1.5s)
-    expect stored_row_counts() == [0, 0, 1]
+    expect history_row_counts() == [0, 0, 1]
   })
 }
 
@@ -456,11 +409,6 @@ test "a join that races a trim is either refused or keeps its history" {
 
 // ## Reserving
 
-// Has each replica send its request in turn, and expects that reply.
-fn expect_replies(steps: [(Str, Str, Str)]) {
-  for (replica, request, reply) in steps { expect send(replica, request) == reply }
-}
-
 test "a slow job reserves its keys and commits, and reservations end in each of their ways" {
   with_server(() => {
     // A reservation blocks only writes inside it.
@@ -486,9 +434,7 @@ test "a slow job reserves its keys and commits, and reservations end in each of 
     ])
 
     // They outlast a crash, and a repeat doesn't change the time that's left.
-    kill()
-    start([])
-    reconnect_all()
+    kill_and_restart()
     expect send("east", "RESERVE 1 1 KEY rate RANGE acct/ acct0") == "RESERVED 1"
     wait(50ms)
     expect send("east", "RESERVE 1 60000 KEY rate") == "ERR id_reused"
@@ -575,9 +521,7 @@ test "joining again keeps a reservation, but not after leaving" {
       ("east", "JOIN 0", "OK"),
     ])
 
-    kill()
-    start([])
-    reconnect_all()
+    kill_and_restart()
     expect_replies([
       ("east", "EXTEND 1 KEY b", "ERR not_reserved"),
       ("east", "RESERVE 1 60000 KEY b", "RESERVED 0"),
@@ -632,20 +576,6 @@ test "nobody hears of a reservation, or of its end, until that's on disk" {
   })
 }
 
-// `simulate` takes a minute to end a fault, and no reservation lasts that long. So this is called
-// inside it, where the fault may strike here instead and leave the request unanswered.
-fn ask_after_power_loss(replica: Str, request: Str) -> Text? {
-  power_loss()
-  start([])
-  lines = "HELLO {token_of(replica)}\n{request}\n"
-  received =
-    write_bytes_until("after", lines, 10s, it => it.bytes().count(byte => byte == '\n') == 2)
-  reply = try received.bytes().utf8_lossy().lines().get(1)
-
-  // A server that starts on a full disk turns every change away.
-  if reply is "ERR full" | "ERR unsure" { none } else { reply }
-}
-
 test "whatever fails, a reservation that was heard of stands" {
   with_server(() => {
     rivals = ["east", "west"]
@@ -697,8 +627,7 @@ test "a reservation's time runs while the server is down" {
     expect send("east", "RESERVE 2 40000 KEY b") == "RESERVED 0"
     power_loss()
     wait(30s)
-    start([])
-    reconnect_all()
+    start_again()
     expect send("west", "CERTIFY 1 0 WRITE b") == "BLOCKED east 2"
     expect send("west", "CERTIFY 2 0 WRITE a") == "COMMITTED 1"
     wait(10s)
@@ -737,10 +666,6 @@ test "a large reservation that has just ended is in nobody's way" {
     expect reservation_row_counts() == [1, 1]
     expect send("west", "CERTIFY 1 0 WRITE 999") == "BLOCKED east 2"
   })
-}
-
-fn reservation_row_counts() -> List<Int> {
-  ["reservations.granted", "reservations.spans.by_start"].map(name => stored_rows(name).size)
 }
 
 test "however a reservation ends, its rows are removed, and no other's are" {
@@ -791,9 +716,7 @@ test "a job adds keys to its reservation as it learns of them, and commits" {
     expect send("west", "CERTIFY 5 3 WRITE line/k") == "BLOCKED east 1"
 
     // The keys outlast a crash, and a repeated RESERVE is compared with all of them.
-    kill()
-    start([])
-    reconnect_all()
+    kill_and_restart()
     expect_replies([
       ("west", "CERTIFY 5 3 WRITE line/k", "BLOCKED east 1"),
       ("east", "EXTEND 1 KEY stock/7 RANGE line/a line/f", "RESERVED 1"),
@@ -1081,11 +1004,7 @@ test "a request that would add nothing gets its usual answer from a full disk" {
       expect send("east", large_transaction(id, 0)) == "COMMITTED {id}"
     }
 
-    if each(true, false) {
-      kill()
-      start([])
-      reconnect_all()
-    }
+    if each(true, false) { kill_and_restart() }
 
     keys = new_keys("KEY", 0, 200, key_size: 1_024)
     expect_replies([
