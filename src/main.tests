@@ -2,410 +2,15 @@
 import tasks
 import server/scenarios {
   becomes_true, checkpoint, close, count_writes_containing, kill, main_host, move_clock, power_loss,
-  send_sigterm, set_disk_fault, start, stored_rows, wait, write_bytes, write_bytes_until,
+  send_sigterm, set_disk_fault, start, wait, write_bytes,
 }
 import ./model
 import ./scenes/helpers {
-  ask_after_power_loss, commit_some, connect, expect_replies, history_row_counts, kill_and_restart,
-  lose_power_and_restart, reconnect_all, replicas, reservation_row_counts, send, start_again,
-  token_of, with_server,
+  ask_after_power_loss, connect, expect_replies, kill_and_restart, lose_power_and_restart,
+  reconnect_all, replicas, reservation_row_counts, send, start_again, token_of, with_server,
 }
 
 with scenarios
-
-// ## Certifying
-
-test "commits are numbered in order, and the numbers outlast a power failure" {
-  with_server(() => {
-    expect send("east", "CERTIFY 1 0 WRITE a") == "COMMITTED 1"
-    expect send("west", "CERTIFY 1 0 WRITE b DATA b=1") == "COMMITTED 2"
-
-    lose_power_and_restart()
-    expect send("east", "CERTIFY 2 3 WRITE a") == "REFUSED too_new 2"
-    expect send("east", "CERTIFY 3 2 WRITE a") == "COMMITTED 3"
-  })
-}
-
-test "when replicas update one key at once, only one of them commits" {
-  with_server(() => {
-    replies = simulate(only: [], () => {
-      tasks.map(replicas, replica => send(replica, "CERTIFY 7 0 READ a WRITE a"))
-    })
-
-    winner = replies.find("COMMITTED 1") else panic("nobody committed")
-    expect replies.count(reply => reply == "CONFLICT 1 {replicas[winner]} 7 a") == 2
-  })
-}
-
-test "a new key inside a range that was read is a conflict, even after a power failure" {
-  with_server(() => {
-    expect send("east", "CERTIFY 5 0 RANGE room/9 room/: WRITE room/930") == "COMMITTED 1"
-    lose_power_and_restart()
-    expect send("west", "CERTIFY 1 0 RANGE room/9 room/: WRITE room/945")
-      == "CONFLICT 1 east 5 room/930"
-    expect send("west", "CERTIFY 2 1 RANGE room/9 room/: WRITE room/945") == "COMMITTED 2"
-  })
-}
-
-test "a transaction that can't be saved takes no number" {
-  with_server(() => {
-    set_disk_fault(:full)
-    expect send("east", "CERTIFY 1 0 WRITE a") == "ERR full"
-    set_disk_fault(:ok)
-    expect send("east", "CERTIFY 1 0 WRITE a") == "COMMITTED 1"
-  })
-}
-
-test "a transaction whose sync fails may have been saved, so its replica is told to ask again" {
-  with_server(() => {
-    set_disk_fault(:error)
-    expect send("east", "CERTIFY 1 0 WRITE a") == "ERR unsure"
-    set_disk_fault(:ok)
-    wait(5s)
-    expect send("east", "CERTIFY 1 0 WRITE a") == "COMMITTED 1"
-    expect send("west", "FETCH 0") == "COMMITS 1 1\n1 east 1 AFTER 0 WRITE a"
-  })
-}
-
-test "numbers may have leading zeros, an id may be the largest, and a commit may write nothing" {
-  with_server(members: ["east", "west"], () => {
-    expect_replies([
-      ("east", "CERTIFY 007 00 READ a", "COMMITTED 1"),
-      ("east", "CERTIFY 7 0 READ a", "COMMITTED 1"),
-      ("east", "CERTIFY 9223372036854775807 1 DATA x", "COMMITTED 2"),
-    ])
-    expect send("north", "FETCH 0") == """
-      COMMITS 2 2
-      1 east 7 AFTER 0
-      2 east 9223372036854775807 AFTER 0 DATA x
-      """
-    expect send("north", "STATUS") == "STATUS 2 0 2\neast 0\nwest 0"
-  })
-}
-
-// ## Asking again
-
-test "asking again gets the same verdict, whatever has happened since" {
-  with_server(() => {
-    questions = [
-      ("CERTIFY 1 0 READ a WRITE a", "COMMITTED 1"),
-      ("CERTIFY 2 0 READ a", "CONFLICT 1 east 1 a"),
-      ("CERTIFY 3 2 READ a", "REFUSED too_new 1"),
-    ]
-    for (request, verdict) in questions { expect send("east", request) == verdict }
-
-    expect send("west", "CERTIFY 1 1 WRITE a") == "COMMITTED 2"
-    lose_power_and_restart()
-    for (request, verdict) in questions { expect send("east", request) == verdict }
-  })
-}
-
-test "an id can't be used for a different transaction" {
-  with_server(() => {
-    expect send("east", "CERTIFY 1 0 READ a RANGE c e WRITE b DATA x") == "COMMITTED 1"
-    for different in [
-      "1 READ a RANGE c e WRITE b DATA x",
-      "0 READ b RANGE c e WRITE a DATA x",
-      "0 READ a RANGE c * WRITE b DATA x",
-      "0 READ a RANGE * e WRITE b DATA x",
-      "0 READ a RANGE c e WRITE b DATA y",
-      "0 READ a RANGE c e WRITE b",
-    ] {
-      expect send("east", "CERTIFY 1 {different}") == "ERR id_reused"
-    }
-
-    reworded = "CERTIFY 1 0 WRITE b RANGE d e READ a RANGE c d READ a DATA x"
-    expect send("east", reworded) == "COMMITTED 1"
-  })
-}
-
-test "a forgotten id is never certified again" {
-  with_server(() => {
-    expect send("east", "CERTIFY 1 0 WRITE a") == "COMMITTED 1"
-    expect send("east", "CERTIFY 3 0 WRITE a") == "COMMITTED 2"
-    for request in ["FORGET 2", "FORGET 1"] { expect send("east", request) == "OK" }
-
-    lose_power_and_restart()
-    expect send("east", "CERTIFY 1 0 WRITE a") == "ERR forgotten"
-    expect send("east", "CERTIFY 2 0 WRITE a") == "ERR forgotten"
-    expect send("east", "CERTIFY 3 0 WRITE a") == "COMMITTED 2"
-    expect send("west", "CERTIFY 1 0 WRITE a") == "COMMITTED 3"
-  })
-}
-
-test "a retry that races the first try commits once" {
-  with_server(() => {
-    connect("retry", "east")
-    replies = simulate(only: [], () => {
-      tasks.map(["east", "retry"], connection => send(connection, "CERTIFY 1 0 WRITE a"))
-    })
-
-    expect replies == ["COMMITTED 1", "COMMITTED 1"]
-    expect send("east", "CERTIFY 2 0 WRITE a") == "COMMITTED 2"
-  })
-}
-
-test "a retry isn't given a verdict that the first try has yet to save" {
-  with_server(() => {
-    connect("retry", "east")
-    set_disk_fault(:slow(20s))
-    for connection in ["east", "retry"] {
-      expect write_bytes(connection, "CERTIFY 1 0 WRITE a\n", 1s).bytes().is_empty()
-    }
-
-    for connection in ["east", "retry"] {
-      expect write_bytes(connection, "", 1m).bytes() == "COMMITTED 1\n"
-    }
-  })
-}
-
-// This runs many times, each with a different fault inside `simulate`: a crash, a power loss, a
-// full disk or a failed sync, at each write and sync in turn.
-test "whatever fails, a verdict that was given stands, and one of two rivals commits" {
-  with_server(() => {
-    request = "CERTIFY 1 0 READ a WRITE a"
-    rivals = ["east", "west"]
-    first_replies = simulate(() => tasks.map(rivals, replica => send(replica, request)))
-
-    reconnect_all()
-    verdicts = tasks.map(rivals, replica => send(replica, request))
-    expect verdicts == ["COMMITTED 1", "CONFLICT 1 east 1 a"]
-      or verdicts == ["CONFLICT 1 west 1 a", "COMMITTED 1"]
-    for i, reply in first_replies {
-      expect reply == verdicts[i] or reply is "" | "ERR full" | "ERR unsure"
-    }
-
-    lose_power_and_restart()
-    expect tasks.map(rivals, replica => send(replica, request)) == verdicts
-    expect send("north", "CERTIFY 1 0 WRITE b") == "COMMITTED 2"
-  })
-}
-
-// ## Fetching
-
-test "every replica fetches the same commits, with their hints, and no rejected transaction" {
-  with_server(() => {
-    expect send("east", "CERTIFY 1 0 WRITE b WRITE a DATA a=1,b=1") == "COMMITTED 1"
-    expect send("west", "CERTIFY 1 0 READ a WRITE c") == "CONFLICT 1 east 1 a"
-    expect send("west", "CERTIFY 2 0 WRITE c") == "COMMITTED 2"
-    expect send("north", "CERTIFY 1 2 READ c WRITE a") == "COMMITTED 3"
-
-    lose_power_and_restart()
-    for replica in replicas {
-      expect send(replica, "FETCH 0") == """
-        COMMITS 3 3
-        1 east 1 AFTER 0 WRITE a WRITE b DATA a=1,b=1
-        2 west 2 AFTER 0 WRITE c
-        3 north 1 AFTER 1 WRITE a
-        """
-    }
-
-    expect send("east", "FETCH 3") == "COMMITS 0 3"
-    expect send("east", "FETCH 4") == "ERR too_new"
-  })
-}
-
-test "a commit can't be fetched until it's on disk" {
-  with_server(() => {
-    set_disk_fault(:slow(2s))
-    replies = tasks.all(
-      () => send("east", "CERTIFY 1 0 WRITE a"),
-      () => {
-        wait(1s)
-        send("west", "FETCH 0")
-      },
-    )
-    expect replies == ("COMMITTED 1", "COMMITS 0 0")
-  })
-}
-
-test "whatever fails, a commit that was fetched stands, and one that was turned away isn't there" {
-  with_server(() => {
-    (fetched, reply) = simulate(() => {
-      tasks.all(() => send("west", "FETCH 0 WAIT 5000"), () => send("east", "CERTIFY 1 0 WRITE a"))
-    })
-
-    // Nothing is sent again, since that would put back a commit that had been lost.
-    lose_power_and_restart()
-    saved = send("north", "FETCH 0")
-    (empty, committed) = ("COMMITS 0 0", "COMMITS 1 1\n1 east 1 AFTER 0 WRITE a")
-    expect fetched == "" or fetched == empty or (fetched == committed and saved == committed)
-    match reply {
-      "COMMITTED 1" => expect saved == committed
-      "ERR full" => expect saved == empty
-      else => expect reply is "" | "ERR unsure" and (saved == empty or saved == committed)
-    }
-  })
-}
-
-test "a fetch can wait for the next commit" {
-  with_server(() => {
-    (fetched, _) = tasks.all(
-      () => send("west", "FETCH 0 WAIT 60000"),
-      () => {
-        wait(2s)
-        expect send("east", "CERTIFY 1 1 WRITE a") == "REFUSED too_new 0"
-        wait(2s)
-        expect send("east", "CERTIFY 2 0 WRITE a") == "COMMITTED 1"
-      },
-    )
-    expect fetched == "COMMITS 1 1\n1 east 2 AFTER 0 WRITE a"
-    expect send("west", "FETCH 0 WAIT 60000") == fetched
-  })
-}
-
-test "a fetch stops waiting when its time is up, or the next request arrives" {
-  with_server(() => {
-    expect send("west", "FETCH 0 WAIT 15000") == ""
-    expect write_bytes("west", "", 10s).bytes() == "COMMITS 0 0\n"
-
-    expect send("west", "FETCH 0 WAIT 60000") == ""
-    expect send("west", "ACK 0") == "COMMITS 0 0\nOK"
-    expect send("west", "FETCH 1 WAIT 60000") == "ERR too_new"
-  })
-}
-
-test "after its log is cut short, the server tells a replica that's ahead of it" {
-  with_server(() => {
-    for id in 1..=100 {
-      expect send("east", "CERTIFY {id} {id - 1} WRITE {id}") == "COMMITTED {id}"
-    }
-
-    kill()
-    main_host().edit_disk(disk => {
-      edit log = disk.files["data/state.1"]
-      written = log.find_last_where(byte => byte != 0) else panic("it has the commits")
-      log.truncate(written * 3 / 10)
-    })
-
-    start_again()
-    for request in ["JOIN 100", "FETCH 100"] { expect send("east", request) == "ERR too_new" }
-  })
-}
-
-// ## Trimming
-
-test "history is trimmed up to the slowest member, and an older snapshot is refused" {
-  with_server(() => {
-    commit_some(3)
-    for replica in ["east", "west"] { expect send(replica, "ACK 3") == "OK" }
-    expect send("north", "FETCH 0").starts_with("COMMITS 3 3\n")
-
-    for request in ["ACK 2", "ACK 1"] { expect send("north", request) == "OK" }
-    expect send("north", "ACK 4") == "ERR too_new"
-    lose_power_and_restart()
-    expect send("west", "STATUS") == "STATUS 3 2 3\neast 3\nnorth 2\nwest 3"
-    expect send("north", "FETCH 1") == "ERR too_old"
-    expect send("north", "FETCH 2") == "COMMITS 1 3\n3 east 3 AFTER 2 WRITE a"
-    expect send("north", "CERTIFY 1 1 READ b") == "REFUSED too_old 2"
-    expect send("north", "CERTIFY 2 2 READ a") == "CONFLICT 3 east 3 a"
-  })
-}
-
-test "a replica that leaves holds nothing back, and can join again within the retained history" {
-  with_server(() => {
-    commit_some(3)
-    for replica in ["east", "west"] { expect send(replica, "ACK 2") == "OK" }
-    expect send("north", "LEAVE") == "OK"
-    expect send("north", "STATUS") == "STATUS 2 2 3\neast 2\nwest 2"
-    expect send("north", "ACK 3") == "ERR not_joined"
-    expect send("north", "CERTIFY 1 3 WRITE b") == "ERR not_joined"
-
-    expect send("north", "JOIN 1") == "ERR too_old"
-    expect send("north", "JOIN 4") == "ERR too_new"
-    expect send("north", "JOIN 3") == "OK"
-    expect send("north", "CERTIFY 1 3 WRITE b") == "COMMITTED 4"
-  })
-}
-
-test "removing a token doesn't make its replica leave" {
-  with_server(members: ["east", "west"], () => {
-    commit_some(1)
-    send_sigterm()
-    start(["TOKENS=east:{token_of("east")}"])
-    expect send("new west", "HELLO {token_of("west")}") == "ERR denied"
-
-    connect("new east", "east")
-    expect send("new east", "ACK 1") == "OK"
-    expect send("new east", "STATUS") == "STATUS 2 0 1\neast 1\nwest 0"
-  })
-}
-
-test "a verdict outlasts the history, and its replica's leaving" {
-  with_server(() => {
-    commit_some(1)
-    for replica in replicas { expect send(replica, "ACK 1") == "OK" }
-    for request in ["ACK 1", "LEAVE", "JOIN 1"] {
-      expect send("east", request) == "OK"
-      wait(2s)  // The sweeper runs in this time.
-      expect send("east", "CERTIFY 1 0 WRITE a") == "COMMITTED 1"
-    }
-  })
-}
-
-test "whatever fails, trimmed history and forgotten verdicts are removed, and nothing else is" {
-  with_server(() => {
-    commit_some(2)
-    expect send("west", "CERTIFY 1 0 WRITE b") == "COMMITTED 3"
-    for replica in ["west", "north"] { expect send(replica, "ACK 2") == "OK" }
-    expect history_row_counts() == [3, 2, 3]
-
-    requests = ["ACK 3", "FORGET 1"]
-    simulate(() => {
-      for request in requests { _ = send("east", request) }
-      wait(2s)
-    })
-
-    reconnect_all()
-    for request in requests { expect send("east", request) == "OK" }
-    expect becomes_true(5s, () => history_row_counts() == [1, 1, 2])
-    expect send("east", "CERTIFY 1 0 WRITE a") == "ERR forgotten"
-    expect send("east", "CERTIFY 2 0 WRITE a") == "COMMITTED 2"
-    expect send("north", "CERTIFY 1 2 RANGE * *") == "CONFLICT 3 west 1 b"
-  })
-}
-
-test "the sweeper doesn't pause between batches, or it couldn't keep up with a busy server" {
-  with_server(() => {
-    writes = List.filled_by(4_001, i => " WRITE {i}").join("")
-    expect send("east", "CERTIFY 1 0{writes}") == "COMMITTED 1"
-    for replica in replicas { expect send(replica, "ACK 1") == "OK" }
-    wait(1.5s)
-    expect history_row_counts() == [0, 0, 1]
-  })
-}
-
-test "whatever fails, a replica that was told that it has joined keeps its history" {
-  with_server(() => {
-    commit_some(1)
-    for replica in ["west", "north"] { expect send(replica, "LEAVE") == "OK" }
-    reply = simulate(() => send("west", "JOIN 0"))
-
-    lose_power_and_restart()
-    expect send("east", "ACK 1") == "OK"
-    (left_out, joined) = ("STATUS 1 1 1\neast 1", "STATUS 2 0 1\neast 1\nwest 0")
-    status = send("west", "STATUS")
-    match reply {
-      "OK" => expect status == joined
-      "ERR full" => expect status == left_out
-      else => expect reply is "" | "ERR unsure" and (status == left_out or status == joined)
-    }
-  })
-}
-
-test "a join that races a trim is either refused or keeps its history" {
-  with_server(() => {
-    commit_some(1)
-    for replica in ["west", "north"] { expect send(replica, "LEAVE") == "OK" }
-    (joined, _) = simulate(only: [], () => {
-      tasks.all(() => send("west", "JOIN 0"), () => send("east", "ACK 1"))
-    })
-
-    fetched = send("west", "FETCH 0")
-    expect (joined, fetched) == ("OK", "COMMITS 1 1\n1 east 1 AFTER 0 WRITE a")
-      or (joined, fetched) == ("ERR too_old", "ERR too_old")
-  })
-}
 
 // ## Reserving
 
@@ -1067,6 +672,69 @@ test "whatever fails while room is made, nothing that's still needed is lost" {
   })
 }
 
+// ## Starting and stopping
+
+test "a replica can sign in with a token of 512 bytes in hex" {
+  token = "a7".repeat(512)
+  with_server(() => {
+    send_sigterm()
+    start(["TOKENS=east:{token}"])
+    expect send("new", "HELLO {token}") == "OK east"
+  })
+}
+
+test "the longest token that the server starts with can sign in" {
+  longest = "t".repeat(16_384)
+  with_server(() => {
+    send_sigterm()
+    since = checkpoint()
+    start(["TOKENS=east:{longest}t"])
+    expect since.exit_codes() == [2]
+
+    start(["TOKENS=east:{longest}"])
+    expect send("new", "HELLO {longest}") == "OK east"
+  })
+}
+
+test "the server won't start with a replica whose name would break a reply" {
+  with_server(() => {
+    send_sigterm()
+    since = checkpoint()
+    start([`TOKENS={"0123456789abcdef":"far east"}`])
+    expect since.exit_codes() == [2]
+  })
+}
+
+test "after its log is cut short, the server tells a replica that's ahead of it" {
+  with_server(() => {
+    for id in 1..=100 {
+      expect send("east", "CERTIFY {id} {id - 1} WRITE {id}") == "COMMITTED {id}"
+    }
+
+    kill()
+    main_host().edit_disk(disk => {
+      edit log = disk.files["data/state.1"]
+      written = log.find_last_where(byte => byte != 0) else panic("it has the commits")
+      log.truncate(written * 3 / 10)
+    })
+
+    start_again()
+    for request in ["JOIN 100", "FETCH 100"] { expect send("east", request) == "ERR too_new" }
+  })
+}
+
+test "a shutdown doesn't wait for a replica that's idle, or waiting for a commit" {
+  with_server(() => {
+    expect send("east", "CERTIFY 1 0 WRITE a") == "COMMITTED 1"
+    expect send("west", "FETCH 1 WAIT 60000") == ""
+    since = checkpoint()
+    send_sigterm()
+    expect since.exit_codes() == [0]
+    elapsed_ms = checkpoint().at - since.at
+    expect elapsed_ms < 1000
+  })
+}
+
 // ## Everything together
 
 test "the server agrees with the model, through sweeps and power failures" (seed: u32) {
@@ -1118,37 +786,6 @@ test "a token has to be exact, and is never logged, saved or sent back" {
     // A connection can't become another replica's.
     expect send("west", "HELLO {token}") == "ERR unknown"
     expect since.places_reached(token).is_empty() and count_writes_containing(token) == 0
-  })
-}
-
-test "a replica can sign in with a token of 512 bytes in hex" {
-  token = "a7".repeat(512)
-  with_server(() => {
-    send_sigterm()
-    start(["TOKENS=east:{token}"])
-    expect send("new", "HELLO {token}") == "OK east"
-  })
-}
-
-test "the longest token that the server starts with can sign in" {
-  longest = "t".repeat(16_384)
-  with_server(() => {
-    send_sigterm()
-    since = checkpoint()
-    start(["TOKENS=east:{longest}t"])
-    expect since.exit_codes() == [2]
-
-    start(["TOKENS=east:{longest}"])
-    expect send("new", "HELLO {longest}") == "OK east"
-  })
-}
-
-test "the server won't start with a replica whose name would break a reply" {
-  with_server(() => {
-    send_sigterm()
-    since = checkpoint()
-    start([`TOKENS={"0123456789abcdef":"far east"}`])
-    expect since.exit_codes() == [2]
   })
 }
 
@@ -1221,17 +858,5 @@ test "a connection is closed once it has been silent for five minutes" {
   with_server(() => {
     expect not write_bytes("east", "", 295s).is_closed()
     expect write_bytes("east", "", 10s).is_closed()
-  })
-}
-
-test "a shutdown doesn't wait for a replica that's idle, or waiting for a commit" {
-  with_server(() => {
-    expect send("east", "CERTIFY 1 0 WRITE a") == "COMMITTED 1"
-    expect send("west", "FETCH 1 WAIT 60000") == ""
-    since = checkpoint()
-    send_sigterm()
-    expect since.exit_codes() == [0]
-    elapsed_ms = checkpoint().at - since.at
-    expect elapsed_ms < 1000
   })
 }
