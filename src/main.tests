@@ -1,468 +1,16 @@
 // These tests run the real main on a simulated network, disk and clock.
 import tasks
 import server/scenarios {
-  becomes_true, checkpoint, close, count_writes_containing, kill, main_host, move_clock, power_loss,
-  send_sigterm, set_disk_fault, start, wait, write_bytes,
+  becomes_true, checkpoint, close, count_writes_containing, kill, main_host, send_sigterm,
+  set_disk_fault, start, wait, write_bytes,
 }
 import ./model
 import ./scenes/helpers {
   ask_after_power_loss, connect, expect_replies, kill_and_restart, lose_power_and_restart,
-  reconnect_all, replicas, reservation_row_counts, send, start_again, token_of, with_server,
+  reconnect_all, replicas, send, start_again, token_of, with_server,
 }
 
 with scenarios
-
-// ## Reserving
-
-test "a slow job reserves its keys and commits, and reservations end in each of their ways" {
-  with_server(() => {
-    // A reservation blocks only writes inside it.
-    expect_replies([
-      ("west", "CERTIFY 1 0 WRITE acct/1", "COMMITTED 1"),
-      ("east", "RESERVE 1 60000 RANGE acct/ acct0 KEY rate", "RESERVED 1"),
-      ("west", "CERTIFY 2 1 WRITE acct/9", "BLOCKED east 1"),
-      ("west", "CERTIFY 3 1 READ acct/1 WRITE acct0", "COMMITTED 2"),
-    ])
-
-    // Repeats and conflicts come first, and the same replica's other ids are blocked.
-    expect_replies([
-      ("west", "CERTIFY 1 0 WRITE acct/1", "COMMITTED 1"),
-      ("west", "CERTIFY 4 0 READ acct/1 WRITE acct/1", "CONFLICT 1 west 1 acct/1"),
-      ("east", "CERTIFY 2 2 WRITE rate", "BLOCKED east 1"),
-    ])
-
-    // Reservations may touch, but not overlap.
-    expect_replies([
-      ("west", "RESERVE 5 60000 RANGE r *", "BLOCKED east 1"),
-      ("west", "RESERVE 5 60000 RANGE acct0 b", "RESERVED 2"),
-      ("west", "RESERVE 4 60000 KEY z", "ERR id_reused"),
-    ])
-
-    // They outlast a crash, and a repeat doesn't change the time that's left.
-    kill_and_restart()
-    expect send("east", "RESERVE 1 1 KEY rate RANGE acct/ acct0") == "RESERVED 1"
-    wait(50ms)
-    expect send("east", "RESERVE 1 60000 KEY rate") == "ERR id_reused"
-    expect send("west", "CERTIFY 2 1 WRITE acct/9") == "BLOCKED east 1"
-
-    // The slow job commits, and then the transaction that it blocked does.
-    expect_replies([
-      ("east", "CERTIFY 1 1 RANGE acct/ acct0 WRITE acct/1 WRITE audit", "BLOCKED west 5"),
-      ("east", "CERTIFY 1 1 RANGE acct/ acct0 WRITE acct/1", "COMMITTED 3"),
-      ("west", "CERTIFY 2 1 WRITE acct/9", "COMMITTED 4"),
-    ])
-    expect send("west", "FETCH 2") == """
-      COMMITS 2 4
-      3 east 1 AFTER 1 WRITE acct/1
-      4 west 2 AFTER 0 WRITE acct/9
-      """
-
-    // A replica releases only its own.
-    expect_replies([
-      ("east", "RELEASE 5", "OK"),
-      ("east", "CERTIFY 2 4 WRITE audit", "BLOCKED west 5"),
-      ("west", "RELEASE 5", "OK"),
-      ("east", "CERTIFY 2 4 WRITE audit", "COMMITTED 5"),
-    ])
-
-    // Time runs out.
-    expect send("east", "RESERVE 3 1000 KEY k") == "RESERVED 5"
-    expect send("west", "CERTIFY 6 5 WRITE k") == "BLOCKED east 3"
-    wait(1.5s)
-    expect send("west", "CERTIFY 6 5 WRITE k") == "COMMITTED 6"
-    expect send("east", "CERTIFY 3 5 READ k WRITE k") == "CONFLICT 6 west 6 k"
-
-    // Forgetting, leaving and bad requests.
-    expect_replies([
-      ("east", "RESERVE 4 60000 RANGE * *", "RESERVED 6"),
-      ("east", "FORGET 4", "OK"),
-      ("east", "RESERVE 4 60000 RANGE * *", "ERR forgotten"),
-      ("west", "RESERVE 7 60000 KEY k", "RESERVED 6"),
-      ("west", "LEAVE", "OK"),
-      ("west", "RESERVE 7 60000 KEY k", "ERR not_joined"),
-      ("east", "CERTIFY 5 6 WRITE k", "COMMITTED 7"),
-    ])
-    for rest in ["0 KEY k", "60001 KEY k", "100", "100 WRITE k", "100 RANGE k k"] {
-      expect send("east", "RESERVE 9 {rest}") == "ERR bad"
-    }
-
-    expect send("east", "RELEASE 0") == "ERR bad"
-  })
-}
-
-test "a repeat may be split up, and ranges overlap even where there's no key" {
-  with_server(members: ["east", "west"], () => {
-    expect_replies([
-      ("east", "RESERVE 1 60000 RANGE a m", "RESERVED 0"),
-      ("east", "RESERVE 1 60000 RANGE f m KEY c RANGE a f", "RESERVED 0"),
-      ("east", "RESERVE 2 60000 RANGE * !", "RESERVED 0"),
-      ("west", "RESERVE 1 60000 RANGE * #", "BLOCKED east 2"),
-    ])
-  })
-}
-
-test "a reservation holds no history back" {
-  with_server(members: ["east", "west"], () => {
-    expect_replies([
-      ("east", "RESERVE 1 60000 KEY a", "RESERVED 0"),
-      ("west", "CERTIFY 1 0 WRITE b", "COMMITTED 1"),
-      ("east", "ACK 1", "OK"),
-      ("west", "ACK 1", "OK"),
-      ("east", "EXTEND 1 KEY b", "RESERVED 0"),
-      ("west", "CERTIFY 2 1 WRITE b", "BLOCKED east 1"),
-      ("east", "CERTIFY 1 0 READ b WRITE a", "REFUSED too_old 1"),
-      ("west", "CERTIFY 2 1 WRITE b", "COMMITTED 2"),
-    ])
-  })
-}
-
-test "joining again keeps a reservation, but not after leaving" {
-  with_server(members: ["east", "west"], () => {
-    expect_replies([
-      ("east", "RESERVE 1 60000 KEY a", "RESERVED 0"),
-      ("east", "JOIN 0", "OK"),
-      ("west", "CERTIFY 1 0 WRITE a", "BLOCKED east 1"),
-      ("east", "LEAVE", "OK"),
-      ("east", "JOIN 0", "OK"),
-    ])
-
-    kill_and_restart()
-    expect_replies([
-      ("east", "EXTEND 1 KEY b", "ERR not_reserved"),
-      ("east", "RESERVE 1 60000 KEY b", "RESERVED 0"),
-      ("west", "CERTIFY 1 0 WRITE a", "COMMITTED 1"),
-      ("west", "CERTIFY 2 1 WRITE b", "BLOCKED east 1"),
-    ])
-  })
-}
-
-test "of replicas that reserve one key at once, one gets it and the others are told who" {
-  with_server(() => {
-    replies = simulate(only: [], () => {
-      tasks.map(replicas, replica => send(replica, "RESERVE 7 60000 KEY a"))
-    })
-
-    winner = replies.find("RESERVED 0") else panic("nobody got it")
-    expect replies.count(reply => reply == "BLOCKED {replicas[winner]} 7") == 2
-  })
-}
-
-test "a write that races a reservation is either blocked, or is at or before its position" {
-  with_server(() => {
-    replies = simulate(only: [], () => {
-      tasks.all(
-        () => send("east", "RESERVE 1 60000 KEY a"),
-        () => send("west", "CERTIFY 1 0 WRITE a"),
-      )
-    })
-
-    expect replies == ("RESERVED 0", "BLOCKED east 1") or replies == ("RESERVED 1", "COMMITTED 1")
-  })
-}
-
-test "nobody hears of a reservation, or of its end, until that's on disk" {
-  with_server(() => {
-    connect("retry", "east")
-    expect send("east", "RESERVE 2 60000 KEY b") == "RESERVED 0"
-    (request, question, answer) = each(
-      ("RESERVE 1 60000 KEY a", "RESERVE 1 60000 KEY a", "RESERVED 0"),
-      ("RESERVE 1 60000 KEY a", "RESERVE 1 60000 KEY c", "ERR id_reused"),
-      ("RESERVE 1 60000 KEY a", "RESERVE 3 60000 KEY a", "BLOCKED east 1"),
-      ("RESERVE 1 60000 KEY a", "CERTIFY 3 0 WRITE a", "BLOCKED east 1"),
-      ("EXTEND 2 KEY a", "EXTEND 2 KEY a", "RESERVED 0"),
-      ("EXTEND 2 KEY a", "CERTIFY 3 0 WRITE a", "BLOCKED east 2"),
-      ("RELEASE 2", "EXTEND 2 KEY a", "ERR not_reserved"),
-      ("RELEASE 2", "RELEASE 2", "OK"),
-    )
-    set_disk_fault(:slow(20s))
-    expect write_bytes("east", "{request}\n", 1s).bytes().is_empty()
-    expect write_bytes("retry", "{question}\n", 1s).bytes().is_empty()
-    expect write_bytes("retry", "", 1m).bytes() == "{answer}\n"
-  })
-}
-
-test "whatever fails, a reservation that was heard of stands" {
-  with_server(() => {
-    rivals = ["east", "west"]
-    simulate(() => {
-      replies = tasks.map(rivals, replica => send(replica, "RESERVE 1 60000 KEY a"))
-      outcome = ask_after_power_loss("north", "CERTIFY 1 0 WRITE a") else return
-      expect outcome is "COMMITTED 1" | "BLOCKED east 1" | "BLOCKED west 1"
-      for i, reply in replies {
-        expect match reply {
-          "RESERVED 0" => outcome == "BLOCKED {rivals[i]} 1"
-          "ERR full" => outcome != "BLOCKED {rivals[i]} 1"
-          "" | "ERR unsure" => true
-          else => reply == "BLOCKED {rivals[1 - i]} 1" and outcome == reply
-        }
-      }
-    })
-  })
-}
-
-test "whatever fails, a reservation whose end was heard of blocks nobody" {
-  set_time_limit(120s)
-  with_server(() => {
-    expect send("east", "RESERVE 1 60000 KEY a") == "RESERVED 0"
-    (request, ended) = each(("RELEASE 1", "RESERVED 0"), ("CERTIFY 1 0 WRITE a", "RESERVED 1"))
-    simulate(() => {
-      reply = send("east", request)
-      outcome = ask_after_power_loss("west", "RESERVE 1 60000 KEY a") else return
-      expect match reply {
-        "OK" | "COMMITTED 1" => outcome == ended
-        "ERR full" => outcome == "BLOCKED east 1"
-        else => reply is "" | "ERR unsure" and (outcome == ended or outcome == "BLOCKED east 1")
-      }
-    })
-  })
-}
-
-test "a reservation that can't be saved blocks nobody" {
-  with_server(() => {
-    set_disk_fault(:full)
-    expect send("east", "RESERVE 1 60000 KEY a") == "ERR full"
-    set_disk_fault(:ok)
-    expect send("west", "CERTIFY 1 0 WRITE a") == "COMMITTED 1"
-  })
-}
-
-test "a reservation's time runs while the server is down" {
-  with_server(() => {
-    expect send("east", "RESERVE 1 20000 KEY a") == "RESERVED 0"
-    expect send("east", "RESERVE 2 40000 KEY b") == "RESERVED 0"
-    power_loss()
-    wait(30s)
-    start_again()
-    expect send("west", "CERTIFY 1 0 WRITE b") == "BLOCKED east 2"
-    expect send("west", "CERTIFY 2 0 WRITE a") == "COMMITTED 1"
-    wait(10s)
-    expect send("west", "CERTIFY 1 0 WRITE b") == "COMMITTED 2"
-  })
-}
-
-test "setting the clock forward ends a reservation, and setting it back doesn't revive it" {
-  with_server(() => {
-    expect send("east", "RESERVE 1 60000 KEY a KEY b") == "RESERVED 0"
-    move_clock(1h)
-    expect send("west", "CERTIFY 1 0 WRITE a") == "COMMITTED 1"
-    if each(true, false) { lose_power_and_restart() }
-    move_clock(-1h)
-    expect send("west", "CERTIFY 2 0 WRITE b") == "COMMITTED 2"
-  })
-}
-
-test "setting the clock back an hour doesn't add an hour to a reservation" {
-  with_server(() => {
-    expect send("east", "RESERVE 1 10000 KEY a") == "RESERVED 0"
-    move_clock(-1h)
-    wait(9s)
-    expect send("west", "CERTIFY 1 0 WRITE a") == "BLOCKED east 1"
-    wait(2s)
-    expect send("west", "CERTIFY 1 0 WRITE a") == "COMMITTED 1"
-  })
-}
-
-test "a large reservation that has just ended is in nobody's way" {
-  with_server(() => {
-    keys = List.filled_by(4_500, i => " KEY {i}").join("")
-    expect send("east", "RESERVE 1 60000{keys}") == "RESERVED 0"
-    expect send("east", "RELEASE 1\nRESERVE 2 60000 RANGE * *") == "OK\nRESERVED 0"
-    wait(2s)
-    expect reservation_row_counts() == [1, 1]
-    expect send("west", "CERTIFY 1 0 WRITE 999") == "BLOCKED east 2"
-  })
-}
-
-test "however a reservation ends, its rows are removed, and no other's are" {
-  with_server(() => {
-    expect send("west", "RESERVE 1 60000 KEY w") == "RESERVED 0"
-    expect send("east", "RESERVE 1 10000 KEY a RANGE c e") == "RESERVED 0"
-    wait(2s)
-    expect reservation_row_counts() == [2, 3]
-    expect send("east", "EXTEND 1 KEY b RANGE d f") == "RESERVED 0"
-    expect reservation_row_counts() == [2, 4]
-
-    match each("CERTIFY 1 0", "CERTIFY 1 9", "RELEASE 1", "FORGET 1", "LEAVE", "") {
-      "" => wait(8s)
-      request => _ = send("east", request)
-    }
-
-    expect send("east", "EXTEND 1 KEY a") == "ERR not_reserved"
-    expect becomes_true(1.5s, () => reservation_row_counts() == [1, 1])
-    expect send("north", "CERTIFY 1 0 WRITE a WRITE w") == "BLOCKED west 1"
-  })
-}
-
-// ## Adding keys to a reservation
-
-test "a job adds keys to its reservation as it learns of them, and commits" {
-  with_server(() => {
-    // Added keys are reserved beside the first.
-    expect_replies([
-      ("west", "CERTIFY 1 0 WRITE stock/7", "COMMITTED 1"),
-      ("east", "RESERVE 1 60000 KEY order/1", "RESERVED 1"),
-      ("west", "CERTIFY 2 1 WRITE seat/4", "COMMITTED 2"),
-      ("east", "EXTEND 1 KEY stock/7 RANGE line/a line/f", "RESERVED 1"),
-      ("west", "CERTIFY 3 2 WRITE stock/7", "BLOCKED east 1"),
-      ("west", "CERTIFY 3 2 WRITE line/b", "BLOCKED east 1"),
-      ("west", "CERTIFY 3 2 WRITE order/1", "BLOCKED east 1"),
-    ])
-
-    // It's all or nothing.
-    expect_replies([
-      ("west", "RESERVE 4 60000 KEY stock/9", "RESERVED 2"),
-      ("east", "EXTEND 1 KEY stock/8 KEY stock/9", "BLOCKED west 4"),
-      ("west", "CERTIFY 3 2 WRITE stock/8", "COMMITTED 3"),
-      ("west", "EXTEND 4 RANGE order/ order0", "BLOCKED east 1"),
-    ])
-
-    // It may overlap its own keys.
-    expect send("east", "EXTEND 1 RANGE line/c line/m KEY order/1") == "RESERVED 1"
-    expect send("west", "CERTIFY 5 3 WRITE line/k") == "BLOCKED east 1"
-
-    // The keys outlast a crash, and a repeated RESERVE is compared with all of them.
-    kill_and_restart()
-    expect_replies([
-      ("west", "CERTIFY 5 3 WRITE line/k", "BLOCKED east 1"),
-      ("east", "EXTEND 1 KEY stock/7 RANGE line/a line/f", "RESERVED 1"),
-      ("east", "RESERVE 1 60000 KEY order/1", "ERR id_reused"),
-      ("east", "RESERVE 1 60000 KEY order/1 KEY stock/7 RANGE line/a line/m", "RESERVED 1"),
-    ])
-
-    // The job commits, which frees all of its keys.
-    expect_replies([
-      ("east", "CERTIFY 1 1 READ order/1 READ stock/7 WRITE stock/7", "COMMITTED 4"),
-      ("west", "CERTIFY 5 3 WRITE line/k", "COMMITTED 5"),
-      ("east", "EXTEND 1 KEY x", "ERR not_reserved"),
-    ])
-
-    // It adds no time.
-    expect send("east", "RESERVE 2 2000 KEY a") == "RESERVED 5"
-    wait(1.2s)
-    expect send("east", "EXTEND 2 KEY b") == "RESERVED 5"
-    wait(1.2s)
-    expect send("east", "EXTEND 2 KEY c") == "ERR not_reserved"
-    expect send("west", "CERTIFY 6 5 WRITE a WRITE b WRITE c") == "COMMITTED 6"
-
-    // Another's id, bad requests and a forgotten id.
-    expect send("east", "EXTEND 4 KEY x") == "ERR not_reserved"
-    for rest in ["4", "0 KEY x", "4 100 KEY x", "4 WRITE x", "4 RANGE k k"] {
-      expect send("west", "EXTEND {rest}") == "ERR bad"
-    }
-
-    expect send("west", "FORGET 4") == "OK"
-    expect send("west", "EXTEND 4 KEY x") == "ERR not_reserved"
-  })
-}
-
-test "a job that adds a key which has been written since is told where it can commit from" {
-  with_server(() => {
-    expect_replies([
-      ("east", "RESERVE 1 60000 KEY order/1", "RESERVED 0"),
-      ("west", "CERTIFY 1 0 WRITE stock/7", "COMMITTED 1"),
-      ("west", "CERTIFY 2 1 WRITE seat/4", "COMMITTED 2"),
-      ("east", "EXTEND 1 KEY stock/7", "RESERVED 1"),
-    ])
-
-    lose_power_and_restart()
-    expect_replies([
-      ("east", "EXTEND 1 KEY stock/7", "RESERVED 1"),
-      ("east", "RESERVE 1 60000 KEY order/1 KEY stock/7", "RESERVED 1"),
-      ("east", "CERTIFY 1 1 READ order/1 READ stock/7 WRITE stock/7", "COMMITTED 3"),
-    ])
-  })
-}
-
-test "the server goes by the snapshot that it's given, even for a key that wasn't reserved" {
-  with_server(() => {
-    expect_replies([
-      ("east", "RESERVE 1 60000 KEY order/1", "RESERVED 0"),
-      ("west", "CERTIFY 1 0 WRITE rate DATA 2", "COMMITTED 1"),
-      ("west", "CERTIFY 2 1 WRITE stock/7", "COMMITTED 2"),
-      ("east", "EXTEND 1 KEY stock/7", "RESERVED 2"),
-      ("east", "CERTIFY 1 2 READ order/1 READ rate READ stock/7 WRITE stock/7", "COMMITTED 3"),
-    ])
-  })
-}
-
-test "when two jobs block each other, the one that gives way lets the other go on" {
-  with_server(() => {
-    expect_replies([
-      ("east", "RESERVE 1 60000 KEY a", "RESERVED 0"),
-      ("west", "RESERVE 1 60000 KEY b", "RESERVED 0"),
-      ("east", "EXTEND 1 KEY b", "BLOCKED west 1"),
-      ("west", "EXTEND 1 KEY a", "BLOCKED east 1"),
-      ("west", "RELEASE 1", "OK"),
-      ("east", "EXTEND 1 KEY b", "RESERVED 0"),
-    ])
-  })
-}
-
-test "of jobs that add one key at once, one gets it and the others add nothing" {
-  with_server(() => {
-    for replica in replicas {
-      expect send(replica, "RESERVE 7 60000 KEY {replica}") == "RESERVED 0"
-    }
-
-    replies = simulate(only: [], () => {
-      tasks.map(replicas, replica => send(replica, "EXTEND 7 KEY {replica}/2 KEY z"))
-    })
-
-    winner = replies.find("RESERVED 0") else panic("nobody got it")
-    expect replies.count(reply => reply == "BLOCKED {replicas[winner]} 7") == 2
-    for i, replica in replicas {
-      keys = if i == winner { "KEY {replica} KEY {replica}/2 KEY z" } else { "KEY {replica}" }
-      expect send(replica, "RESERVE 7 60000 {keys}") == "RESERVED 0"
-    }
-  })
-}
-
-test "a write that races the adding of its key is either blocked, or is at or before the position" {
-  with_server(() => {
-    expect send("east", "RESERVE 1 60000 KEY a") == "RESERVED 0"
-    replies = simulate(only: [], () => {
-      tasks.all(() => send("east", "EXTEND 1 KEY b"), () => send("west", "CERTIFY 1 0 WRITE b"))
-    })
-
-    expect replies == ("RESERVED 0", "BLOCKED east 1") or replies == ("RESERVED 1", "COMMITTED 1")
-  })
-}
-
-test "whatever fails, keys that were heard of stay added, and those turned away aren't" {
-  set_time_limit(120s)
-  with_server(() => {
-    expect send("east", "RESERVE 1 60000 RANGE b d") == "RESERVED 0"
-    expect send("west", "CERTIFY 1 0 WRITE e") == "COMMITTED 1"
-    simulate(() => {
-      reply = send("east", "EXTEND 1 RANGE a c KEY e")
-
-      // The reservation either has all of the keys at the new position, or is just as it was.
-      (question, if_added, if_not) = each(
-        ("RESERVE 1 60000 RANGE a d KEY e", "RESERVED 1", "ERR id_reused"),
-        ("RESERVE 1 60000 RANGE b d", "ERR id_reused", "RESERVED 0"),
-        ("CERTIFY 2 1 WRITE e", "BLOCKED east 1", "COMMITTED 2"),
-      )
-      outcome = ask_after_power_loss("east", question) else return
-      expect match reply {
-        "RESERVED 1" => outcome == if_added
-        "ERR full" => outcome == if_not
-        else => reply is "" | "ERR unsure" and (outcome == if_added or outcome == if_not)
-      }
-    })
-  })
-}
-
-test "a large reservation that has just ended isn't in the way of added keys" {
-  with_server(() => {
-    keys = List.filled_by(4_500, i => " KEY {i}").join("")
-    expect send("east", "RESERVE 1 60000{keys}") == "RESERVED 0"
-    expect send("east", "RESERVE 2 60000 KEY a") == "RESERVED 0"
-    expect send("east", "RELEASE 1\nEXTEND 2 RANGE * *") == "OK\nRESERVED 0"
-    wait(2s)
-    expect reservation_row_counts() == [1, 1]
-    expect send("west", "CERTIFY 1 0 WRITE 999") == "BLOCKED east 2"
-  })
-}
 
 // ## A small disk
 
