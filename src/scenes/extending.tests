@@ -8,65 +8,142 @@ import ./helpers {
 
 with scenarios
 
-test "a job adds keys to its reservation as it learns of them, and commits" {
-  with_server(() => {
-    // Added keys are reserved beside the first.
-    expect_replies([
-      ("west", "CERTIFY 1 0 WRITE stock/7", "COMMITTED 1"),
-      ("east", "RESERVE 1 60000 KEY order/1", "RESERVED 1"),
-      ("west", "CERTIFY 2 1 WRITE seat/4", "COMMITTED 2"),
-      ("east", "EXTEND 1 KEY stock/7 RANGE line/a line/f", "RESERVED 1"),
-      ("west", "CERTIFY 3 2 WRITE stock/7", "BLOCKED east 1"),
-      ("west", "CERTIFY 3 2 WRITE line/b", "BLOCKED east 1"),
-      ("west", "CERTIFY 3 2 WRITE order/1", "BLOCKED east 1"),
-    ])
+// ## Adding keys
 
-    // It's all or nothing.
+// East's job 1 reserves an order at position 1. West makes commit 2, and then the job adds its
+// stock and its lines.
+fn reserve_order_and_stock() {
+  expect_replies([
+    ("west", "CERTIFY 1 0 WRITE stock/7", "COMMITTED 1"),
+    ("east", "RESERVE 1 60000 KEY order/1", "RESERVED 1"),
+    ("west", "CERTIFY 2 1 WRITE seat/4", "COMMITTED 2"),
+    ("east", "EXTEND 1 KEY stock/7 RANGE line/a line/f", "RESERVED 1"),
+  ])
+}
+
+test "added keys are reserved beside the first" {
+  with_server(() => {
+    reserve_order_and_stock()
+    for key in ["stock/7", "line/b", "order/1"] {
+      expect send("west", "CERTIFY 3 2 WRITE {key}") == "BLOCKED east 1"
+    }
+  })
+}
+
+test "an EXTEND that's blocked adds none of its keys" {
+  with_server(() => {
+    reserve_order_and_stock()
     expect_replies([
       ("west", "RESERVE 4 60000 KEY stock/9", "RESERVED 2"),
       ("east", "EXTEND 1 KEY stock/8 KEY stock/9", "BLOCKED west 4"),
       ("west", "CERTIFY 3 2 WRITE stock/8", "COMMITTED 3"),
       ("west", "EXTEND 4 RANGE order/ order0", "BLOCKED east 1"),
     ])
+  })
+}
 
-    // It may overlap its own keys.
+test "added keys may overlap the reservation's own" {
+  with_server(() => {
+    reserve_order_and_stock()
     expect send("east", "EXTEND 1 RANGE line/c line/m KEY order/1") == "RESERVED 1"
-    expect send("west", "CERTIFY 5 3 WRITE line/k") == "BLOCKED east 1"
+    expect send("west", "CERTIFY 5 2 WRITE line/k") == "BLOCKED east 1"
+  })
+}
 
-    // The keys outlast a crash, and a repeated RESERVE is compared with all of them.
+test "added keys outlast a crash, and can be added again" {
+  with_server(() => {
+    reserve_order_and_stock()
+    expect send("east", "EXTEND 1 RANGE line/c line/m KEY order/1") == "RESERVED 1"
     kill_and_restart()
     expect_replies([
-      ("west", "CERTIFY 5 3 WRITE line/k", "BLOCKED east 1"),
+      ("west", "CERTIFY 5 2 WRITE line/k", "BLOCKED east 1"),
       ("east", "EXTEND 1 KEY stock/7 RANGE line/a line/f", "RESERVED 1"),
+    ])
+  })
+}
+
+test "a repeated RESERVE is compared with the added keys too" {
+  with_server(() => {
+    reserve_order_and_stock()
+    expect send("east", "EXTEND 1 RANGE line/c line/m KEY order/1") == "RESERVED 1"
+    if each(true, false) { kill_and_restart() }
+    expect_replies([
       ("east", "RESERVE 1 60000 KEY order/1", "ERR id_reused"),
       ("east", "RESERVE 1 60000 KEY order/1 KEY stock/7 RANGE line/a line/m", "RESERVED 1"),
     ])
+  })
+}
 
-    // The job commits, which frees all of its keys.
+test "the job commits, which frees all of its keys" {
+  with_server(() => {
+    reserve_order_and_stock()
+    expect send("east", "EXTEND 1 RANGE line/c line/m KEY order/1") == "RESERVED 1"
+    if each(true, false) { kill_and_restart() }
     expect_replies([
-      ("east", "CERTIFY 1 1 READ order/1 READ stock/7 WRITE stock/7", "COMMITTED 4"),
-      ("west", "CERTIFY 5 3 WRITE line/k", "COMMITTED 5"),
+      ("east", "CERTIFY 1 1 READ order/1 READ stock/7 WRITE stock/7", "COMMITTED 3"),
+      ("west", "CERTIFY 5 2 WRITE line/k", "COMMITTED 4"),
       ("east", "EXTEND 1 KEY x", "ERR not_reserved"),
     ])
+  })
+}
 
-    // It adds no time.
-    expect send("east", "RESERVE 2 2000 KEY a") == "RESERVED 5"
+test "adding keys adds no time" {
+  with_server(() => {
+    expect send("east", "RESERVE 2 2000 KEY a") == "RESERVED 0"
     wait(1.2s)
-    expect send("east", "EXTEND 2 KEY b") == "RESERVED 5"
+    expect send("east", "EXTEND 2 KEY b") == "RESERVED 0"
     wait(1.2s)
     expect send("east", "EXTEND 2 KEY c") == "ERR not_reserved"
-    expect send("west", "CERTIFY 6 5 WRITE a WRITE b WRITE c") == "COMMITTED 6"
+    expect send("west", "CERTIFY 6 0 WRITE a WRITE b WRITE c") == "COMMITTED 1"
+  })
+}
 
-    // Another's id, bad requests and a forgotten id.
-    expect send("east", "EXTEND 4 KEY x") == "ERR not_reserved"
+test "keys can't be added to another replica's reservation, or to a forgotten one" {
+  with_server(() => {
+    expect_replies([
+      ("west", "RESERVE 4 60000 KEY stock/9", "RESERVED 0"),
+      ("east", "EXTEND 4 KEY x", "ERR not_reserved"),
+      ("west", "FORGET 4", "OK"),
+      ("west", "EXTEND 4 KEY x", "ERR not_reserved"),
+    ])
+  })
+}
+
+test "a malformed EXTEND is turned down" {
+  with_server(() => {
+    expect send("west", "RESERVE 4 60000 KEY stock/9") == "RESERVED 0"
     for rest in ["4", "0 KEY x", "4 100 KEY x", "4 WRITE x", "4 RANGE k k"] {
       expect send("west", "EXTEND {rest}") == "ERR bad"
     }
-
-    expect send("west", "FORGET 4") == "OK"
-    expect send("west", "EXTEND 4 KEY x") == "ERR not_reserved"
   })
 }
+
+test "when two jobs block each other, the one that gives way lets the other go on" {
+  with_server(() => {
+    expect_replies([
+      ("east", "RESERVE 1 60000 KEY a", "RESERVED 0"),
+      ("west", "RESERVE 1 60000 KEY b", "RESERVED 0"),
+      ("east", "EXTEND 1 KEY b", "BLOCKED west 1"),
+      ("west", "EXTEND 1 KEY a", "BLOCKED east 1"),
+      ("west", "RELEASE 1", "OK"),
+      ("east", "EXTEND 1 KEY b", "RESERVED 0"),
+    ])
+  })
+}
+
+test "a large reservation that has just ended isn't in the way of added keys" {
+  with_server(() => {
+    keys = List.filled_by(4_500, i => " KEY {i}").join("")
+    expect send("east", "RESERVE 1 60000{keys}") == "RESERVED 0"
+    expect send("east", "RESERVE 2 60000 KEY a") == "RESERVED 0"
+    expect send("east", "RELEASE 1\nEXTEND 2 RANGE * *") == "OK\nRESERVED 0"
+    wait(2s)
+    expect reservation_row_counts() == [1, 1]
+    expect send("west", "CERTIFY 1 0 WRITE 999") == "BLOCKED east 2"
+  })
+}
+
+// ## The position
 
 test "a job that adds a key which has been written since is told where it can commit from" {
   with_server(() => {
@@ -98,18 +175,7 @@ test "the server goes by the snapshot that it's given, even for a key that wasn'
   })
 }
 
-test "when two jobs block each other, the one that gives way lets the other go on" {
-  with_server(() => {
-    expect_replies([
-      ("east", "RESERVE 1 60000 KEY a", "RESERVED 0"),
-      ("west", "RESERVE 1 60000 KEY b", "RESERVED 0"),
-      ("east", "EXTEND 1 KEY b", "BLOCKED west 1"),
-      ("west", "EXTEND 1 KEY a", "BLOCKED east 1"),
-      ("west", "RELEASE 1", "OK"),
-      ("east", "EXTEND 1 KEY b", "RESERVED 0"),
-    ])
-  })
-}
+// ## Races and faults
 
 test "of jobs that add one key at once, one gets it and the others add nothing" {
   with_server(() => {
@@ -162,17 +228,5 @@ test "whatever fails, keys that were heard of stay added, and those turned away 
         else => reply is "" | "ERR unsure" and (outcome == if_added or outcome == if_not)
       }
     })
-  })
-}
-
-test "a large reservation that has just ended isn't in the way of added keys" {
-  with_server(() => {
-    keys = List.filled_by(4_500, i => " KEY {i}").join("")
-    expect send("east", "RESERVE 1 60000{keys}") == "RESERVED 0"
-    expect send("east", "RESERVE 2 60000 KEY a") == "RESERVED 0"
-    expect send("east", "RELEASE 1\nEXTEND 2 RANGE * *") == "OK\nRESERVED 0"
-    wait(2s)
-    expect reservation_row_counts() == [1, 1]
-    expect send("west", "CERTIFY 1 0 WRITE 999") == "BLOCKED east 2"
   })
 }
