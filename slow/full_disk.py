@@ -7,13 +7,15 @@ import sys
 import time
 
 sys.path.insert(0, os.path.join(os.path.dirname(os.path.abspath(__file__)), "..", "test"))
-from small_disk import EAST, MB, SmallDiskServer, expect_commit, fill, join_both, writing
+from harness import EAST
+from helpers import commit_until_full, expect_disk_to_recover, join_both, writing
+from small_disk import MB, SmallDiskServer
 
 
 def west_catches_up_page_by_page():
     with SmallDiskServer("by-pages", 40 * MB) as server:
         east, west = join_both()
-        head, position = fill(east, writing(3)), 0
+        head, position = commit_until_full(east, writing(3)), 0
         east.expect(f"ACK {head}", "OK")
         while position < head:
             time.sleep(0.1)
@@ -22,7 +24,7 @@ def west_catches_up_page_by_page():
                 assert west.read().startswith(f"{position} {EAST} {position} ")
             west.expect(f"ACK {position}", "OK")
         east.expect(f"FORGET {head}", "OK")
-        expect_commit(east, head)
+        expect_disk_to_recover(east, head)
         assert server.refused_writes.value == 0
 
 

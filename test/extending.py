@@ -1,36 +1,22 @@
 #!/usr/bin/env python3
-"""Tries EXTEND on the built server. It's started as run.py is, and runs beside it."""
+"""Tries EXTEND on the built server."""
 import random
-import threading
 import time
 from concurrent.futures import ThreadPoolExecutor
 
-from harness import (
-    LEAST_MEMORY, LONGEST_NAME, MOST_WRITES, NAMES, Client, Replica, Server, fill_line, short_key,
-)
+from harness import LEAST_MEMORY, LONGEST_NAME, NAMES, Client, Replica, Server
+from helpers import MOST_WRITES, busy_writers, fill_line, short_key
 
 
 def a_job_that_adds_busy_keys_commits_every_time_and_through_kills():
-    def write_until_done(name):
-        replica = Replica(name)
-        ready.wait()
-        while not done.is_set():
-            replica.last_id += 1
-            request = f"CERTIFY {replica.last_id} 0 WRITE stock/{random.randrange(10)}"
-            reply = replica.retry(lambda client: client.ask(request))
-            assert reply.startswith(("COMMITTED", f"BLOCKED {NAMES[0]} ")), reply
-
     def ask(request, expected):
         word, number = job.retry(lambda client: client.ask(request)).split(" ", 1)
         assert word == expected, (request, word, number)
         return int(number)
 
-    ready, done, moves = threading.Barrier(3), threading.Event(), 0
-    with Server("busy") as server, ThreadPoolExecutor(2) as pool:
-        job = Replica(NAMES[0])
-        writers = [pool.submit(write_until_done, name) for name in NAMES[1:3]]
-        try:
-            ready.wait(60)
+    with Server("busy") as server:
+        job, moves = Replica(NAMES[0]), 0
+        with busy_writers(NAMES[1:3], lambda: f"stock/{random.randrange(10)}", job):
             for id in range(1, 11):
                 first = ask(f"RESERVE {id} 60000 KEY order/{id}", "RESERVED")
                 time.sleep(0.1)
@@ -41,10 +27,6 @@ def a_job_that_adds_busy_keys_commits_every_time_and_through_kills():
                 time.sleep(0.1)
                 reads = f"READ order/{id} READ stock/7 RANGE stock/1 stock/4"
                 ask(f"CERTIFY {id} {position} {reads} WRITE stock/7", "COMMITTED")
-        finally:
-            done.set()
-        for each in writers:
-            each.result()
         assert moves > 0
 
 

@@ -1,36 +1,34 @@
 #!/usr/bin/env python3
-"""Fills the built server's disk. It's started as run.py is, and runs beside it."""
+"""Fills the built server's disk."""
 import itertools
-import os
-import tarfile
 import time
 from concurrent.futures import ThreadPoolExecutor
 
-from harness import LONGEST_NAME, MOST_WRITES, Client
-from small_disk import (
-    EAST, MB, NORTH, WEST, SmallDiskServer, expect_commit, fill, join_both,
-    skip_unless_supported, writing,
+from harness import EAST, LONGEST_NAME, NORTH, WEST, Client
+from helpers import (
+    MOST_WRITES, commit_until_full, expect_disk_to_recover, join_both, unpack_old_data, writing,
 )
+from small_disk import MB, SmallDiskServer, skip_unless_supported
 
 
 def both_catch_up_at_once():
     with SmallDiskServer("at-once", 40 * MB) as server:
         east, west = join_both()
-        head = fill(east, writing(3))
+        head = commit_until_full(east, writing(3))
         assert head >= 15_000, head
         east.expect(writing(3)(1), "COMMITTED 1")
         for client in (east, west):
             client.expect(f"ACK {head}", "OK")
         time.sleep(5)
         east.expect(f"FORGET {head}", "OK")
-        expect_commit(east, head)
+        expect_disk_to_recover(east, head)
         assert server.refused_writes.value == 0
 
 
 def large_transactions_and_a_crash():
     with SmallDiskServer("crash", 100 * MB) as server:
         east, west = join_both()
-        head = fill(east, writing(1_000))
+        head = commit_until_full(east, writing(1_000))
         for client in (east, west):
             client.expect(f"ACK {head}", "OK")
         time.sleep(2)
@@ -39,7 +37,7 @@ def large_transactions_and_a_crash():
         east.expect(writing(1_000)(head), f"COMMITTED {head}")
         east.expect(f"FORGET {head}", "OK")
         Client(NORTH).expect(f"JOIN {head}", "OK")
-        expect_commit(east, head)
+        expect_disk_to_recover(east, head)
         assert server.refused_writes.value == 0
 
 
@@ -59,7 +57,7 @@ def large_requests_that_arrive_together_leave_room_to_recover(data, request):
         client.expect(f"ACK {head}", "OK")
         client.expect(f"FORGET {next(ids)}", "OK")
         east.expect(f"JOIN {head}", "OK")
-        expect_commit(east, head, MOST_WRITES)
+        expect_disk_to_recover(east, head, MOST_WRITES)
         assert server.refused_writes.value == 0
 
 
@@ -79,20 +77,18 @@ def a_replica_that_has_left_can_give_its_room_back():
         time.sleep(5)
         west.expect(f"CERTIFY 2 1{payload}", "ERR full")
         east.expect(f"FORGET {last_id}", "OK")
-        expect_commit(west, 1, payload)
+        expect_disk_to_recover(west, 1, payload)
 
 
 def older_data_opens_on_a_full_disk_and_works_once_there_is_room():
     """The archive is the folder that an older build left, after JOIN 0 and this transaction."""
-    path = os.path.join(os.path.dirname(__file__), "data", "before-tallies.tar.gz")
-    with tarfile.open(path) as archive:
-        archive.extractall()
+    unpack_old_data("before-tallies.tar.gz")
     with SmallDiskServer("previous", 0) as server:
         east = Client(EAST)
         assert east.fetch(0) == [f"1 {EAST} 1 AFTER 0 WRITE a DATA x".split()]
         east.expect("CERTIFY 2 1 WRITE a", "ERR full")
         server.size.value = 40 * MB
-        expect_commit(east, 1)
+        expect_disk_to_recover(east, 1)
         east.expect("CERTIFY 1 0 WRITE a DATA x", "COMMITTED 1")
 
 

@@ -1,4 +1,8 @@
-"""What the scripts here share: the built server, its clients, and the largest requests."""
+"""What the scripts here share: the built server, and its clients.
+
+The test runner starts each script in an empty folder, side by side with the others. It puts the
+program's path in PROGRAM, and a free port in PORT.
+"""
 import os
 import random
 import socket
@@ -6,9 +10,9 @@ import subprocess
 import threading
 
 PORT = int(os.environ["PORT"])
-MAX_LINE = 1 << 20
 LEAST_MEMORY = str(192 << 20)  # as README.md gives it
 NAMES = [f"replica{i}" for i in range(8)]
+EAST, WEST, NORTH = NAMES[:3]
 LONGEST_NAME = "n" * 255  # TOKENS can't hold a longer one.
 restarting = threading.Lock()  # Clients wait for this before they connect again.
 
@@ -23,6 +27,8 @@ class Server:
     def __init__(self, data, port=PORT, **settings):
         self.command = [os.environ["PROGRAM"], "--listen", f"127.0.0.1:{port}", "--data", data]
         tokens = ",".join(f"{name}:{token_of(name)}" for name in [*NAMES, LONGEST_NAME])
+
+        # Without BACKUP_SENT, the store would warn at every start that it knows of no backup.
         self.environment = {**os.environ, "TOKENS": tokens, "BACKUP_SENT": "none", **settings}
 
     def start(self, **options):
@@ -120,17 +126,3 @@ class Replica:
             if verdict.startswith("COMMITTED"):
                 return
             assert verdict.startswith("CONFLICT"), verdict
-
-
-def fill_line(start, clause):
-    """Returns a request that has as many clauses as the longest line can hold."""
-    count = (MAX_LINE - len(start)) // len(clause(0))
-    return start + "".join(clause(i) for i in range(count))
-
-
-def short_key(number, size):
-    return "".join(chr(ord("0") + (number >> 6 * place) % 64) for place in range(size))
-
-
-# No transaction takes more memory to save or to fetch than one with this many keys.
-MOST_WRITES = "".join(f" WRITE {short_key(i, 3)}" for i in range(104_000))

@@ -1,35 +1,19 @@
 #!/usr/bin/env python3
-"""Tries reservations on the built server. It's started as run.py is, and runs beside it."""
-import os
+"""Tries reservations on the built server."""
 import random
-import tarfile
-import threading
 import time
 from concurrent.futures import ThreadPoolExecutor
 
-from harness import (
-    LEAST_MEMORY, LONGEST_NAME, MOST_WRITES, NAMES, Client, Replica, Server, fill_line, short_key,
+from harness import LEAST_MEMORY, LONGEST_NAME, NAMES, Client, Replica, Server
+from helpers import (
+    MOST_WRITES, busy_writers, expect_once_there_is_room, fill_line, short_key, unpack_old_data,
 )
 
 
 def a_slow_job_commits_beside_busy_writers_and_through_kills():
-    def write_until_done(name):
-        replica, blocks = Replica(name), 0
-        ready.wait()
-        while not done.is_set():
-            replica.last_id += 1
-            request = f"CERTIFY {replica.last_id} 0 WRITE acct/{random.randrange(1_000):03}"
-            reply = replica.retry(lambda client: client.ask(request))
-            assert reply.startswith(("COMMITTED", f"BLOCKED {NAMES[0]} ")), reply
-            blocks += reply.startswith("BLOCKED")
-        return blocks
-
-    ready, done = threading.Barrier(4), threading.Event()
-    with Server("slow") as server, ThreadPoolExecutor(3) as pool:
+    with Server("slow") as server:
         job = Replica(NAMES[0])
-        writers = [pool.submit(write_until_done, name) for name in NAMES[1:4]]
-        try:
-            ready.wait(60)
+        with busy_writers(NAMES[1:4], lambda: f"acct/{random.randrange(1_000):03}", job) as blocks:
             for id in range(1, 7):
                 position = job.client.ask(f"RESERVE {id} 60000 RANGE acct/ acct/5").split()[1]
                 time.sleep(0.2)
@@ -39,16 +23,12 @@ def a_slow_job_commits_beside_busy_writers_and_through_kills():
                 request = f"CERTIFY {id} {position} RANGE acct/ acct/5 WRITE acct/001"
                 verdict = job.retry(lambda client: client.ask(request))
                 assert verdict.startswith("COMMITTED"), verdict
-        finally:
-            done.set()
-        assert sum(each.result() for each in writers) > 0
+        assert blocks
 
 
 def data_from_before_reservations_still_opens():
     """The archive is the folder that an older build left, after JOIN 0 and these transactions."""
-    path = os.path.join(os.path.dirname(__file__), "data", "before-reservations.tar.gz")
-    with tarfile.open(path) as archive:
-        archive.extractall()
+    unpack_old_data("before-reservations.tar.gz")
     with Server("older"):
         client = Client(NAMES[0])
         client.expect("RESERVE 3 60000 KEY a", "RESERVED 1")
@@ -93,32 +73,28 @@ def the_largest_reservation_can_take_the_place_of_many_long_keys():
 
 
 def a_server_full_of_reservations_recovers_when_they_end(data, name, count, clause):
-    def reserve(client, id):
-        clauses = "".join(clause(id * count + i) for i in range(count))
-        return client.ask(f"RESERVE {id} 60000{clauses}")
+    def reserving(id):
+        return f"RESERVE {id} 60000" + "".join(clause(id * count + i) for i in range(count))
 
     def fill(first_id):
         client = Client(name)
         for id in range(first_id, first_id + 1_000, 4):
-            if (reply := reserve(client, id)) != "RESERVED 1":
+            if (reply := client.ask(reserving(id))) != "RESERVED 1":
                 return reply
 
     with Server(data, STET_MEMORY=LEAST_MEMORY), ThreadPoolExecutor(4) as pool:
         client = Client(name)
         client.expect("JOIN 0", "OK")
         client.expect(f"CERTIFY 1 0{MOST_WRITES}", "COMMITTED 1")
-        assert reserve(client, 2) == "RESERVED 1"
+        client.expect(reserving(2), "RESERVED 1")
         replies = list(pool.map(fill, range(4, 8)))
         assert replies == ["ERR full"] * 4, replies
         assert len(client.fetch(0)) == 1
-        assert reserve(client, 2) == "RESERVED 1"
+        client.expect(reserving(2), "RESERVED 1")
 
         for request in ["RELEASE 2", "LEAVE", "JOIN 1"]:
             client.expect(request, "OK")
-        deadline = time.monotonic() + 30
-        while (reply := reserve(client, 3)) == "ERR full" and time.monotonic() < deadline:
-            time.sleep(0.2)
-        assert reply == "RESERVED 1", reply
+        expect_once_there_is_room(client, reserving(3), "RESERVED 1")
 
 
 a_slow_job_commits_beside_busy_writers_and_through_kills()

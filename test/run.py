@@ -12,9 +12,8 @@ import time
 from concurrent.futures import ThreadPoolExecutor
 from contextlib import ExitStack, suppress
 
-from harness import (
-    LEAST_MEMORY, MOST_WRITES, NAMES, PORT, Client, Replica, Server, fill_line, short_key,
-)
+from harness import LEAST_MEMORY, NAMES, PORT, Client, Replica, Server
+from helpers import MOST_WRITES, commit_until_full, expect_once_there_is_room, fill_line, short_key
 
 
 def no_update_is_lost_or_repeated_through_kills():
@@ -84,8 +83,8 @@ def the_largest_requests_work():
 
 
 def a_full_server_recovers_when_its_replicas_catch_up(data, clauses):
-    def submit(client, id, snapshot=0):
-        return client.ask(f"CERTIFY {id} {snapshot} {clauses(id)}")
+    def submit(client, id):
+        return client.ask(f"CERTIFY {id} 0 {clauses(id)}")
 
     def fill(first_id):
         client = Client(NAMES[0])
@@ -108,10 +107,7 @@ def a_full_server_recovers_when_its_replicas_catch_up(data, clauses):
         assert client.fetch(0) == commits
         head = len(commits)
         client.expect(f"ACK {head}", "OK")
-        deadline = time.monotonic() + 30
-        while (reply := submit(client, 2, head)) == "ERR full" and time.monotonic() < deadline:
-            time.sleep(0.2)
-        assert reply == f"COMMITTED {head + 1}", reply
+        expect_once_there_is_room(client, f"CERTIFY 2 {head} {clauses(2)}", f"COMMITTED {head + 1}")
 
 
 def a_server_that_starts_with_too_little_memory_recovers_when_its_replicas_catch_up():
@@ -125,11 +121,7 @@ def a_server_that_starts_with_too_little_memory_recovers_when_its_replicas_catch
         client = Client(NAMES[0])
         client.expect("CERTIFY 201 200", "ERR full")
         client.expect("ACK 200", "OK")
-        deadline = time.monotonic() + 30
-        while (reply := client.ask("CERTIFY 201 200")) == "ERR full":
-            assert time.monotonic() < deadline
-            time.sleep(0.2)
-        assert reply == "COMMITTED 201", reply
+        expect_once_there_is_room(client, "CERTIFY 201 200", "COMMITTED 201")
 
 
 def a_client_that_has_finished_sending_gets_its_reply():
@@ -152,14 +144,6 @@ def a_client_that_has_finished_sending_gets_its_reply():
             assert client.lines.read().startswith(f"{expected}\n"), request[:60]
 
 
-def fill_memory(client, clauses, head=0):
-    """Commits one transaction after another until the server is full, and returns the head."""
-    while (reply := client.ask(f"CERTIFY {head + 1} {head}{clauses(head)}")) != "ERR full":
-        head += 1
-        assert reply == f"COMMITTED {head}", reply
-    return head
-
-
 def a_transaction_that_doesnt_fit_is_told_so():
     def writes(first, count, key):
         return "".join(f" WRITE {key(first + i)}" for i in range(count))
@@ -173,11 +157,15 @@ def a_transaction_that_doesnt_fit_is_told_so():
         with Server(name, STET_MEMORY=LEAST_MEMORY):
             client = Client(NAMES[0])
             client.expect("JOIN 0", "OK")
-            head = fill_memory(client, clauses)
+            head = commit_until_full(client, lambda n: f"CERTIFY {n} {n - 1}{clauses(n - 1)}")
             assert head >= 3 and len(client.fetch(0)) == head, name
 
 
 PAYLOAD = " DATA " + "x" * 1_000_000
+
+
+def with_payload(n):
+    return f"CERTIFY {n} {n - 1}{PAYLOAD}"
 
 
 def fill_around_largest_commit():
@@ -186,7 +174,7 @@ def fill_around_largest_commit():
     client.expect("JOIN 0", "OK")
     for id, clauses in enumerate([PAYLOAD] * 10 + [MOST_WRITES], start=1):
         client.expect(f"CERTIFY {id} 0{clauses}", f"COMMITTED {id}")
-    return client, fill_memory(client, lambda _: PAYLOAD, head=11)
+    return client, commit_until_full(client, with_payload, head=11)
 
 
 def transactions_that_arrive_together_leave_room_to_fetch():
@@ -196,11 +184,8 @@ def transactions_that_arrive_together_leave_room_to_fetch():
 
         # This makes a little room, once it's swept.
         client.expect("ACK 10", "OK")
-        deadline = time.monotonic() + 30
-        while client.ask(f"CERTIFY {head + 1} {head}{PAYLOAD}") == "ERR full":
-            assert time.monotonic() < deadline
-            time.sleep(0.2)
         head += 1
+        expect_once_there_is_room(client, with_payload(head), f"COMMITTED {head}")
 
         server.process.send_signal(signal.SIGSTOP)
         for at, each in enumerate(crowd):

@@ -13,13 +13,11 @@ import select
 import socket
 import struct
 import sys
-import time
 from contextlib import suppress
 
-from harness import NAMES, Client, Server
+from harness import Server
 
 MB = 1_000_000
-EAST, WEST, NORTH = NAMES[:3]
 
 BLOCK = 4_096
 PWRITE, STATFS, FSTATFS, FALLOCATE, SECCOMP = 18, 137, 138, 285, 317
@@ -106,31 +104,3 @@ class SmallDiskServer(Server):
             self.refused_writes.value += 1
             return errno.ENOSPC, 0
         return 0, GO_AHEAD
-
-
-def join_both():
-    clients = Client(EAST), Client(WEST)
-    for client in clients:
-        client.expect("JOIN 0", "OK")
-    return clients
-
-
-def writing(key_count):
-    return lambda n: f"CERTIFY {n} {n - 1}" + "".join(f" WRITE {n}/{i}" for i in range(key_count))
-
-
-def fill(client, request):
-    """Commits one transaction after another until the disk is full, and returns the head."""
-    head = 0
-    while (reply := client.ask(request(head + 1))) != "ERR full":
-        head += 1
-        assert reply == f"COMMITTED {head}", reply
-    return head
-
-
-def expect_commit(client, head, clauses=" WRITE a"):
-    deadline = time.monotonic() + 120
-    while (reply := client.ask(f"CERTIFY {head + 1} {head}{clauses}")) == "ERR full":
-        assert time.monotonic() < deadline
-        time.sleep(0.2)
-    assert reply == f"COMMITTED {head + 1}", reply
