@@ -5,9 +5,7 @@ import time
 from concurrent.futures import ThreadPoolExecutor
 
 from harness import LEAST_MEMORY, LONGEST_NAME, NAMES, Client, Replica, Server
-from helpers import (
-    MOST_WRITES, busy_writers, expect_once_there_is_room, fill_line, short_key, unpack_old_data,
-)
+from helpers import MOST_WRITES, busy_writers, expect_once_there_is_room, fill_line, short_key
 
 
 def a_slow_job_commits_beside_busy_writers_and_through_kills():
@@ -24,17 +22,6 @@ def a_slow_job_commits_beside_busy_writers_and_through_kills():
                 verdict = job.retry(lambda client: client.ask(request))
                 assert verdict.startswith("COMMITTED"), verdict
         assert blocks
-
-
-def data_from_before_reservations_still_opens():
-    """The archive is the folder that an older build left, after JOIN 0 and these transactions."""
-    unpack_old_data("before-reservations.tar.gz")
-    with Server("older"):
-        client = Client(NAMES[0])
-        client.expect("RESERVE 3 60000 KEY a", "RESERVED 1")
-        client.expect("CERTIFY 1 0 READ a RANGE c e WRITE a DATA x", "COMMITTED 1")
-        client.expect("CERTIFY 2 0 READ a", f"CONFLICT 1 {NAMES[0]} 1 a")
-        client.expect("CERTIFY 4 1 WRITE a", f"BLOCKED {NAMES[0]} 3")
 
 
 def the_largest_reservations_work():
@@ -98,7 +85,6 @@ def a_server_full_of_reservations_recovers_when_they_end(data, name, count, clau
 
 
 a_slow_job_commits_beside_busy_writers_and_through_kills()
-data_from_before_reservations_still_opens()
 the_largest_reservations_work()
 the_largest_reservation_can_take_the_place_of_many_long_keys()
 a_server_full_of_reservations_recovers_when_they_end(

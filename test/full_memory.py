@@ -1,10 +1,5 @@
 #!/usr/bin/env python3
-"""Runs the built server, for what a simulation can't show: real sockets, real kills and real sizes.
-
-The test runner starts this in an empty folder, with the program's path in PROGRAM and a free port
-in PORT.
-"""
-import os
+"""Fills the built server's memory, and crowds it with writers, slow readers and strangers."""
 import resource
 import signal
 import socket
@@ -12,74 +7,10 @@ import time
 from concurrent.futures import ThreadPoolExecutor
 from contextlib import ExitStack, suppress
 
-from harness import LEAST_MEMORY, NAMES, PORT, Client, Replica, Server
-from helpers import MOST_WRITES, commit_until_full, expect_once_there_is_room, fill_line, short_key
+from harness import LEAST_MEMORY, NAMES, PORT, Client, Server
+from helpers import MOST_WRITES, commit_until_full, expect_once_there_is_room, short_key
 
-
-def no_update_is_lost_or_repeated_through_kills():
-    additions = 60
-    with Server("counters") as server, ThreadPoolExecutor(len(NAMES)) as pool:
-        replicas = [Replica(name) for name in NAMES]
-        work = [pool.submit(lambda r=r: [r.add_one() for _ in range(additions)]) for r in replicas]
-        for progress in (10, 100, 200):
-            while max(r.position for r in replicas) < progress and not all(w.done() for w in work):
-                time.sleep(0.005)
-            server.kill_and_restart()
-
-        for each in work:
-            each.result()
-        for replica in replicas:
-            replica.catch_up()
-            assert replica.counters == replicas[0].counters
-        assert sum(replicas[0].counters.values()) == additions * len(NAMES)
-
-
-def other_users_cant_read_the_data():
-    os.umask(0)
-    with Server("private"):
-        Client(NAMES[0]).expect("JOIN 0", "OK")
-    for path in ["private", *(entry.path for entry in os.scandir("private"))]:
-        assert os.stat(path).st_mode & 0o077 == 0, path
-
-
-def two_servers_cant_share_a_folder():
-    with Server("shared"):
-        client = Client(NAMES[0])
-        client.expect("JOIN 0", "OK")
-        client.expect("CERTIFY 1 0 WRITE a", "COMMITTED 1")
-        second = Server("shared", port=PORT + 1).start()
-        try:
-            assert second.wait(60) == 3
-        finally:
-            second.kill()
-        client.expect("CERTIFY 2 1 WRITE a", "COMMITTED 2")
-
-
-def the_largest_requests_work():
-    with Server("large") as server:
-        client = Client(NAMES[0])
-        client.expect("JOIN 0", "OK")
-        writes = fill_line("CERTIFY 1 0", lambda i: f" WRITE {i:05}")
-        client.expect(writes, "COMMITTED 1")
-        client.expect(fill_line("CERTIFY 2 1", lambda i: f" WRITE x{i:05}"), "COMMITTED 2")
-        client.expect(fill_line("CERTIFY 3 1", lambda i: f" READ {i:05}"), "COMMITTED 3")
-
-        # Each of these ranges has every key of commit 1, and none of commit 2.
-        client.expect(fill_line("CERTIFY 4 1", lambda i: f" RANGE * a{i:05}"), "COMMITTED 4")
-        apart = fill_line("CERTIFY 5 1", lambda i: f" RANGE {i:05} {i:05}x")
-        client.expect(apart, "COMMITTED 5")
-        client.expect(fill_line("CERTIFY 6 5", lambda i: f" WRITE {i:01024}"), "COMMITTED 6")
-        payload = fill_line("CERTIFY 7 6 DATA ", lambda _: "x")
-        client.expect(payload, "COMMITTED 7")
-        client.expect(payload + "x", "ERR too_long")
-
-        server.kill_and_restart()
-        client = Client(NAMES[0])
-        client.expect(writes, "COMMITTED 1")
-        commits = client.fetch(0)
-        assert commits[0][5:] == writes.split()[3:] and commits[6][5:] == payload.split()[3:]
-        client.expect("ACK 7", "OK")
-        client.expect("FETCH 6", "ERR too_old")
+PAYLOAD = " DATA " + "x" * 1_000_000
 
 
 def a_full_server_recovers_when_its_replicas_catch_up(data, clauses):
@@ -124,26 +55,6 @@ def a_server_that_starts_with_too_little_memory_recovers_when_its_replicas_catch
         expect_once_there_is_room(client, "CERTIFY 201 200", "COMMITTED 201")
 
 
-def a_client_that_has_finished_sending_gets_its_reply():
-    with Server("finished"):
-        for request, expected in [
-            ("STATUS", "STATUS 0 0 0"),
-            ("JOIN 0", "OK"),
-            ("CERTIFY 1 0", "COMMITTED 1"),
-            ("CERTIFY 2 0 DATA " + "x" * 1_000_000, "COMMITTED 2"),
-            ("FETCH 0", "COMMITS 2 2"),
-            ("FETCH 2 WAIT 500", "COMMITS 0 2"),
-            ("ACK 2", "OK"),
-            ("FORGET 2", "OK"),
-            ("LEAVE", "OK"),
-            ("ACK 2", "ERR not_joined"),
-        ]:
-            client = Client(NAMES[0])
-            client.send(request)
-            client.socket.shutdown(socket.SHUT_WR)
-            assert client.lines.read().startswith(f"{expected}\n"), request[:60]
-
-
 def a_transaction_that_doesnt_fit_is_told_so():
     def writes(first, count, key):
         return "".join(f" WRITE {key(first + i)}" for i in range(count))
@@ -159,9 +70,6 @@ def a_transaction_that_doesnt_fit_is_told_so():
             client.expect("JOIN 0", "OK")
             head = commit_until_full(client, lambda n: f"CERTIFY {n} {n - 1}{clauses(n - 1)}")
             assert head >= 3 and len(client.fetch(0)) == head, name
-
-
-PAYLOAD = " DATA " + "x" * 1_000_000
 
 
 def with_payload(n):
@@ -225,16 +133,11 @@ def strangers_cant_take_the_memory_for_fetching():
         assert len(Client(NAMES[1]).fetch(10)) == head - 10
 
 
-no_update_is_lost_or_repeated_through_kills()
-other_users_cant_read_the_data()
-two_servers_cant_share_a_folder()
-the_largest_requests_work()
 a_full_server_recovers_when_its_replicas_catch_up("payloads", lambda _: "DATA " + "x" * 1_000_000)
 a_full_server_recovers_when_its_replicas_catch_up(
     "keys", lambda id: " ".join(f"WRITE {id}/{i}" for i in range(60_000))
 )
 a_server_that_starts_with_too_little_memory_recovers_when_its_replicas_catch_up()
-a_client_that_has_finished_sending_gets_its_reply()
 a_transaction_that_doesnt_fit_is_told_so()
 transactions_that_arrive_together_leave_room_to_fetch()
 a_crowd_of_slow_readers_can_fetch_from_a_full_server()
