@@ -1,66 +1,85 @@
 # Write Conflict Certifier
-A TCP server that gives the transactions of several writable database replicas one order. It rejects those that read stale data, and marks which commits can be applied together. A verdict is on disk before anyone hears of it.
+When several replicas of a database all accept writes, something has to decide which of their transactions can stand. This TCP server does that. A replica tells it what a transaction read and wrote, and it either gives the transaction the next number in one shared order, or rejects it for having read stale data. Every replica then fetches the same commits in that order, with hints for applying them in parallel. Every change is on disk before anyone hears of it.
+
+## What a replica does
+Commits are numbered from 1. A *position* n means every commit up to n, so 0 is the empty database, and a transaction's *snapshot* is the position that it read from. The *head* is the latest commit. The server trims the commits that no replica needs any more, and the *floor* is the latest that it has trimmed.
+
+1. **It joins.** It signs in with its token, and sends `JOIN` with the position that it has reached. That makes it a *member*, for which the later commits are kept. A new cluster's replicas should all join before any acknowledges, and one that comes later starts from a copy of another's data.
+2. **It certifies each transaction.** It gives the transaction an *id* of its own, from 1 up, and sends `CERTIFY` with the id, the snapshot and the keys. The answer is a *verdict*, which is final. If that's lost, the same request gets it again. To run a rejected transaction again, the replica gives it a new snapshot and a new id.
+3. **It fetches** everyone's commits by `FETCH`, and applies them.
+4. **It acknowledges** by `ACK` how far it has applied them, so that the history can be trimmed.
+5. **It forgets** by `FORGET` the ids that it won't ask about again. Their verdicts are kept until then, however far the history is trimmed.
 
 ## Running it
-Build it with `stet build`. Then give each replica a name and a token of 16 to 16,384 random bytes:
+Build the server with `stet build`. Then start it, giving each replica a name and a token of 16 to 16,384 random bytes.
 
-    TOKENS=east:east-0123456789abcdef,west:west-0123456789abcdef \
-      tmp/main --listen 127.0.0.1:7400 --data data
+```sh
+TOKENS=east:east-0123456789abcdef,west:west-0123456789abcdef \
+  tmp/main --listen 127.0.0.1:7400 --data data
+```
 
-Here is one replica's session. Lines that begin with `>` are what it sends.
+In another terminal, these commands for bash connect as east, take it through those five steps, and print the replies. Run them while the folder `data` is new.
 
-    > HELLO east-0123456789abcdef
-    OK east
-    > JOIN 0
-    OK
-    > CERTIFY 1 0 RANGE room/a room/b WRITE room/a7 DATA ann
-    COMMITTED 1
-    > CERTIFY 2 0 RANGE room/a room/b WRITE room/a9 DATA bo
-    CONFLICT 1 east 1 room/a7
-    > CERTIFY 3 0 READ seat/4 WRITE seat/4 DATA cy
-    COMMITTED 2
-    > FETCH 0
-    COMMITS 2 2
-    1 east 1 AFTER 0 WRITE room/a7 DATA ann
-    2 east 3 AFTER 0 WRITE seat/4 DATA cy
-    > ACK 2
-    OK
-    > CERTIFY 4 0 READ seat/5 WRITE seat/5
-    REFUSED too_old 2
-    > CERTIFY 1 0 RANGE room/a room/b WRITE room/a7 DATA ann
-    COMMITTED 1
-    > FORGET 4
-    OK
+```sh
+exec 3<>/dev/tcp/127.0.0.1/7400
+cat >&3 <<END
+HELLO east-0123456789abcdef
+JOIN 0
+CERTIFY 1 0 RANGE room/a room/b WRITE room/a7 DATA ann
+CERTIFY 2 0 RANGE room/a room/b WRITE room/a9 DATA bo
+CERTIFY 3 0 READ seat/4 WRITE seat/4 DATA cy
+FETCH 0
+ACK 2
+FORGET 3
+END
+head -n 10 <&3
+```
+
+```text
+OK east
+OK
+COMMITTED 1
+CONFLICT 1 east 1 room/a7
+COMMITTED 2
+COMMITS 2 2
+1 east 1 AFTER 0 WRITE room/a7 DATA ann
+2 east 3 AFTER 0 WRITE seat/4 DATA cy
+OK
+OK
+```
+
+Transactions 1 and 2 both read the keys from `room/a` up to `room/b` at snapshot 0, and each books a room among them. The first becomes commit 1. The second is rejected, because commit 1, which was east's transaction 1, has since written `room/a7`. Transaction 3 uses another key, and becomes commit 2. The fetch returns two commits and says that the head is 2. Each is marked `AFTER 0`, so neither has to wait for the other.
+
+## What's proved, in short
+The proofs cover what the server decides, and the replies that report it. A transaction never commits if a write after its snapshot touched anything that it read. Asking again never gets a different verdict, and a snapshot that's too old is refused. Of two retained commits that write one key, the later is marked to wait. History that a member needs is never trimmed, and nobody else writes a key while it's reserved.
+
+It's only tested that those decisions are saved and survive a crash, that the `ERR` replies are right, and that the server recovers from a full memory or disk. The detail is at the end of this page.
 
 ## The protocol
 A request is a line of UTF-8 of up to 1 MiB, with single spaces between its words. All of it has to arrive within 30 seconds of its first byte, so the longest needs 35 KB a second. A slower line changes nothing, and its connection is closed with no reply. Each connection's requests are done one at a time, so open several for more throughput. One that's silent for five minutes is closed.
 
-Commits are numbered from 1. A *position* or *snapshot* n means every commit up to n. The *head* is the latest commit, and the *floor* is the latest that has been trimmed.
-
 | Request | Reply | |
 |-|-|-|
 | `HELLO token` | `OK name` | Every connection begins with this. |
-| `JOIN position` | `OK` | Makes the replica a member, so that it can certify, and the commits after that position are kept for it. It can be sent again after a restart. A new cluster's replicas should all join before any acknowledges, and one that comes later starts from a copy of another's data. |
-| `CERTIFY id snapshot clause…` | a verdict, or `BLOCKED replica id` | The replica numbers its own transactions, from 1 up. |
-| `RESERVE id ms clause…` | `RESERVED position`, or `BLOCKED replica id` | Keeps others from writing some keys, for 1 to 60,000 ms, so that the transaction with that id can commit. See Reservations, below. |
-| `EXTEND id clause…` | `RESERVED position`, or `BLOCKED replica id` | Adds keys to the replica's reservation for that id. See Adding keys, below. |
-| `RELEASE id` | `OK` | Ends the replica's reservation for that id, if it has one. |
+| `JOIN position` | `OK` | It can be sent again after a restart. |
+| `CERTIFY id snapshot clause…` | a verdict, or `BLOCKED replica id` | Only a reservation can block it. |
 | `FETCH position [WAIT ms]` | `COMMITS count head`, and a line for each | Gets the commits after the position, at most 1,000 or about 256 KB at a time. If there are none, `WAIT` waits up to 60,000 ms for one. |
-| `ACK position` | `OK` | The replica has applied this far, and has no open transaction with an older snapshot. History is trimmed up to the slowest member. |
-| `FORGET id` | `OK` | The replica won't ask again about its ids up to this one. Verdicts are kept until then, however far the history is trimmed. |
-| `LEAVE` | `OK` | Stops keeping history for the replica. For one that's gone for good, send this and `FORGET` with its token. |
+| `ACK position` | `OK` | Also promises that the replica has no open transaction with an older snapshot. History is trimmed up to the slowest member. |
+| `FORGET id` | `OK` | Forgets the replica's ids up to this one. |
+| `LEAVE` | `OK` | Stops keeping history for the replica. Its verdicts still take room, so for one that's gone for good, send this and `FORGET` with its token. |
 | `STATUS` | `STATUS count floor head`, and `name position` for each member | Shows who is holding the history back. |
+| `RESERVE id ms clause…` | `RESERVED position`, or `BLOCKED replica id` | Keeps others from writing some keys for 1 to 60,000 ms, so that the transaction with that id can commit. |
+| `EXTEND id clause…` | the same | Adds keys to the replica's reservation for that id. |
+| `RELEASE id` | `OK` | Ends that reservation, if there is one. |
 
-**The clauses** are any number of `READ key`, `RANGE start end` and `WRITE key`, and then optionally `DATA word`, which is passed on to those who fetch the commit. A key is a word of up to 1,024 bytes other than `*`, with no ASCII control character, and keys are compared byte by byte. Send binary keys in hex, which keeps their order. A range includes its start but not its end, and `*` leaves either open. List a key that was looked up and not found as read, and one that was deleted as written.
+**A transaction's clauses** are any number of `READ key`, `RANGE start end` and `WRITE key`, and then optionally `DATA word`, a payload that's passed on to those who fetch the commit. A key is a word of up to 1,024 bytes other than `*`, with no ASCII control character, and keys are compared byte by byte. Send binary keys in hex, which keeps their order. A range includes its start but not its end, and `*` leaves either open. List a key that was looked up and not found as read, and one that was deleted as written.
 
 | Verdict | |
 |-|-|
 | `COMMITTED number` | Nothing that it read has been written since its snapshot. |
 | `CONFLICT number replica id key` | That commit came after its snapshot, and wrote that key, which it read. |
-| `REFUSED too_old floor` | Its snapshot is older than the retained history. |
-| `REFUSED too_new head` | Its snapshot is past the latest commit. |
-
-A verdict is final. To run a rejected transaction again, give it a new snapshot and a new id.
+| `REFUSED too_old floor` | Its snapshot is before the floor. |
+| `REFUSED too_new head` | Its snapshot is past the head. |
 
 **A fetched commit** is `number replica id AFTER n`, followed by its `WRITE` and `DATA` clauses. It can be applied as soon as every commit up to n has been, alongside any others that are ready. The commits in between write none of its keys. Only give readers a snapshot that has no gaps.
 
@@ -73,98 +92,60 @@ A verdict is final. To run a rejected transaction again, give it a new snapshot 
 | `not_reserved` | The id has no reservation that lasts. |
 | `too_old`, `too_new` | The position is before the floor, or past the head. |
 | `id_reused`, `forgotten` | The id belongs to a different transaction or reservation, or has been forgotten. |
-| `full` | There's no room in memory or on disk. Have the replicas catch up and forget their ids, and try again (see Disk space). If there was none for the connection or its reply, it's closed. |
+| `full` | There's no room in memory or on disk. Have the replicas catch up and forget their ids, and try again. If there was none for the connection or its reply, it's closed. |
 | `denied`, `unknown`, `too_long` | The token is wrong, there's no such command, or the line is too long. The connection is closed. |
 
 ## Reservations
-On a busy cluster, a slow transaction would always find that something it read had been written. So it reserves all that it may read or write, by one or more clauses `KEY key` and `RANGE start end`. It then fetches as far as the position in the reply, which was the head, does its work, and certifies as usual under the same id. Here east adds interest to every account, while west keeps on writing.
-
-    west> CERTIFY 1 0 WRITE acct/1 DATA 100
-          COMMITTED 1
-    east> RESERVE 1 5000 RANGE acct/ acct0 KEY rate
-          RESERVED 1
-    east> FETCH 0
-          COMMITS 1 1
-          1 west 1 AFTER 0 WRITE acct/1 DATA 100
-    west> CERTIFY 2 1 WRITE acct/9 DATA 50
-          BLOCKED east 1
-    west> CERTIFY 3 1 READ rate WRITE seat/4 DATA cy
-          COMMITTED 2
-    east> CERTIFY 1 1 READ rate RANGE acct/ acct0 WRITE acct/1 DATA 105
-          COMMITTED 3
-    west> CERTIFY 2 1 WRITE acct/9 DATA 50
-          COMMITTED 4
-
-**A transaction is blocked** if it would otherwise commit, but writes a key in a reservation other than its own, even one of the same replica's. `BLOCKED` names one such reservation, and isn't a verdict. It changes nothing, so send the request again later, under the same id if you like, unless your job has to give way (see Who gives way). Reading a reserved key blocks nothing, and a reservation excuses its own transaction from no check.
-
-**No two reservations share a key.** A well-formed `RESERVE` gets the first of these that fits:
-1. `ERR forgotten` if its id is forgotten.
-2. `ERR id_reused` if its id has a verdict, or a reservation of other keys.
-3. `RESERVED position`, changing nothing, if its id has a reservation of just these keys, counting any that were added. The clauses may come in any order, and the position is the one that it has now.
-4. `ERR not_joined` or `ERR full`, as a new transaction would.
-5. `BLOCKED replica id` if it overlaps that reservation. Nothing is reserved.
-6. `RESERVED position`, once it's on disk.
-
-**A reservation ends** when its transaction gets any verdict, when its ms have passed, or when its replica leaves, forgets that id or releases it. A closed connection or a crash doesn't end it. Its id can then be reserved afresh, if it's still unused.
-
-**Its time runs by the server's clock,** even while the server is down.
-- Setting that clock forward takes as much off every reservation. One that ends early protects nothing more, so its transaction may get a conflict.
-- Setting it back can lengthen a reservation, but however far back it goes, none then has more than its whole ms to run again, counted from within a second of the change, or of the next start if the server is down.
-- Setting it back revives no reservation whose end was saved. Running out is saved within about a second, and with any new verdict or reservation, so before anyone can take its keys. If the clock is set back before that, as while the server is down, the reservation counts as not having run out, even if an `EXTEND` has been told that it had.
-
-### Adding keys
-A job that learns which keys it needs as it goes adds them by `EXTEND`, with one or more clauses as in `RESERVE`. They may overlap what it has. Here east reads an order, and then that order's stock rows.
+On a busy cluster, a slow job would always find that something it read had been written. So it first reserves all that it may read or write, by one or more clauses `KEY key` and `RANGE start end`. It then fetches as far as the position in the reply, does its work, and certifies as usual under the same id. If it learns of more keys as it goes, it adds them by `EXTEND`. Here east reserves an order, and then finds that it needs a stock row too.
 
     east> RESERVE 1 5000 KEY order/1
           RESERVED 0
     west> CERTIFY 1 0 WRITE stock/7 DATA 12
           COMMITTED 1
-    west> CERTIFY 2 1 WRITE seat/4 DATA cy
-          COMMITTED 2
-    east> EXTEND 1 KEY stock/3 RANGE line/a line/f
-          RESERVED 0
     east> EXTEND 1 KEY stock/7
           RESERVED 1
-    west> CERTIFY 3 2 WRITE stock/7 DATA 11
+    west> CERTIFY 2 1 WRITE stock/7 DATA 11
           BLOCKED east 1
     east> FETCH 0
-          COMMITS 2 2
+          COMMITS 1 1
           1 west 1 AFTER 0 WRITE stock/7 DATA 12
-          2 west 2 AFTER 0 WRITE seat/4 DATA cy
-    east> CERTIFY 1 1 READ order/1 READ stock/3 READ stock/7 WRITE stock/7 DATA 9
+    east> CERTIFY 1 1 READ order/1 READ stock/7 WRITE stock/7 DATA 9
+          COMMITTED 2
+    west> CERTIFY 2 1 WRITE stock/7 DATA 11
           COMMITTED 3
 
-**Use the position in the latest reply.** It doesn't follow the head. But if a retained commit after it wrote an added key, it moves up to the last such commit, as it does for stock/7 above. Then fetch that far before you read the added keys, and certify from there.
+**A transaction is blocked** if it would otherwise commit, but writes a key in a reservation other than its own, even one of the same replica's. `BLOCKED` names one such reservation. It isn't a verdict and changes nothing, so the request can be sent again under the same id. Reading a reserved key blocks nothing, and a reservation excuses its own transaction from no check.
 
-**Before certifying from a later position, read again whatever hasn't been reserved without a break since it was read.** The server goes by the snapshot that it's given, and takes all of your reads to be from there. Say that east reads `rate` at position 0 without reserving it, west then writes it, and an `EXTEND` moves east's position to 2. If east certifies from 2 without reading `rate` again, it commits work that was done with the old rate. The same goes for a key that was read before it was reserved, or under a reservation that ended and was made afresh. Only the work on keys that have stayed reserved since they were read is sure to stand.
+**A well-formed `RESERVE`** gets the first of these that fits:
+1. `ERR forgotten` if its id is forgotten.
+2. `ERR id_reused` if its id has a verdict, or a reservation of other keys.
+3. `RESERVED` and its current position, changing nothing, if its id has a reservation of just these keys, in any order and counting any that were added.
+4. `ERR not_joined` or `ERR full`, as a new transaction would.
+5. `BLOCKED` if it overlaps another reservation. Nothing is reserved.
+6. `RESERVED` and the head.
 
-Added keys are reserved like the first ones, and end with them. The time left doesn't change. A well-formed `EXTEND` gets the first of these that fits, and adds nothing unless it's the last:
-1. `ERR not_reserved` if its id has no reservation that lasts, for whatever reason.
-2. `RESERVED position` if the reservation already has all of those keys, so it's safe to send again.
-3. `ERR full`, as a new `RESERVE` would, or if there's no room to replace the keys that its ranges take in (see Limits).
-4. `BLOCKED replica id` if it overlaps that other reservation.
-5. `RESERVED position`, once the keys are on disk.
+**A well-formed `EXTEND`** may overlap what its reservation has, and adds no time. It gets the first of these that fits, and adds nothing unless that's the last:
+1. `ERR not_reserved` if its id has no reservation that lasts.
+2. `RESERVED` and its current position if the reservation already has all of those keys, so it's safe to send again.
+3. `ERR full`, as a new `RESERVE` would, or if there's no room to replace the keys that its ranges take in.
+4. `BLOCKED` if it overlaps another reservation.
+5. `RESERVED` and a position. That doesn't follow the head. It only moves if a retained commit after it wrote an added key, and then to the last such commit, as it does for `stock/7` above. Fetch that far before you read the added keys, and certify from there.
 
-### Who gives way
-Two jobs can each be blocked by the other's reservation. Sending their requests again can't help until one runs out, which may take a minute. So all jobs follow one rule: **a job that's blocked by a reservation which sorts before its own, by replica name and then id, sends `RELEASE` and starts again. Otherwise it waits,** and sends its request again. Names are compared byte by byte, and ids as numbers. The server doesn't enforce this.
+**Before certifying from a later position, read again whatever hasn't been reserved without a break since it was read.** The server takes all of your reads to be from the snapshot that you give. Say that east reads `rate` at position 0 without reserving it, west then writes it, and an `EXTEND` moves east's position to 2. If east certifies from 2 without reading `rate` again, it commits work that was done with the old rate. The same goes for a key that was read before it was reserved, or under a reservation that ended and was made afresh.
 
-    east> RESERVE 1 60000 KEY a
-          RESERVED 0
-    west> RESERVE 1 60000 KEY b
-          RESERVED 0
-    east> EXTEND 1 KEY b
-          BLOCKED west 1
-    west> EXTEND 1 KEY a
-          BLOCKED east 1
-    west> RELEASE 1
-          OK
-    east> EXTEND 1 KEY b
-          RESERVED 0
+**Two jobs can block each other,** and reservations have no queue, so sending their requests again can't help until one runs out. So all jobs follow one rule, which the server doesn't enforce: **a job that's blocked by a reservation which sorts before its own, by replica name and then id, sends `RELEASE` and starts again. Otherwise it waits,** and sends its request again. Names are compared byte by byte, and ids as numbers, so west gives way to east. A replica that keeps reserving the same keys can still keep others from them.
+
+**A reservation ends,** with all of its keys, when its transaction gets any verdict, when its ms have passed, or when its replica leaves, forgets that id or releases it. A closed connection or a crash doesn't end it. Its id can then be reserved afresh, if it's still unused.
+
+**Its time runs by the server's clock,** even while the server is down.
+- Setting that clock forward takes as much off every reservation. One that ends early protects nothing more, so its transaction may get a conflict.
+- Setting it back can lengthen a reservation, but none then has more than its whole ms to run again, counted from within a second of the change, or of the next start if the server is down.
+- Setting it back revives no reservation whose end was saved. Running out is saved within about a second, and with any new verdict or reservation, so before anyone can take its keys. If the clock is set back before that, the reservation counts as not having run out, even if an `EXTEND` has been told that it had.
 
 ## Disk space
-**Allow three times the most data that the server has to keep, plus 2 MB, and at least 40 MB.** That's the commits which the slowest member hasn't acknowledged, the verdicts that aren't forgotten, and the reservations. They count as about:
+**Allow three times the most data that the server has to keep, plus 2 MB, and at least 40 MB.** That data is the commits which the slowest member hasn't acknowledged, the verdicts that aren't forgotten, and the reservations.
 
-| | Bytes |
+| | Counts as about this many bytes |
 |-|-|
 | A commit | 100, its replica's name and its payload. For each key that it writes, 16 and twice the key |
 | A verdict | 100 and its replica's name. For a conflict, also 50, the key and the other replica's name |
@@ -172,13 +153,22 @@ Two jobs can each be blocked by the other's reservation. Sending their requests 
 
 So 40 MB holds about 40,000 transactions of three short keys each. The rest of the disk is for the log, which grows with every change, and for the second copy of the data that it takes to rewrite the log. Whatever else is on the disk doesn't count as the server's.
 
-**If the server's own data fills such a disk, it recovers by itself.** New transactions and reservations get `ERR full` once the data would take over a third of it. Repeats still get their answers, and `FETCH`, `ACK`, `FORGET`, `RELEASE`, `LEAVE` and `JOIN` keep working. Once every member has acknowledged the head and forgotten its ids, new transactions commit again within two minutes, with or without a restart. A replica that left without forgetting its ids still takes room for their verdicts.
-
-On a disk that's nearly full, changes may wait while the log is rewritten. The store may also warn that it has no room for a copy of its journal, which is harmless then, since a start only has to copy the data.
+**If the server's own data fills such a disk, it recovers by itself.** New transactions and reservations get `ERR full` once the data would take over a third of it. Repeats still get their answers, and the other requests keep working. Once every member has acknowledged the head and the ids have been forgotten, new transactions commit again within two minutes, with or without a restart. On a disk that's nearly full, changes may wait while the log is rewritten, and the store may warn that it has no room for a copy of its journal, which is harmless then.
 
 **If something else fills the disk, or an earlier version of the server already has, someone may have to make room.** Until then any change can get `ERR full`. Free as much as the data folder takes, and have the replicas catch up and forget their ids. Don't remove anything from that folder. The server goes by the free space that the file system reports, so a quota that doesn't show there counts as something else filling the disk.
 
-## What's proved
+## Limits
+- There's one certifier, with no standby. If its folder is lost or restored from a backup, the replicas have to be brought back in line by hand.
+- A log that's cut short after a crash, as by a bad copy of the folder, looks like a write that the crash interrupted. The server starts from what's left, without the later commits and verdicts, and gives out their numbers again. **A replica that gets `ERR too_new` for a position that it has applied must stop.** That sign is lost once new commits reach that position, so after copying a folder, have every replica `JOIN` at its position before any certifies.
+- Nothing is encrypted, including tokens, so keep it on a private network or behind a TLS tunnel.
+- All of the data is also held in memory. `STET_MEMORY` sets the limit, which should be 192 MB or more. Let replicas catch up before you lower it, since a server that starts with about 70% of it in use answers large fetches with `ERR full`, and a fuller one may not take any request. Raising the limit again cures that.
+- There can be two connections for each MB of that limit. Beyond that, a new one takes the place of one that hasn't signed in, or gets `ERR full`.
+- A long line takes memory while it waits its turn. If more arrive at once than fit, which is about 35 of 1 MiB on a full server with 192 MB, the rest lose their connections and have to be sent again.
+- Checking a range holds up other changes. It's slow only if the range has many retained keys, and many others have been written since the snapshot: two million of each take about a second.
+- Reserve a range in place of many keys where you can. The longest `RESERVE`, of 130,000 keys, holds up other changes for half a second to a second, and needs 75 MB free, or 335 MB if its replica has the longest name.
+- The same goes for `EXTEND`, where a range also counts as naming each of the reservation's own keys and ranges that it takes in. One that takes in a million short keys holds up other changes for several seconds, and needs 600 MB free. So do 90,000 of the longest.
+
+## What's proved, in detail
 These hold for any series of requests from an empty store, as far as "Where the proofs stop" allows.
 
 **Requests and replies**
@@ -217,14 +207,13 @@ These hold for any series of requests from an empty store, as far as "Where the 
 - The check for room passes only if enough would be left to rewrite the log. If that much is free, and data that's within its third fails the check, a rewrite is enough for it to pass. This is arithmetic on the sizes that the check is given. Measuring them, and making the rewrite, are only tested.
 
 **Where the proofs stop**
-- They cover each decision, and the reply that reports it. Two things around that are only tested: that the decision is what gets saved, and the `ERR` replies. So they don't rule out an error in place of the right answer, or an error for a request that did change something.
+- They don't cover that a decision is what gets saved, or the `ERR` replies. So they don't rule out an error in place of the right answer, or an error for a request that did change something.
 - They don't rule out a panic, or running out of memory or time.
 - They take the word of the libraries for the store, the connection and the check of a token.
 - To them, "the same transaction" means one with the same SHA-256 fingerprint.
 - They don't cover a data folder that something else has edited, and nothing checks it against these rules at startup.
 
-## What's checked as it runs
-Three of the proved rules are also checked on every change, which isn't saved if it breaks one: a commit stays as it is until it's trimmed, a verdict stays as it is until it's forgotten, and no member's history is trimmed.
+**Three of the proved rules are also checked on every change,** which isn't saved if it breaks one: a commit stays as it is until it's trimmed, a verdict stays as it is until it's forgotten, and no member's history is trimmed.
 
 ## What's only tested
 - That every request gets a reply, the wording of `OK` and `STATUS`, and reading the token from `HELLO`. So is that tokens are never logged, saved or sent back.
@@ -235,16 +224,4 @@ Three of the proved rules are also checked on every change, which isn't saved if
 - When the server counts as full, that replicas can still fetch and report their progress then, and that it recovers and loses nothing in making room. It's only proved that those changes and the sweeper's check the disk first and ask for the store's reserve, that a fetch asks for memory first, and that `CERTIFY`, `RESERVE` and `EXTEND`, and nothing else, take turns. The amounts of memory and disk come from measurements.
 - `WAIT`, the timeouts, and the limits on lines and pages.
 
-The whole server is also compared with a plain model, line by line, in src/model.tests. test/run.py kills the real server under load, sends it the largest requests, fills its memory, and crowds it with writers, slow readers and strangers. test/reservations.py runs a slow job beside busy writers, tries the largest reservations, fills the memory with them, and opens data from before they existed. test/extending.py runs a job that adds busy keys, adds the most that a line can name, and replaces very many by one range. test/full_disk.py fills a small disk, which it fakes for the server's process. slow/full_disk.py has two longer cases, and is run by hand.
-
-## Limits
-- There's one certifier, with no standby. If its folder is lost or restored from a backup, the replicas have to be brought back in line by hand.
-- A log that's cut short after a crash, as by a bad copy of the folder, looks like a write that the crash interrupted. The server starts from what's left, without the later commits and verdicts, and gives out their numbers again. **A replica that gets `ERR too_new` for a position that it has applied must stop.** That sign is lost once new commits reach or pass that position, so after copying a folder, have every replica `JOIN` at its position before any certifies.
-- Nothing is encrypted, including tokens, so keep it on a private network or behind a TLS tunnel.
-- The retained history, the verdicts and the reservations are held in memory. `STET_MEMORY` sets the limit, which should be 192 MB or more. Let replicas catch up before you lower it, since a server that starts with about 70% of it in use answers large fetches with `ERR full`, and a fuller one may not take any request. Raising the limit again cures that.
-- A long line takes memory while it waits its turn. If more arrive at once than fit, which is about 35 of 1 MiB on a full server with 192 MB, the rest lose their connections and have to be sent again.
-- Checking a range holds up other changes. It's slow only if the range has many retained keys, and many others have been written since the snapshot: two million of each take about a second.
-- Reserve a range in place of many keys where you can. The longest `RESERVE`, of 130,000 keys, holds up other changes for half a second to a second, and needs 75 MB free, or 335 MB if its replica has the longest name.
-- The same goes for `EXTEND`, where a range also counts as naming each of the reservation's own keys and ranges that it takes in. One that takes in a million short keys holds up other changes for several seconds, and needs 600 MB free. So do 90,000 of the longest.
-- Reservations have no queue. A blocked request has to be sent again, or its job has to give way, and a replica that keeps reserving the same keys can keep others from them.
-- There can be two connections for each MB of that limit. Beyond that, a new one takes the place of one that hasn't signed in, or gets `ERR full`.
+The tests in src/scenes/ run the whole server on a simulated network, disk and clock, and src/model.tests compares it with a plain model. The scripts in test/ run the built server, with real kills, the largest requests, a full memory, a small disk that they fake, older data and the example under "Running it". `stet test --thorough --scripts` runs them all. slow/full_disk.py has longer cases, and is run by hand.
