@@ -188,51 +188,66 @@ fn History.find_stale_read(self, transaction: Transaction) -> Key? {
   }
 
   for range in transaction.ranges {
-    if @find_write_in(range, transaction.snapshot, :first_found) is some(key) { return key }
+    if @find_write_in(range, transaction.snapshot, :first_key).first_key is some(key) { return key }
   }
 
   none
 }
 
-// Which write a search should return, if there are several.
-type Pick = first_found | latest
+type Goal = first_key | latest_commit
 
-// Returns a key in the range that has been written since the snapshot. It looks through the keys in
-// the range or those written since, whichever are fewer, so that a wide range is cheap with a
-// recent snapshot, and an old snapshot with a narrow range.
-fn History.find_write_in(self, range: KeyRange, snapshot: Position, pick: Pick) -> Key? {
-  claim if result is some(key) {
+// Only the goal's field is filled in, since copying keys would triple the time to find the latest
+// commit. If the range hasn't been written, there's no key and the commit is the snapshot.
+data Found { first_key: Key? = none, latest_commit: Position }
+
+// Searches the writes in the range since the snapshot. It looks through the keys in the range or
+// those written since, whichever are fewer, so that a wide range is cheap with a recent snapshot,
+// and an old snapshot with a narrow range.
+fn History.find_write_in(self, range: KeyRange, snapshot: Position, goal: Goal) -> Found {
+  claim if goal is :latest_commit {
+    @is_write_in(range, snapshot, result.latest_commit)
+      and @is_quiet_since(range, result.latest_commit)
+  } else if result.first_key is some(key) {
     range.has(key) and @is_written_since(key, snapshot)
   } else {
     @is_quiet_since(range, snapshot)
   }
 
-  claim if pick is :latest and result is some(key) and @last_writes.row(key) is some(number) {
-    @is_quiet_since(range, number)
-  }
-
-  var found: Key? = none, latest = snapshot
+  var latest = snapshot
   if @is_quicker_by_key(range, snapshot) {
     for row in @last_writes.all().from(range.start).before(range.end) {
-      invariant @is_latest_so_far(range, snapshot, found, latest, _rest.rows_left())
+      invariant @is_latest_so_far(range, snapshot, latest, _rest.rows_left())
+      invariant goal is :latest_commit or latest == snapshot
 
-      if row.value() > latest {
-        (found, latest) = (row.key(), row.value())
-        if pick is :first_found { break }
+      number = row.value()
+      if number <= latest { continue }
+      if goal is :first_key {
+        return Found { first_key: row.key(), latest_commit: snapshot }
       }
+
+      latest = number
     }
   } else {
     for row in @last_writes.all_by(it => it.number).after(snapshot) {
-      invariant @is_latest_so_far(range, snapshot, found, latest, _rest.rows_left())
+      invariant @is_latest_so_far(range, snapshot, latest, _rest.rows_left())
+      invariant goal is :latest_commit or latest == snapshot
 
-      if range.has(row.key()) and row.value() > latest {
-        (found, latest) = (row.key(), row.value())
-        if pick is :first_found { break }
+      if not range.has(row.key()) { continue }
+      if goal is :first_key {
+        return Found { first_key: row.key(), latest_commit: snapshot }
       }
+
+      latest = max(latest, row.value())
     }
   }
 
-  found
+  Found { latest_commit: latest }
+}
+
+// Whether this is the snapshot, or a later commit that was the last to write some key in the range.
+spec fn History.is_write_in(self, range: KeyRange, snapshot: Position, number: Position) -> Bool {
+  number == snapshot
+    or (number > snapshot and any key: Key { range.has(key) and @last_writes.row(key) == number })
 }
 
 // Whether a search has the range's latest write since the snapshot, apart from the rows left.
@@ -240,17 +255,10 @@ spec fn History.is_latest_so_far(
   self,
   range: KeyRange,
   snapshot: Position,
-  found: Key?,
   latest: Position,
   rows_left: SpecMap<Key, Position>,
 ) -> Bool {
-  is_real = if found is some(key) {
-    range.has(key) and @last_writes.row(key) == latest and latest > snapshot
-  } else {
-    latest == snapshot
-  }
-
-  is_real and every key: Key {
+  @is_write_in(range, snapshot, latest) and every key: Key {
     if range.has(key) and @is_written_since(key, latest) { rows_left.get(key) is not none }
   }
 }
@@ -352,8 +360,7 @@ pub fn History.quiet_from(self, position: Position, ranges: [KeyRange]) -> Posit
   start = max(position, @floor)
   var latest = start
   for range in ranges {
-    key = @find_write_in(range, latest, :latest) else continue
-    latest = @last_writes.get(key) else panic("a key that was found has been written")
+    latest = @find_write_in(range, latest, :latest_commit).latest_commit
   }
 
   if latest > start { latest } else { position }
