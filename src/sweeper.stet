@@ -1,6 +1,6 @@
 // Removes the rows of trimmed history, forgotten verdicts and ended reservations, in the
 // background. Trimming, forgetting and ending only move a mark, so they're quick however much they
-// cover, and no verdict depends on how many rows this has removed.
+// cover, and whether a transaction commits never depends on how many rows this has removed.
 import tasks
 import ./room
 import ./state { database }
